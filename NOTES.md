@@ -1,0 +1,17 @@
+# Notes
+
+## Open questions
+- **May a parcel be turned to fit?** The spec compares "every dimension", so it isn't: width is compared with width, and so on. The courier enters the parcel the way it will go in.
+- **What is "smallest"?** It's taken to be the least volume.
+- **What should a jammed door do to its compartment?** The spec has no way to take one out of service, so a canceled compartment is free again, and the next try may get the same door.
+- **Should wrong guesses lock the keypad?** The spec gives no limit, so the bank has none. Six digits can be guessed in time, so the program that owns the keypad should slow a guesser down.
+- **How long is a compartment held for a parcel from the overflow list?** The spec gives no deadline, so it's held until the courier comes or the parcel is withdrawn.
+
+## Rules that must always hold
+1. My parcel goes in the smallest free compartment that it fits, and never in one that's too small.
+2. My code opens my compartment and no other, once, and never after my deadline.
+3. Nobody else's parcel has my compartment or my code while mine is in the bank.
+4. However often the courier repeats my deposit, it takes one compartment, and a confirmed one gets its original assignment.
+5. My parcel never waits while a compartment that fits it is free, and a freed compartment goes to the oldest waiting parcel that fits.
+6. My parcel stays in its compartment until I collect it or my deadline passes, and then it's flagged for return.
+7. A door that was opened for a courier ends in a confirmed or a canceled deposit.

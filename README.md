@@ -1,0 +1,2 @@
+# lockers
+A Stet package that runs a bank of parcel lockers, as SPEC.md describes.
