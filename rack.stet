@@ -42,6 +42,13 @@ pub fn Rack.compartment_of(self, parcel: Text) -> Size? {
   @compartments.position_of(try @placements.left_of(try @parcels.find(parcel)))
 }
 
+// True if the parcel fits some compartment, whether or not that's free.
+pub fn Rack.could_hold(self, size: Dimensions) -> Bool {
+  claim result == any number in 0..@count() { size.fits_in(@size_of(number)) }
+
+  @compartments.values.any(compartment => size.fits_in(compartment.size))
+}
+
 // Gives a new parcel the smallest free compartment that it fits, and returns its number.
 pub fn Rack.admit(edit self, parcel: Text, size: Dimensions) -> Size? {
   require not @has(parcel)

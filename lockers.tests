@@ -1,0 +1,80 @@
+import ./helpers { large, medium, small }
+
+const monday = Moment.from_seconds(1_800_000_000)
+
+fn bank_of(compartments: [Dimensions]) -> Bank { Bank.new(compartments, 72h) }
+
+fn Bank.open(edit self, parcel: Text, size: Dimensions) -> Reservation {
+  :reserved(reservation) = @reserve(parcel, size) else panic("{parcel} got no door")
+  reservation
+}
+
+fn Bank.deposit(edit self, parcel: Text, size: Dimensions, now: Moment = monday) -> Assignment {
+  reservation = @open(parcel, size)
+  @confirm(reservation, now)
+}
+
+// An Answer that can be compared, because it doesn't hold a reservation.
+type Reply = full | door_already_open(Size) | already_deposited(Assignment) | too_large
+
+// Enters a parcel that shouldn't get a door.
+fn Bank.ask(edit self, parcel: Text, size: Dimensions) -> Reply {
+  match @reserve(parcel, size) {
+    :reserved(_) => panic("{parcel} got a door")
+    :full => :full
+    :door_already_open(compartment) => :door_already_open(compartment)
+    :already_deposited(assignment) => :already_deposited(assignment)
+    :too_large => :too_large
+  }
+}
+
+test "a confirmed parcel is stored in the smallest compartment that fits" {
+  var bank = bank_of([large, small, medium])
+  assignment = bank.deposit("a", medium)
+  expect assignment == Assignment { parcel: "a", compartment: 2, deadline: monday + 72h }
+  expect bank.status("a") == :stored(assignment)
+}
+
+test "a compartment isn't offered to another courier while its door is open" {
+  var bank = bank_of([small, medium])
+  first = bank.open("a", small)
+  second = bank.open("b", small)
+  expect bank.status("a") == :door_open(0) and bank.status("b") == :door_open(1)
+  expect bank.ask("c", small) == :full
+  expect bank.confirm(second, monday).compartment == 1
+  expect bank.confirm(first, monday).compartment == 0
+}
+
+test "a canceled deposit frees its compartment, and can be tried again in another size" {
+  var bank = bank_of([small, medium])
+  reservation = bank.open("a", small)
+  bank.cancel(reservation)
+  expect bank.status("a") is none
+  expect bank.deposit("a", medium).compartment == 1
+  expect bank.deposit("b", small).compartment == 0
+}
+
+test "a retry of a confirmed deposit gets the original assignment, whatever size it gives" {
+  var bank = bank_of([small, medium])
+  original = bank.deposit("a", small)
+  expect bank.ask("a", each(small, medium, large)) == :already_deposited(original)
+  expect bank.deposit("b", small).compartment == 1
+}
+
+test "a retry while the door is open gets no second door" {
+  var bank = bank_of([small, small])
+  reservation = bank.open("a", small)
+  expect bank.ask("a", small) == :door_already_open(0)
+  expect bank.deposit("b", small).compartment == 1
+  bank.cancel(reservation)
+}
+
+test "a parcel that could never fit is refused" {
+  var bank = bank_of(each<List<Dimensions>>([], [small, medium]))
+  expect bank.ask("a", large) == :too_large
+  expect bank.status("a") is none
+}
+
+test "a storage period has to be longer than zero" {
+  expect Bank.new([small], each(0s, -1h)) fails :storage_period_not_positive
+}
