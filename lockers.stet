@@ -2,14 +2,19 @@
 
 pub module
 
+import ./codes { CodeBook, max_live_codes }
 import ./dimensions
 import ./rack { Rack }
 
 pub type Millimeters = dimensions.Millimeters
 pub type Dimensions = dimensions.Dimensions
+pub type PickupCode = codes.PickupCode
 
 // Where a confirmed parcel was put, and the last moment at which it can be collected.
 pub data Assignment { parcel: Text, compartment: Size, deadline: Moment }
+
+// The assignment is for the courier, and the code is for the recipient.
+pub data Receipt { assignment: Assignment, code: PickupCode }
 
 // A door that's open for a courier. It has to be passed to its bank's `confirm` or `cancel`.
 pub unique type Reservation {
@@ -25,13 +30,29 @@ pub unique type Answer =
   | already_deposited(Assignment)
   | too_large  // It fits no compartment of this bank, even an occupied one.
 
-pub type Status = door_open(Size) | stored(Assignment)
+pub type Status = door_open(Size) | stored(Assignment) | collected(Assignment)
 
-pub type SetupError = storage_period_not_positive
+pub type SetupError = storage_period_not_positive | too_many_compartments
 
 SetupError is Shown {
-  fn text(self) -> Text { "the storage period has to be longer than zero" }
+  fn text(self) -> Text {
+    match self {
+      :storage_period_not_positive => "the storage period has to be longer than zero"
+      :too_many_compartments => "six-digit codes allow at most {max_live_codes} compartments"
+    }
+  }
 }
+
+// It doesn't say why, since that would tell a guesser which codes have been real.
+pub data WrongCode {}
+
+WrongCode is Shown {
+  fn text(self) -> Text { "that code is wrong, used or expired" }
+}
+
+// What has become of a confirmed deposit.
+type Fate = stored | collected
+type Deposit { assignment: Assignment, fate: Fate }
 
 // It's unique because a copy would give out the same compartments a second time.
 pub unique type Bank {
@@ -39,19 +60,21 @@ pub unique type Bank {
   storage_period: Duration,
   open_doors: Set<Text> = Set(),
   // An entry is never removed, so that a retry is recognized however late it comes.
-  deposits: Map<Text, Assignment> = Map(),
+  deposits: Map<Text, Deposit> = Map(),
+  codes: CodeBook,
 }
 
 // A compartment's number is its position in `compartments`, from 0. A parcel's deadline is
 // `storage_period` after its deposit is confirmed.
 pub fn Bank.new(compartments: [Dimensions], storage_period: Duration) -> Bank fails SetupError {
   if storage_period <= 0s { fail :storage_period_not_positive }
-  Bank { rack: Rack.new(compartments), storage_period }
+  if compartments.size > max_live_codes { fail :too_many_compartments }
+  Bank { rack: Rack.new(compartments), storage_period, codes: CodeBook.new() }
 }
 
 // Starts a deposit, in the smallest free compartment that fits. It's safe to repeat.
 pub fn Bank.reserve(edit self, parcel: Text, size: Dimensions) -> Answer {
-  if @deposits.get(parcel) is some(assignment) { return :already_deposited(assignment) }
+  if @deposits.get(parcel) is some(deposit) { return :already_deposited(deposit.assignment) }
   if @rack.compartment_of(parcel) is some(compartment) { return :door_already_open(compartment) }
   if not @rack.could_hold(size) { return :too_large }
 
@@ -61,14 +84,14 @@ pub fn Bank.reserve(edit self, parcel: Text, size: Dimensions) -> Answer {
 }
 
 // Records that the parcel is in its compartment, and that the door is shut.
-pub fn Bank.confirm(edit self, take reservation: Reservation, now: Moment) -> Assignment {
+pub fn Bank.confirm(edit self, take reservation: Reservation, now: Moment) -> Receipt uses Random {
   require @is_reserved(reservation.parcel, reservation.compartment)
 
   Reservation { parcel, compartment } = take reservation
   assignment = Assignment { parcel, compartment, deadline: now + @storage_period }
   _ = @open_doors.swap_remove(parcel)
-  @deposits[parcel] = assignment
-  assignment
+  @deposits[parcel] = Deposit { assignment, fate: :stored }
+  Receipt { assignment, code: @codes.issue(parcel) }
 }
 
 // Frees the compartment and forgets the parcel, which may be entered again.
@@ -80,9 +103,28 @@ pub fn Bank.cancel(edit self, take reservation: Reservation) {
   @rack.remove(parcel)
 }
 
+// Uses up the code that was typed at the keypad, and says which compartment to open.
+pub fn Bank.collect(edit self, typed: Str) -> Assignment fails WrongCode {
+  parcel = @codes.holder_of(typed) else fail WrongCode {}
+  edit deposit = @deposits.get(parcel) else panic("only a stored parcel has a code")
+  deposit.fate = :collected
+  @codes.retire(parcel)
+  @rack.remove(parcel)
+  deposit.assignment
+}
+
+// Returns a stored parcel's code again, in case it didn't reach the recipient.
+pub fn Bank.code_of(self, parcel: Text) -> PickupCode? { @codes.code_of(parcel) }
+
 // Returns none for a parcel that was never entered, or was canceled.
 pub fn Bank.status(self, parcel: Text) -> Status? {
-  if @deposits.get(parcel) is some(assignment) { return :stored(assignment) }
+  if @deposits.get(parcel) is some(deposit) {
+    return match deposit.fate {
+      :stored => :stored(deposit.assignment)
+      :collected => :collected(deposit.assignment)
+    }
+  }
+
   :door_open(try @rack.compartment_of(parcel))
 }
 

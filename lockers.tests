@@ -11,7 +11,11 @@ fn Bank.open(edit self, parcel: Text, size: Dimensions) -> Reservation {
 
 fn Bank.deposit(edit self, parcel: Text, size: Dimensions, now: Moment = monday) -> Assignment {
   reservation = @open(parcel, size)
-  @confirm(reservation, now)
+  @confirm(reservation, now).assignment
+}
+
+fn Bank.digits(self, parcel: Text) -> Text {
+  (@code_of(parcel) else panic("{parcel} has no code")).expose()
 }
 
 // An Answer that can be compared, because it doesn't hold a reservation.
@@ -41,8 +45,8 @@ test "a compartment isn't offered to another courier while its door is open" {
   second = bank.open("b", small)
   expect bank.status("a") == :door_open(0) and bank.status("b") == :door_open(1)
   expect bank.ask("c", small) == :full
-  expect bank.confirm(second, monday).compartment == 1
-  expect bank.confirm(first, monday).compartment == 0
+  expect bank.confirm(second, monday).assignment.compartment == 1
+  expect bank.confirm(first, monday).assignment.compartment == 0
 }
 
 test "a canceled deposit frees its compartment, and can be tried again in another size" {
@@ -77,4 +81,41 @@ test "a parcel that could never fit is refused" {
 
 test "a storage period has to be longer than zero" {
   expect Bank.new([small], each(0s, -1h)) fails :storage_period_not_positive
+}
+
+test "a bank can't have more compartments than it has codes for" {
+  expect Bank.new(List.filled(500_001, small), 72h) fails :too_many_compartments
+}
+
+test "a code opens its own compartment, once" {
+  var bank = bank_of([small, small])
+  other = bank.deposit("a", small)
+  reservation = bank.open("b", small)
+  receipt = bank.confirm(reservation, monday)
+  digits = receipt.code.expose()
+  expect bank.digits("b") == digits
+
+  expect bank.collect(digits) == receipt.assignment
+  expect bank.status("a") == :stored(other) and bank.status("b") == :collected(receipt.assignment)
+  expect bank.code_of("b") is none
+
+  expect bank.deposit("c", small).compartment == receipt.assignment.compartment
+  expect bank.collect(digits) fails WrongCode {}
+}
+
+test "a wrong code opens nothing" {
+  var bank = bank_of([small])
+  assignment = bank.deposit("a", small)
+  digits = bank.digits("a")
+  near_miss = digits[..5] + if digits[5] == '0' { "1" } else { "0" }
+  expect bank.collect(each(near_miss, "", "a")) fails WrongCode {}
+  expect bank.collect(digits) == assignment
+}
+
+test "a retry that comes after the pickup takes no compartment" {
+  var bank = bank_of([small])
+  original = bank.deposit("a", small)
+  _ = bank.collect(bank.digits("a"))
+  expect bank.ask("a", small) == :already_deposited(original)
+  expect bank.deposit("b", small).compartment == 0
 }

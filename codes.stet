@@ -1,0 +1,70 @@
+// Issues and checks pickup codes. No other module can read one, except by calling `expose`.
+
+import clock { random_id }
+
+const all_codes = 1_000_000
+
+// A used code isn't issued again until this many others have been retired after it, so that
+// someone who types an old code doesn't open a stranger's door.
+const resting_codes = 500_000
+
+pub const max_live_codes = all_codes - resting_codes
+
+sealed Hidden
+
+// It can't be printed, logged, traced, compared or encoded.
+pub type PickupCode { number: Hidden<Int> }
+
+// Returns the six digits. Call this only to tell them to the recipient.
+pub fn PickupCode.expose(self) -> Text { (reveal @number).zero_pad(6) }
+
+// Returns the number that exactly six digits spell.
+fn parse(typed: Str) -> Int? {
+  if typed.size == 6 { Int.of(try typed.parse_digits(10)) } else { none }
+}
+
+pub type CodeBook {
+  // By parcel id.
+  live: Map<Text, PickupCode> = Map(),
+  // For each code that has been retired, what `retired_count` was just afterward.
+  retired: Hidden<Map<Int, Size>>,
+  retired_count: Size = 0,
+}
+
+pub fn CodeBook.new() -> CodeBook { CodeBook { retired: Hidden(Map<Int, Size>()) } }
+
+pub fn CodeBook.code_of(self, parcel: Text) -> PickupCode? { @live.get(parcel) }
+
+// Returns the parcel whose live code is exactly `typed`.
+pub fn CodeBook.holder_of(self, typed: Str) -> Text? { @holder_of_number(try parse(typed)) }
+
+// Gives a parcel a code, drawn evenly from those that are neither live nor resting. There is one as
+// long as fewer than `max_live_codes` are live.
+pub fn CodeBook.issue(edit self, parcel: Text) -> PickupCode {
+  loop {
+    number = random_id(all_codes)
+    if @holder_of_number(number) is not none or @is_resting(number) { continue }
+    code = PickupCode { number: Hidden(number) }
+    @live[parcel] = code
+    return code
+  }
+}
+
+// Ends a parcel's code, if it has one.
+pub fn CodeBook.retire(edit self, parcel: Text) {
+  code = @live.swap_remove(parcel) else return
+  @retired_count += 1
+  (reveal @retired).put(reveal code.number, @retired_count)
+}
+
+fn CodeBook.holder_of_number(self, number: Int) -> Text? {
+  for parcel, code in @live {
+    if reveal code.number == number { return parcel }
+  }
+
+  none
+}
+
+fn CodeBook.is_resting(self, number: Int) -> Bool {
+  (reveal @retired).get(number) is some(count) and @retired_count - count < resting_codes
+}
