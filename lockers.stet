@@ -25,12 +25,19 @@ pub unique type Reservation {
 // What a courier is told. Only `reserved` means that a door should be opened.
 pub unique type Answer =
   | reserved(Reservation)
-  | full
+  | waiting  // It's on the overflow list. Ask again once it's listed by `assigned`.
   | door_already_open(Size)
   | already_deposited(Assignment)
-  | too_large  // It fits no compartment of this bank, even an occupied one.
+  | too_large     // It fits no compartment of this bank, even an occupied one.
+  | size_changed  // It was put on the overflow list with another size. Withdraw it first.
 
-pub type Status = door_open(Size) | stored(Assignment) | collected(Assignment)
+// A Size is the number of a compartment.
+pub type Status =
+  | waiting
+  | assigned(Size)  // It has left the overflow list, and the compartment is held for it.
+  | door_open(Size)
+  | stored(Assignment)
+  | collected(Assignment)
 
 pub type SetupError = storage_period_not_positive | too_many_compartments
 
@@ -72,13 +79,20 @@ pub fn Bank.new(compartments: [Dimensions], storage_period: Duration) -> Bank fa
   Bank { rack: Rack.new(compartments), storage_period, codes: CodeBook.new() }
 }
 
-// Starts a deposit, in the smallest free compartment that fits. It's safe to repeat.
+// Starts a deposit, in the smallest free compartment that fits or in the one that's held for this
+// parcel. It's safe to repeat.
 pub fn Bank.reserve(edit self, parcel: Text, size: Dimensions) -> Answer {
   if @deposits.get(parcel) is some(deposit) { return :already_deposited(deposit.assignment) }
-  if @rack.compartment_of(parcel) is some(compartment) { return :door_already_open(compartment) }
-  if not @rack.could_hold(size) { return :too_large }
+  if @status(parcel) is some(:door_open(compartment)) { return :door_already_open(compartment) }
 
-  compartment = @rack.admit(parcel, size) else return :full
+  if @rack.details_of(parcel) is some(known) {
+    if known.size != size { return :size_changed }
+  } else {
+    if not @rack.could_hold(size) { return :too_large }
+    @rack.admit(parcel, size)
+  }
+
+  compartment = @rack.compartment_of(parcel) else return :waiting
   @open_doors.add(parcel)
   :reserved(Reservation { parcel, compartment })
 }
@@ -103,6 +117,13 @@ pub fn Bank.cancel(edit self, take reservation: Reservation) {
   @rack.remove(parcel)
 }
 
+// Forgets a parcel that's waiting or assigned. Returns false, and changes nothing, for any other.
+pub fn Bank.withdraw(edit self, parcel: Text) -> Bool {
+  if @status(parcel) is not some(:waiting | :assigned(_)) { return false }
+  @rack.remove(parcel)
+  true
+}
+
 // Uses up the code that was typed at the keypad, and says which compartment to open.
 pub fn Bank.collect(edit self, typed: Str) -> Assignment fails WrongCode {
   parcel = @codes.holder_of(typed) else fail WrongCode {}
@@ -116,7 +137,7 @@ pub fn Bank.collect(edit self, typed: Str) -> Assignment fails WrongCode {
 // Returns a stored parcel's code again, in case it didn't reach the recipient.
 pub fn Bank.code_of(self, parcel: Text) -> PickupCode? { @codes.code_of(parcel) }
 
-// Returns none for a parcel that was never entered, or was canceled.
+// Returns none for a parcel that was never entered, or was canceled or withdrawn.
 pub fn Bank.status(self, parcel: Text) -> Status? {
   if @deposits.get(parcel) is some(deposit) {
     return match deposit.fate {
@@ -125,7 +146,19 @@ pub fn Bank.status(self, parcel: Text) -> Status? {
     }
   }
 
-  :door_open(try @rack.compartment_of(parcel))
+  if not @rack.has(parcel) { return none }
+  compartment = @rack.compartment_of(parcel) else return :waiting
+  if @open_doors.has(parcel) { :door_open(compartment) } else { :assigned(compartment) }
+}
+
+// The overflow list, oldest first.
+pub fn Bank.waiting(self) -> List<Text> {
+  @rack.by_arrival().filter(parcel => @status(parcel) is some(:waiting))
+}
+
+// The parcels that have left the overflow list, oldest first. Their couriers can now `reserve`.
+pub fn Bank.assigned(self) -> List<Text> {
+  @rack.by_arrival().filter(parcel => @status(parcel) is some(:assigned(_)))
 }
 
 // This is false only for a reservation that came from another bank.

@@ -19,16 +19,22 @@ fn Bank.digits(self, parcel: Text) -> Text {
 }
 
 // An Answer that can be compared, because it doesn't hold a reservation.
-type Reply = full | door_already_open(Size) | already_deposited(Assignment) | too_large
+type Reply =
+  | waiting
+  | door_already_open(Size)
+  | already_deposited(Assignment)
+  | too_large
+  | size_changed
 
 // Enters a parcel that shouldn't get a door.
 fn Bank.ask(edit self, parcel: Text, size: Dimensions) -> Reply {
   match @reserve(parcel, size) {
     :reserved(_) => panic("{parcel} got a door")
-    :full => :full
+    :waiting => :waiting
     :door_already_open(compartment) => :door_already_open(compartment)
     :already_deposited(assignment) => :already_deposited(assignment)
     :too_large => :too_large
+    :size_changed => :size_changed
   }
 }
 
@@ -44,7 +50,7 @@ test "a compartment isn't offered to another courier while its door is open" {
   first = bank.open("a", small)
   second = bank.open("b", small)
   expect bank.status("a") == :door_open(0) and bank.status("b") == :door_open(1)
-  expect bank.ask("c", small) == :full
+  expect bank.ask("c", small) == :waiting
   expect bank.confirm(second, monday).assignment.compartment == 1
   expect bank.confirm(first, monday).assignment.compartment == 0
 }
@@ -118,4 +124,62 @@ test "a retry that comes after the pickup takes no compartment" {
   _ = bank.collect(bank.digits("a"))
   expect bank.ask("a", small) == :already_deposited(original)
   expect bank.deposit("b", small).compartment == 0
+}
+
+// Has a medium compartment that holds "a", a large one that holds "b", and three parcels waiting.
+fn full_bank() -> Bank {
+  var bank = bank_of([medium, large])
+  _ = bank.deposit("a", small)
+  _ = bank.deposit("b", large)
+  for (parcel, size) in [("big", large), ("older", small), ("newer", medium)] {
+    _ = bank.ask(parcel, size)
+  }
+
+  bank
+}
+
+test "a parcel keeps its place on the overflow list when it's entered again" {
+  var bank = full_bank()
+  expect bank.ask("older", small) == :waiting
+  expect bank.waiting() == ["big", "older", "newer"] and bank.assigned() == []
+}
+
+test "a collected parcel's compartment is held for the oldest waiting parcel that fits" {
+  var bank = full_bank()
+  _ = bank.collect(bank.digits("a"))
+  expect bank.status("older") == :assigned(0) and bank.assigned() == ["older"]
+  expect bank.ask("newcomer", small) == :waiting
+  expect bank.deposit("older", small).compartment == 0
+  expect bank.waiting() == ["big", "newer", "newcomer"] and bank.assigned() == []
+}
+
+test "a canceled or withdrawn parcel's compartment goes to the next in line" {
+  var bank = full_bank()
+  _ = bank.collect(bank.digits("a"))
+  if each(true, false) {
+    reservation = bank.open("older", small)
+    bank.cancel(reservation)
+  } else {
+    expect bank.withdraw("older")
+  }
+
+  expect bank.status("older") is none and bank.status("newer") == :assigned(0)
+}
+
+test "a parcel can't change its size without losing its place" {
+  var bank = full_bank()
+  _ = bank.collect(bank.digits("a"))
+  expect bank.ask("older", large) == :size_changed and bank.ask("big", small) == :size_changed
+  expect bank.withdraw("big")
+  expect bank.ask("big", small) == :waiting
+  expect bank.waiting() == ["newer", "big"]
+}
+
+test "a parcel that's stored, or whose door is open, can't be withdrawn" {
+  var bank = bank_of([small, small])
+  assignment = bank.deposit("a", small)
+  reservation = bank.open("b", small)
+  expect not bank.withdraw(each("a", "b", "unknown"))
+  expect bank.status("a") == :stored(assignment) and bank.status("b") == :door_open(1)
+  bank.cancel(reservation)
 }

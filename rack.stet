@@ -1,16 +1,21 @@
-// Decides which parcel has which compartment. It knows nothing of doors, codes or deadlines.
+// Decides which parcel has which compartment, and which have to wait. It knows nothing of doors,
+// codes or deadlines.
 
-import idmap { IdMap, NamedIdMap, Pairs }
+import idmap { Id, IdMap, NamedIdMap, Pairs }
 import ./dimensions { Dimensions }
 
 type Compartment { size: Dimensions }
-type Parcel { size: Dimensions }
 
-// No compartment is ever removed, so its position in `compartments` serves as its number.
+// `arrival` counts the parcels that were admitted before this one.
+pub data Parcel { size: Dimensions, arrival: Size }
+
+// No compartment is ever removed, so its position in `compartments` serves as its number. The
+// parcels that have no placement are the overflow list.
 pub type Rack {
   compartments: IdMap<Compartment>,
   parcels: NamedIdMap<Text, Parcel>,
   placements: Pairs<Compartment, Parcel>,
+  arrivals: Size = 0,
 }
   claim @placements.joins(@compartments, @parcels.by_id)
 
@@ -38,6 +43,8 @@ pub fn Rack.is_free(self, number: Size) -> Bool {
 
 pub fn Rack.has(self, parcel: Text) -> Bool { @parcels.find(parcel) is not none }
 
+pub fn Rack.details_of(self, parcel: Text) -> Parcel? { @parcels.at(try @parcels.find(parcel)) }
+
 pub fn Rack.compartment_of(self, parcel: Text) -> Size? {
   @compartments.position_of(try @placements.left_of(try @parcels.find(parcel)))
 }
@@ -49,31 +56,54 @@ pub fn Rack.could_hold(self, size: Dimensions) -> Bool {
   @compartments.values.any(compartment => size.fits_in(compartment.size))
 }
 
-// Gives a new parcel the smallest free compartment that it fits, and returns its number.
-pub fn Rack.admit(edit self, parcel: Text, size: Dimensions) -> Size? {
+// Lists the parcels, placed or waiting, oldest first.
+pub fn Rack.by_arrival(self) -> List<Text> {
+  ids = @parcels.by_id.ids().sorted_by(id => @parcels.at(id).arrival)
+  ids.map(id => @parcels.name_of(id))
+}
+
+// Gives a new parcel the smallest free compartment that it fits. If there is none, it waits.
+pub fn Rack.admit(edit self, parcel: Text, size: Dimensions) {
   require not @has(parcel)
 
-  claim result == @compartment_of(parcel) and (old self).is_best_choice(size, result)
+  claim (old self).is_best_choice(size, @compartment_of(parcel))
   claim every other: Text {
     other == parcel or @compartment_of(other) == (old self).compartment_of(other)
   }
 
-  number = try @smallest_free(size)
-  id = @parcels.add(parcel, Parcel { size }) else panic("the parcel is new")
-  @placements.put(@compartments.id_at(number), id)
-  number
+  choice = @smallest_free(size)
+  id = @parcels.add(parcel, Parcel { size, arrival: @arrivals }) else panic("the parcel is new")
+  @arrivals += 1
+  if choice is some(number) { @placements.put(@compartments.id_at(number), id) }
 }
 
-// Forgets a parcel, and frees its compartment.
+// Forgets a parcel. If it had a compartment, that goes to the oldest waiting parcel that fits.
 pub fn Rack.remove(edit self, parcel: Text) {
   claim not @has(parcel)
   claim every other: Text {
-    other == parcel or @compartment_of(other) == (old self).compartment_of(other)
+    if other != parcel and (old self).compartment_of(other) is some(number) {
+      @compartment_of(other) == number
+    }
   }
 
   id = @parcels.find(parcel) else return
-  _ = @placements.remove_right(id)
+  if @placements.left_of(id) is some(compartment) {
+    successor = @oldest_waiting(@compartments.at(compartment).size)
+    _ = @placements.remove_right(id)
+    if successor is some(next) { @placements.put(compartment, next) }
+  }
+
   _ = @parcels.remove(id)
+}
+
+fn Rack.oldest_waiting(self, space: Dimensions) -> Id<Parcel>? {
+  claim if result is some(id) { @parcels.has(id) and @placements.left_of(id) is none }
+
+  waiting = @parcels.by_id.ids().filter(id => {
+    @placements.left_of(id) is none and @parcels.at(id).size.fits_in(space)
+  })
+
+  waiting.min_by(id => @parcels.at(id).arrival)
 }
 
 // Of several with the same volume, it returns the lowest number.
