@@ -35,6 +35,9 @@ pub fn CodeBook.new() -> CodeBook { CodeBook { retired: Hidden(Map<Int, Size>())
 
 pub fn CodeBook.code_of(self, parcel: Text) -> PickupCode? { @live.get(parcel) }
 
+// Lists the parcels that have a live code.
+pub fn CodeBook.holders(self) -> List<Text> { @live.keys() }
+
 // Returns the parcel whose live code is exactly `typed`.
 pub fn CodeBook.holder_of(self, typed: Str) -> Text? { @holder_of_number(try parse(typed)) }
 

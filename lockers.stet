@@ -38,6 +38,8 @@ pub type Status =
   | door_open(Size)
   | stored(Assignment)
   | collected(Assignment)
+  | flagged(Assignment)  // Its deadline has passed, and it has to be taken out and sent back.
+  | returned(Assignment)
 
 pub type SetupError = storage_period_not_positive | too_many_compartments
 
@@ -58,7 +60,7 @@ WrongCode is Shown {
 }
 
 // What has become of a confirmed deposit.
-type Fate = stored | collected
+type Fate = stored | collected | expired
 type Deposit { assignment: Assignment, fate: Fate }
 
 // It's unique because a copy would give out the same compartments a second time.
@@ -68,6 +70,8 @@ pub unique type Bank {
   open_doors: Set<Text> = Set(),
   // An entry is never removed, so that a retry is recognized however late it comes.
   deposits: Map<Text, Deposit> = Map(),
+  // The expired parcels that haven't been taken away yet.
+  to_return: Map<Text, Assignment> = Map(),
   codes: CodeBook,
 }
 
@@ -81,7 +85,8 @@ pub fn Bank.new(compartments: [Dimensions], storage_period: Duration) -> Bank fa
 
 // Starts a deposit, in the smallest free compartment that fits or in the one that's held for this
 // parcel. It's safe to repeat.
-pub fn Bank.reserve(edit self, parcel: Text, size: Dimensions) -> Answer {
+pub fn Bank.reserve(edit self, parcel: Text, size: Dimensions, now: Moment) -> Answer {
+  @expire(now)
   if @deposits.get(parcel) is some(deposit) { return :already_deposited(deposit.assignment) }
   if @status(parcel) is some(:door_open(compartment)) { return :door_already_open(compartment) }
 
@@ -125,13 +130,29 @@ pub fn Bank.withdraw(edit self, parcel: Text) -> Bool {
 }
 
 // Uses up the code that was typed at the keypad, and says which compartment to open.
-pub fn Bank.collect(edit self, typed: Str) -> Assignment fails WrongCode {
+pub fn Bank.collect(edit self, typed: Str, now: Moment) -> Assignment fails WrongCode {
+  @expire(now)
   parcel = @codes.holder_of(typed) else fail WrongCode {}
-  edit deposit = @deposits.get(parcel) else panic("only a stored parcel has a code")
-  deposit.fate = :collected
-  @codes.retire(parcel)
-  @rack.remove(parcel)
-  deposit.assignment
+  @end_stay(parcel, :collected)
+  @assignment_of(parcel)
+}
+
+// Flags each parcel whose deadline is before `now`, ends its code and frees its compartment.
+// `reserve` and `collect` do this first. Call it on a timer too, for when nobody comes.
+pub fn Bank.expire(edit self, now: Moment) {
+  overdue =
+    @codes.holders().map(parcel => @assignment_of(parcel)).filter(each => each.deadline < now)
+
+  // The smallest is freed first, or a waiting parcel could be given a larger one than it needs.
+  for assignment in overdue.sorted_by(each => @rack.rank_of(each.compartment)) {
+    @end_stay(assignment.parcel, :expired)
+    @to_return[assignment.parcel] = assignment
+  }
+}
+
+// Records that a flagged parcel has been taken away. Returns false for any other parcel.
+pub fn Bank.mark_returned(edit self, parcel: Text) -> Bool {
+  @to_return.swap_remove(parcel) is not none
 }
 
 // Returns a stored parcel's code again, in case it didn't reach the recipient.
@@ -143,6 +164,8 @@ pub fn Bank.status(self, parcel: Text) -> Status? {
     return match deposit.fate {
       :stored => :stored(deposit.assignment)
       :collected => :collected(deposit.assignment)
+      :expired if @to_return.has(parcel) => :flagged(deposit.assignment)
+      :expired => :returned(deposit.assignment)
     }
   }
 
@@ -159,6 +182,24 @@ pub fn Bank.waiting(self) -> List<Text> {
 // The parcels that have left the overflow list, oldest first. Their couriers can now `reserve`.
 pub fn Bank.assigned(self) -> List<Text> {
   @rack.by_arrival().filter(parcel => @status(parcel) is some(:assigned(_)))
+}
+
+// The parcels that are flagged for return, earliest deadline first. Their compartments count as
+// free, so a courier who opens one has to take the flagged parcel out.
+pub fn Bank.flagged(self) -> List<Assignment> {
+  @to_return.values().sorted_by(each => (each.deadline, each.compartment))
+}
+
+fn Bank.end_stay(edit self, parcel: Text, fate: Fate) {
+  @deposits[parcel] = Deposit { assignment: @assignment_of(parcel), fate }
+  @codes.retire(parcel)
+  @rack.remove(parcel)
+}
+
+fn Bank.assignment_of(self, parcel: Text) -> Assignment {
+  require @deposits.has(parcel)
+
+  @deposits[parcel].assignment
 }
 
 // This is false only for a reservation that came from another bank.

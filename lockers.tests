@@ -4,13 +4,13 @@ const monday = Moment.from_seconds(1_800_000_000)
 
 fn bank_of(compartments: [Dimensions]) -> Bank { Bank.new(compartments, 72h) }
 
-fn Bank.open(edit self, parcel: Text, size: Dimensions) -> Reservation {
-  :reserved(reservation) = @reserve(parcel, size) else panic("{parcel} got no door")
+fn Bank.open(edit self, parcel: Text, size: Dimensions, now: Moment = monday) -> Reservation {
+  :reserved(reservation) = @reserve(parcel, size, now) else panic("{parcel} got no door")
   reservation
 }
 
 fn Bank.deposit(edit self, parcel: Text, size: Dimensions, now: Moment = monday) -> Assignment {
-  reservation = @open(parcel, size)
+  reservation = @open(parcel, size, now)
   @confirm(reservation, now).assignment
 }
 
@@ -27,8 +27,8 @@ type Reply =
   | size_changed
 
 // Enters a parcel that shouldn't get a door.
-fn Bank.ask(edit self, parcel: Text, size: Dimensions) -> Reply {
-  match @reserve(parcel, size) {
+fn Bank.ask(edit self, parcel: Text, size: Dimensions, now: Moment = monday) -> Reply {
+  match @reserve(parcel, size, now) {
     :reserved(_) => panic("{parcel} got a door")
     :waiting => :waiting
     :door_already_open(compartment) => :door_already_open(compartment)
@@ -101,12 +101,12 @@ test "a code opens its own compartment, once" {
   digits = receipt.code.expose()
   expect bank.digits("b") == digits
 
-  expect bank.collect(digits) == receipt.assignment
+  expect bank.collect(digits, monday) == receipt.assignment
   expect bank.status("a") == :stored(other) and bank.status("b") == :collected(receipt.assignment)
   expect bank.code_of("b") is none
 
   expect bank.deposit("c", small).compartment == receipt.assignment.compartment
-  expect bank.collect(digits) fails WrongCode {}
+  expect bank.collect(digits, monday) fails WrongCode {}
 }
 
 test "a wrong code opens nothing" {
@@ -114,14 +114,14 @@ test "a wrong code opens nothing" {
   assignment = bank.deposit("a", small)
   digits = bank.digits("a")
   near_miss = digits[..5] + if digits[5] == '0' { "1" } else { "0" }
-  expect bank.collect(each(near_miss, "", "a")) fails WrongCode {}
-  expect bank.collect(digits) == assignment
+  expect bank.collect(each(near_miss, "", "a"), monday) fails WrongCode {}
+  expect bank.collect(digits, monday) == assignment
 }
 
 test "a retry that comes after the pickup takes no compartment" {
   var bank = bank_of([small])
   original = bank.deposit("a", small)
-  _ = bank.collect(bank.digits("a"))
+  _ = bank.collect(bank.digits("a"), monday)
   expect bank.ask("a", small) == :already_deposited(original)
   expect bank.deposit("b", small).compartment == 0
 }
@@ -146,7 +146,7 @@ test "a parcel keeps its place on the overflow list when it's entered again" {
 
 test "a collected parcel's compartment is held for the oldest waiting parcel that fits" {
   var bank = full_bank()
-  _ = bank.collect(bank.digits("a"))
+  _ = bank.collect(bank.digits("a"), monday)
   expect bank.status("older") == :assigned(0) and bank.assigned() == ["older"]
   expect bank.ask("newcomer", small) == :waiting
   expect bank.deposit("older", small).compartment == 0
@@ -155,7 +155,7 @@ test "a collected parcel's compartment is held for the oldest waiting parcel tha
 
 test "a canceled or withdrawn parcel's compartment goes to the next in line" {
   var bank = full_bank()
-  _ = bank.collect(bank.digits("a"))
+  _ = bank.collect(bank.digits("a"), monday)
   if each(true, false) {
     reservation = bank.open("older", small)
     bank.cancel(reservation)
@@ -168,7 +168,7 @@ test "a canceled or withdrawn parcel's compartment goes to the next in line" {
 
 test "a parcel can't change its size without losing its place" {
   var bank = full_bank()
-  _ = bank.collect(bank.digits("a"))
+  _ = bank.collect(bank.digits("a"), monday)
   expect bank.ask("older", large) == :size_changed and bank.ask("big", small) == :size_changed
   expect bank.withdraw("big")
   expect bank.ask("big", small) == :waiting
@@ -182,4 +182,65 @@ test "a parcel that's stored, or whose door is open, can't be withdrawn" {
   expect not bank.withdraw(each("a", "b", "unknown"))
   expect bank.status("a") == :stored(assignment) and bank.status("b") == :door_open(1)
   bank.cancel(reservation)
+}
+
+const too_late = monday + 72h + 1us
+
+test "a code works at its deadline, and not a moment later" {
+  var bank = bank_of([small, small])
+  first = bank.deposit("a", small)
+  second = bank.deposit("b", small)
+  expect bank.collect(bank.digits("a"), first.deadline) == first
+  expect bank.collect(bank.digits("b"), too_late) fails WrongCode {}
+  expect bank.status("a") == :collected(first) and bank.status("b") == :flagged(second)
+}
+
+test "an expired code stays dead if the clock is set back" {
+  var bank = bank_of([small])
+  _ = bank.deposit("a", small)
+  digits = bank.digits("a")
+  bank.expire(too_late)
+  expect bank.collect(digits, monday) fails WrongCode {}
+}
+
+test "a new parcel can have an overdue one's compartment, and a late retry takes none" {
+  var bank = bank_of([small, medium])
+  original = bank.deposit("a", small)
+  expect bank.ask("a", small, too_late) == :already_deposited(original)
+  expect bank.deposit("b", small, too_late).compartment == 0
+  expect bank.flagged() == [original]
+}
+
+test "an overdue parcel's compartment goes to the oldest waiting parcel that fits" {
+  var bank = full_bank()
+  bank.expire(too_late)
+  expect bank.status("big") == :assigned(1) and bank.status("older") == :assigned(0)
+  expect bank.waiting() == ["newer"]
+}
+
+test "when several compartments are freed at once, the oldest parcel gets the smallest" {
+  var bank = bank_of([large, small])
+  _ = bank.deposit("a", large, monday - 1h)
+  _ = bank.deposit("b", small)
+  _ = bank.ask("older", small)
+  _ = bank.ask("newer", large)
+  bank.expire(too_late)
+  expect bank.status("older") == :assigned(1) and bank.status("newer") == :assigned(0)
+}
+
+test "a parcel stays flagged until it's marked as returned" {
+  var bank = bank_of([small, small])
+  later = bank.deposit("a", small)
+  earlier = bank.deposit("b", small, monday - 1h)
+  expect not bank.mark_returned("a")
+  bank.expire(too_late)
+  expect bank.flagged() == [earlier, later]
+  expect bank.mark_returned("a") and not bank.mark_returned("a")
+  expect bank.status("a") == :returned(later) and bank.flagged() == [earlier]
+}
+
+test "a storage period that reaches past the end of time never runs out" {
+  var bank = Bank.new([small], Duration.from_ms(Int.max_value()))
+  assignment = bank.deposit("a", small)
+  expect bank.collect(bank.digits("a"), monday + 24h * 365 * 10_000) == assignment
 }

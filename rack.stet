@@ -37,6 +37,13 @@ pub fn Rack.size_of(self, number: Size) -> Dimensions {
   @compartments.values[number].size
 }
 
+// A key that sorts compartments in the order in which they're chosen.
+pub fn Rack.rank_of(self, number: Size) -> (i128, Size) {
+  require number < @count()
+
+  (@size_of(number).volume(), number)
+}
+
 pub fn Rack.is_free(self, number: Size) -> Bool {
   number < @count() and @placements.right_of(@compartments.id_at(number)) is none
 }
