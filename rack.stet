@@ -18,9 +18,13 @@ pub type Rack {
   arrivals: Size = 0,
 }
   claim @placements.joins(@compartments, @parcels.by_id)
+  claim every parcel in @parcels.by_id.values { parcel.arrival < @arrivals }
+  claim every pub method {
+    if (old self).is_sound() { @is_sound() }
+  }
 
 pub fn Rack.new(sizes: [Dimensions]) -> Rack {
-  claim result.count() == sizes.size
+  claim result.is_sound() and result.count() == sizes.size
   claim every number, size in sizes { result.size_of(number) == size and result.is_free(number) }
   claim every parcel: Text { not result.has(parcel) }
 
@@ -74,9 +78,16 @@ pub fn Rack.admit(edit self, parcel: Text, size: Dimensions) {
   require not @has(parcel)
 
   claim (old self).is_best_choice(size, @compartment_of(parcel))
+  claim @details_of(parcel) is some(details) and details.size == size
   claim every other: Text {
-    other == parcel or @compartment_of(other) == (old self).compartment_of(other)
+    if other != parcel {
+      @details_of(other) == (old self).details_of(other)
+        and @compartment_of(other) == (old self).compartment_of(other)
+        and (not @has(other) or @arrival_of(other) < @arrival_of(parcel))
+    }
   }
+
+  claim identical(@compartments, old @compartments)
 
   choice = @smallest_free(size)
   id = @parcels.add(parcel, Parcel { size, arrival: @arrivals }) else panic("the parcel is new")
@@ -86,10 +97,19 @@ pub fn Rack.admit(edit self, parcel: Text, size: Dimensions) {
 
 // Forgets a parcel. If it had a compartment, that goes to the oldest waiting parcel that fits.
 pub fn Rack.remove(edit self, parcel: Text) {
-  claim not @has(parcel)
+  spec freed = (old self).compartment_of(parcel)
+
+  claim not @has(parcel) and identical(@compartments, old @compartments)
   claim every other: Text {
-    if other != parcel and (old self).compartment_of(other) is some(number) {
-      @compartment_of(other) == number
+    other == parcel or @details_of(other) == (old self).details_of(other)
+  }
+
+  // Only a parcel that was next in line for the freed compartment moves.
+  claim every other: Text {
+    if other != parcel and @compartment_of(other) != (old self).compartment_of(other) {
+      freed is some(number)
+        and @compartment_of(other) == number
+        and (old self).is_next_in_line(other, number)
     }
   }
 
@@ -104,13 +124,19 @@ pub fn Rack.remove(edit self, parcel: Text) {
 }
 
 fn Rack.oldest_waiting(self, space: Dimensions) -> Id<Parcel>? {
-  claim if result is some(id) { @parcels.has(id) and @placements.left_of(id) is none }
+  claim if result is some(oldest) { @waits_for(oldest, space) }
+  claim every id: Id<Parcel> {
+    if @waits_for(id, space) {
+      result is some(oldest) and @parcels.at(oldest).arrival <= @parcels.at(id).arrival
+    }
+  }
 
-  waiting = @parcels.by_id.ids().filter(id => {
-    @placements.left_of(id) is none and @parcels.at(id).size.fits_in(space)
-  })
-
+  waiting = @parcels.by_id.ids().filter(id => @waits_for(id, space))
   waiting.min_by(id => @parcels.at(id).arrival)
+}
+
+fn Rack.waits_for(self, id: Id<Parcel>, space: Dimensions) -> Bool {
+  @parcels.has(id) and @placements.left_of(id) is none and @parcels.at(id).size.fits_in(space)
 }
 
 // Of several with the same volume, it returns the lowest number.
@@ -145,6 +171,36 @@ spec fn Rack.is_best_below(self, end: Int, size: Dimensions, choice: Size?) -> B
 spec fn Rack.has_room(self, number: Int, size: Dimensions) -> Bool {
   0 <= number < @count() and @is_free(number) and size.fits_in(@size_of(number))
 }
+
+// No parcel is in a compartment that's too small, and none waits while one that fits it is free.
+pub spec fn Rack.is_sound(self) -> Bool {
+  every parcel: Text {
+    if @compartment_of(parcel) is some(number) {
+      @fits(parcel, number)
+    } else {
+      every number: Size { not (@is_free(number) and @fits(parcel, number)) }
+    }
+  }
+}
+
+// The parcel is waiting and fits the compartment, and no older one is and does.
+pub spec fn Rack.is_next_in_line(self, parcel: Text, number: Size) -> Bool {
+  @is_waiting(parcel) and @fits(parcel, number) and every other: Text {
+    if @is_waiting(other) and @fits(other, number) { @arrival_of(parcel) <= @arrival_of(other) }
+  }
+}
+
+pub spec fn Rack.is_waiting(self, parcel: Text) -> Bool {
+  @has(parcel) and @compartment_of(parcel) is none
+}
+
+pub spec fn Rack.fits(self, parcel: Text, number: Size) -> Bool {
+  number < @count()
+    and @details_of(parcel) is some(details)
+    and details.size.fits_in(@size_of(number))
+}
+
+spec fn Rack.arrival_of(self, parcel: Text) -> Int { @details_of(parcel)?.arrival else @arrivals }
 
 pub proof fn no_compartment_is_shared(rack: Rack, first: Text, second: Text) {
   claim if rack.compartment_of(first) is some(number) {
