@@ -16,7 +16,9 @@ sealed Hidden
 pub type PickupCode { number: Hidden<Int> }
 
 // Returns the six digits. Call this only to tell them to the recipient.
-pub fn PickupCode.expose(self) -> Text { (reveal @number).zero_pad(6) }
+pub fn PickupCode.expose(self) -> Text { @value().zero_pad(6) }
+
+fn PickupCode.value(self) -> Int { reveal @number }
 
 // Returns the number that exactly six digits spell.
 fn parse(typed: Str) -> Int? {
@@ -30,20 +32,42 @@ pub type CodeBook {
   retired: Hidden<Map<Int, Size>>,
   retired_count: Size = 0,
 }
+  // No two parcels share a code.
+  claim every parcel, code in @live {
+    every other, other_code in @live { parcel == other or code.value() != other_code.value() }
+  }
 
-pub fn CodeBook.new() -> CodeBook { CodeBook { retired: Hidden(Map<Int, Size>()) } }
+pub fn CodeBook.new() -> CodeBook {
+  claim every parcel: Text { result.code_of(parcel) is none }
+
+  CodeBook { retired: Hidden(Map<Int, Size>()) }
+}
 
 pub fn CodeBook.code_of(self, parcel: Text) -> PickupCode? { @live.get(parcel) }
 
 // Lists the parcels that have a live code.
-pub fn CodeBook.holders(self) -> List<Text> { @live.keys() }
+pub fn CodeBook.holders(self) -> List<Text> {
+  claim every parcel: Text { result.has(parcel) == (@code_of(parcel) is not none) }
+  claim every i in 0..result.size { not result[..i].has(result[i]) }
+
+  @live.keys()
+}
 
 // Returns the parcel whose live code is exactly `typed`.
-pub fn CodeBook.holder_of(self, typed: Str) -> Text? { @holder_of_number(try parse(typed)) }
+pub fn CodeBook.holder_of(self, typed: Str) -> Text? {
+  claim every parcel: Text { (result == parcel) == @accepts(parcel, typed) }
+
+  @holder_of_number(try parse(typed))
+}
 
 // Gives a parcel a code, drawn evenly from those that are neither live nor resting. There is one as
 // long as fewer than `max_live_codes` are live.
 pub fn CodeBook.issue(edit self, parcel: Text) -> PickupCode {
+  claim identical(@code_of(parcel), some(result))
+  claim every other: Text {
+    other == parcel or identical(@code_of(other), (old self).code_of(other))
+  }
+
   loop {
     number = random_id(all_codes)
     if @holder_of_number(number) is not none or @is_resting(number) { continue }
@@ -55,14 +79,19 @@ pub fn CodeBook.issue(edit self, parcel: Text) -> PickupCode {
 
 // Ends a parcel's code, if it has one.
 pub fn CodeBook.retire(edit self, parcel: Text) {
+  claim @code_of(parcel) is none
+  claim every other: Text {
+    other == parcel or identical(@code_of(other), (old self).code_of(other))
+  }
+
   code = @live.swap_remove(parcel) else return
   @retired_count += 1
-  (reveal @retired).put(reveal code.number, @retired_count)
+  (reveal @retired).put(code.value(), @retired_count)
 }
 
 fn CodeBook.holder_of_number(self, number: Int) -> Text? {
   for parcel, code in @live {
-    if reveal code.number == number { return parcel }
+    if code.value() == number { return parcel }
   }
 
   none
@@ -70,4 +99,9 @@ fn CodeBook.holder_of_number(self, number: Int) -> Text? {
 
 fn CodeBook.is_resting(self, number: Int) -> Bool {
   (reveal @retired).get(number) is some(count) and @retired_count - count < resting_codes
+}
+
+// The parcel has a live code, and `typed` spells it.
+pub spec fn CodeBook.accepts(self, parcel: Text, typed: Str) -> Bool {
+  @code_of(parcel) is some(code) and parse(typed) == code.value()
 }

@@ -74,10 +74,52 @@ pub unique type Bank {
   to_return: Map<Text, Assignment> = Map(),
   codes: CodeBook,
 }
+  claim @rack.is_sound()
+  claim every parcel in @open_doors {
+    @rack.compartment_of(parcel) is not none and not @deposits.has(parcel)
+  }
+
+  // A confirmed parcel has its compartment and a code while it's stored, and neither afterward.
+  claim every parcel, deposit in @deposits {
+    deposit.assignment.parcel == parcel
+      and if deposit.fate is :stored {
+        @rack.compartment_of(parcel) == deposit.assignment.compartment
+      } else {
+        not @rack.has(parcel)
+      }
+  }
+
+  claim every parcel: Text {
+    (@codes.code_of(parcel) is not none) == (@deposits.get(parcel)?.fate is some(:stored))
+  }
+
+  claim every parcel, assignment in @to_return {
+    @deposits.get(parcel) == Deposit { assignment, fate: :expired }
+  }
+
+  // A confirmed deposit is never forgotten or changed, and nor is a live code or a compartment.
+  claim every pub method {
+    every parcel, deposit in old @deposits {
+      @deposits.get(parcel)?.assignment == deposit.assignment
+        and (@code_of(parcel) is none or identical(@code_of(parcel), (old self).code_of(parcel)))
+    }
+  }
+
+  claim every pub method { @rack.has_same_compartments(old @rack) }
 
 // A compartment's number is its position in `compartments`, from 0. A parcel's deadline is
 // `storage_period` after its deposit is confirmed.
 pub fn Bank.new(compartments: [Dimensions], storage_period: Duration) -> Bank fails SetupError {
+  claim succeeds == (storage_period > 0s and compartments.size <= 500_000)
+  claim if succeeds {
+    every parcel: Text { result.status(parcel) is none }
+  }
+
+  claim if succeeds {
+    result.rack.count() == compartments.size
+      and every number, size in compartments { result.rack.size_of(number) == size }
+  }
+
   if storage_period <= 0s { fail :storage_period_not_positive }
   if compartments.size > max_live_codes { fail :too_many_compartments }
   Bank { rack: Rack.new(compartments), storage_period, codes: CodeBook.new() }
@@ -86,6 +128,54 @@ pub fn Bank.new(compartments: [Dimensions], storage_period: Duration) -> Bank fa
 // Starts a deposit, in the smallest free compartment that fits or in the one that's held for this
 // parcel. It's safe to repeat.
 pub fn Bank.reserve(edit self, parcel: Text, size: Dimensions, now: Moment) -> Answer {
+  spec before = as_of(now, (old self).status(parcel))
+
+  // A retry gets the original assignment, and no compartment that the parcel didn't have.
+  claim if (old @deposits).get(parcel) is some(deposit) {
+    result is :already_deposited(assignment)
+      and assignment == deposit.assignment
+      and @status(parcel) == before
+  }
+
+  claim if before is some(:door_open(number)) {
+    result is :door_already_open(same) and same == number and @status(parcel) == before
+  }
+
+  // A compartment that's held for a parcel is opened for it.
+  claim if before is some(:assigned(_)) and (old @rack).details_of(parcel)?.size == size {
+    result is :reserved(_)
+  }
+
+  claim if result is :reserved(reservation) {
+    reservation.parcel == parcel
+      and @status(parcel) == :door_open(reservation.compartment)
+      and size.fits_in(@rack.size_of(reservation.compartment))
+      and (before is none or has_kept_its_place(before, :assigned(reservation.compartment)))
+  }
+
+  // A new parcel that could fit gets a door or a place on the overflow list.
+  claim if before is none {
+    if (old @rack).could_hold(size) {
+      result is :reserved(_) or (result is :waiting and @status(parcel) == :waiting)
+    } else {
+      result is :too_large and @status(parcel) is none
+    }
+  }
+
+  // It leaves no smaller compartment free that it fits, and doesn't wait while any is.
+  claim if before is none {
+    every number: Size {
+      if @rack.is_free(number) and size.fits_in(@rack.size_of(number)) {
+        result is :reserved(reservation)
+          and @rack.size_of(reservation.compartment).volume() <= @rack.size_of(number).volume()
+      }
+    }
+  }
+
+  claim every other: Text {
+    other == parcel or has_kept_its_place(as_of(now, (old self).status(other)), @status(other))
+  }
+
   @expire(now)
   if @deposits.get(parcel) is some(deposit) { return :already_deposited(deposit.assignment) }
   if @status(parcel) is some(:door_open(compartment)) { return :door_already_open(compartment) }
@@ -106,6 +196,15 @@ pub fn Bank.reserve(edit self, parcel: Text, size: Dimensions, now: Moment) -> A
 pub fn Bank.confirm(edit self, take reservation: Reservation, now: Moment) -> Receipt uses Random {
   require @is_reserved(reservation.parcel, reservation.compartment)
 
+  spec stay = result.assignment
+
+  claim stay.parcel == old reservation.parcel and stay.compartment == old reservation.compartment
+  claim stay.deadline == now + @storage_period and @status(stay.parcel) == :stored(stay)
+  claim identical(@code_of(stay.parcel), some(result.code))
+  claim every other: Text {
+    other == stay.parcel or @status(other) == (old self).status(other)
+  }
+
   Reservation { parcel, compartment } = take reservation
   assignment = Assignment { parcel, compartment, deadline: now + @storage_period }
   _ = @open_doors.swap_remove(parcel)
@@ -117,6 +216,11 @@ pub fn Bank.confirm(edit self, take reservation: Reservation, now: Moment) -> Re
 pub fn Bank.cancel(edit self, take reservation: Reservation) {
   require @is_reserved(reservation.parcel, reservation.compartment)
 
+  claim @status(old reservation.parcel) is none
+  claim every other: Text {
+    other == old reservation.parcel or has_kept_its_place((old self).status(other), @status(other))
+  }
+
   Reservation { parcel, .. } = take reservation
   _ = @open_doors.swap_remove(parcel)
   @rack.remove(parcel)
@@ -124,6 +228,12 @@ pub fn Bank.cancel(edit self, take reservation: Reservation) {
 
 // Forgets a parcel that's waiting or assigned. Returns false, and changes nothing, for any other.
 pub fn Bank.withdraw(edit self, parcel: Text) -> Bool {
+  claim result == ((old self).status(parcel) is some(:waiting | :assigned(_)))
+  claim @status(parcel) == if result { none } else { (old self).status(parcel) }
+  claim every other: Text {
+    other == parcel or has_kept_its_place((old self).status(other), @status(other))
+  }
+
   if @status(parcel) is not some(:waiting | :assigned(_)) { return false }
   @rack.remove(parcel)
   true
@@ -131,6 +241,26 @@ pub fn Bank.withdraw(edit self, parcel: Text) -> Bool {
 
 // Uses up the code that was typed at the keypad, and says which compartment to open.
 pub fn Bank.collect(edit self, typed: Str, now: Moment) -> Assignment fails WrongCode {
+  // A code works exactly when its parcel is still stored and its deadline hasn't passed.
+  claim if succeeds {
+    (old @codes).accepts(result.parcel, typed)
+      and (old self).status(result.parcel) == :stored(result)
+      and now <= result.deadline
+      and @status(result.parcel) == :collected(result)
+  }
+
+  claim every parcel: Text {
+    if (old @codes).accepts(parcel, typed)
+        and as_of(now, (old self).status(parcel)) is some(:stored(stay)) {
+      succeeds and result == stay
+    } else {
+      has_kept_its_place(as_of(now, (old self).status(parcel)), @status(parcel))
+    }
+  }
+
+  // Afterward it opens nothing.
+  claim every parcel: Text { not @codes.accepts(parcel, typed) }
+
   @expire(now)
   parcel = @codes.holder_of(typed) else fail WrongCode {}
   @end_stay(parcel, :collected)
@@ -140,18 +270,38 @@ pub fn Bank.collect(edit self, typed: Str, now: Moment) -> Assignment fails Wron
 // Flags each parcel whose deadline is before `now`, ends its code and frees its compartment.
 // `reserve` and `collect` do this first. Call it on a timer too, for when nobody comes.
 pub fn Bank.expire(edit self, now: Moment) {
-  overdue =
-    @codes.holders().map(parcel => @assignment_of(parcel)).filter(each => each.deadline < now)
+  claim every parcel: Text {
+    has_kept_its_place(as_of(now, (old self).status(parcel)), @status(parcel))
+  }
+
+  claim @has_same_details(old self)
 
   // The smallest is freed first, or a waiting parcel could be given a larger one than it needs.
-  for assignment in overdue.sorted_by(each => @rack.rank_of(each.compartment)) {
-    @end_stay(assignment.parcel, :expired)
-    @to_return[assignment.parcel] = assignment
+  overdue = @overdue(now)
+  for at, parcel in overdue {
+    invariant @has_same_details(old self)
+    invariant every other: Text {
+      was = (old self).status(other)
+      has_kept_its_place(
+        if overdue[..at].has(other) { as_of(now, was) } else { was },
+        @status(other),
+      )
+    }
+
+    @end_stay(parcel, :expired)
   }
 }
 
 // Records that a flagged parcel has been taken away. Returns false for any other parcel.
 pub fn Bank.mark_returned(edit self, parcel: Text) -> Bool {
+  spec before = (old self).status(parcel)
+
+  claim result == (before is some(:flagged(_)))
+  claim @status(parcel) == if before is some(:flagged(stay)) { :returned(stay) } else { before }
+  claim every other: Text {
+    other == parcel or @status(other) == (old self).status(other)
+  }
+
   @to_return.swap_remove(parcel) is not none
 }
 
@@ -190,8 +340,33 @@ pub fn Bank.flagged(self) -> List<Assignment> {
   @to_return.values().sorted_by(each => (each.deadline, each.compartment))
 }
 
+// Lists the stored parcels whose deadline has passed, smallest compartment first.
+fn Bank.overdue(self, now: Moment) -> List<Text> {
+  claim every parcel: Text {
+    result.has(parcel) == (@status(parcel) is some(:stored(stay)) and now > stay.deadline)
+  }
+
+  claim every i in 0..result.size { not result[..i].has(result[i]) }
+
+  late = @codes.holders().filter(parcel => @assignment_of(parcel).deadline < now)
+  late.sorted_by(parcel => @rack.rank_of(@assignment_of(parcel).compartment))
+}
+
 fn Bank.end_stay(edit self, parcel: Text, fate: Fate) {
-  @deposits[parcel] = Deposit { assignment: @assignment_of(parcel), fate }
+  proved require @status(parcel) is some(:stored(_)) and fate is not :stored
+
+  spec stay = (old self).assignment_of(parcel)
+
+  claim @status(parcel) == if fate is :expired { :flagged(stay) } else { :collected(stay) }
+  claim every other: Text {
+    other == parcel or has_kept_its_place((old self).status(other), @status(other))
+  }
+
+  claim @has_same_details(old self)
+
+  assignment = @assignment_of(parcel)
+  @deposits[parcel] = Deposit { assignment, fate }
+  if fate is :expired { @to_return[parcel] = assignment }
   @codes.retire(parcel)
   @rack.remove(parcel)
 }
@@ -205,4 +380,22 @@ fn Bank.assignment_of(self, parcel: Text) -> Assignment {
 // This is false only for a reservation that came from another bank.
 fn Bank.is_reserved(self, parcel: Text, compartment: Size) -> Bool {
   @open_doors.has(parcel) and @rack.compartment_of(parcel) == compartment
+}
+
+// What a status becomes once the time is `now`.
+spec fn as_of(now: Moment, status: Status?) -> Status? {
+  if status is some(:stored(stay)) and now > stay.deadline { :flagged(stay) } else { status }
+}
+
+// The only change that may happen to a parcel on account of another is that its wait ends.
+spec fn has_kept_its_place(before: Status?, after: Status?) -> Bool {
+  after == before or (before is some(:waiting) and after is some(:assigned(_)))
+}
+
+// Each parcel that's still in the bank has the code, the size and the age that it had before.
+spec fn Bank.has_same_details(self, before: Bank) -> Bool {
+  @rack.has_same_compartments(before.rack) and every parcel: Text {
+    (@code_of(parcel) is none or identical(@code_of(parcel), before.code_of(parcel)))
+      and (not @rack.has(parcel) or @rack.details_of(parcel) == before.rack.details_of(parcel))
+  }
 }

@@ -87,7 +87,7 @@ pub fn Rack.admit(edit self, parcel: Text, size: Dimensions) {
     }
   }
 
-  claim identical(@compartments, old @compartments)
+  claim @has_same_compartments(old self)
 
   choice = @smallest_free(size)
   id = @parcels.add(parcel, Parcel { size, arrival: @arrivals }) else panic("the parcel is new")
@@ -99,7 +99,7 @@ pub fn Rack.admit(edit self, parcel: Text, size: Dimensions) {
 pub fn Rack.remove(edit self, parcel: Text) {
   spec freed = (old self).compartment_of(parcel)
 
-  claim not @has(parcel) and identical(@compartments, old @compartments)
+  claim not @has(parcel) and @has_same_compartments(old self)
   claim every other: Text {
     other == parcel or @details_of(other) == (old self).details_of(other)
   }
@@ -188,6 +188,10 @@ pub spec fn Rack.is_next_in_line(self, parcel: Text, number: Size) -> Bool {
   @is_waiting(parcel) and @fits(parcel, number) and every other: Text {
     if @is_waiting(other) and @fits(other, number) { @arrival_of(parcel) <= @arrival_of(other) }
   }
+}
+
+pub spec fn Rack.has_same_compartments(self, other: Rack) -> Bool {
+  identical(@compartments, other.compartments)
 }
 
 pub spec fn Rack.is_waiting(self, parcel: Text) -> Bool {
