@@ -2,6 +2,9 @@
 
 pub module
 
+// A crash would lose track of every parcel in the bank.
+must only panic explicitly
+
 import ./codes { CodeBook, max_live_codes }
 import ./dimensions
 import ./rack { Rack }
