@@ -1,3 +1,5 @@
+import sim
+import tasks
 import ./helpers { large, medium, small }
 
 const monday = Moment.from_seconds(1_800_000_000)
@@ -243,4 +245,14 @@ test "a storage period that reaches past the end of time never runs out" {
   var bank = Bank.new([small], Duration.from_ms(Int.max_value()))
   assignment = bank.deposit("a", small)
   expect bank.collect(bank.digits("a"), monday + 24h * 365 * 10_000) == assignment
+}
+
+test "a reservation from another bank panics, and doesn't store the parcel over someone else's" {
+  sim.allow_panics(1)
+  expect tasks.isolated(() => {
+    var here = bank_of([small]), there = bank_of([small])
+    _ = there.deposit("a", small)
+    reservation = here.open("b", small)
+    there.confirm(reservation, monday).assignment
+  }) fails tasks.StopReport { .. }
 }
