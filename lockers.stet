@@ -100,7 +100,7 @@ pub unique type Bank {
     @deposits.get(parcel) == Deposit { assignment, fate: :expired }
   }
 
-  // A confirmed deposit is never forgotten or changed, and nor is a live code or a compartment.
+  // A confirmed deposit is never forgotten or changed, and nor is a live code.
   claim every pub method {
     every parcel, deposit in old @deposits {
       @deposits.get(parcel)?.assignment == deposit.assignment
@@ -108,7 +108,9 @@ pub unique type Bank {
     }
   }
 
-  claim every pub method { @rack.has_same_compartments(old @rack) }
+  claim every pub method {
+    @rack.has_same_compartments(old @rack) and @storage_period == old @storage_period
+  }
 
 // A compartment's number is its position in `compartments`, from 0. A parcel's deadline is
 // `storage_period` after its deposit is confirmed.
@@ -119,7 +121,8 @@ pub fn Bank.new(compartments: [Dimensions], storage_period: Duration) -> Bank fa
   }
 
   claim if succeeds {
-    result.rack.count() == compartments.size
+    result.storage_period == storage_period
+      and result.rack.count() == compartments.size
       and every number, size in compartments { result.rack.size_of(number) == size }
   }
 
