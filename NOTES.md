@@ -6,6 +6,7 @@
 - **What should a jammed door do to its compartment?** The spec has no way to take one out of service, so a canceled compartment is free again, and the next try may get the same door.
 - **Should wrong guesses lock the keypad?** The spec gives no limit, so the bank has none. Six digits can be guessed in time, so the program that owns the keypad should slow a guesser down.
 - **How long is a compartment held for a parcel from the overflow list?** The spec gives no deadline, so it's held until the courier comes or the parcel is withdrawn.
+- **Should a bank survive a restart?** The spec doesn't mention saving, so it's kept only in memory.
 
 ## Rules that must always hold
 1. My parcel goes in the smallest free compartment that it fits, and never in one that's too small.
@@ -15,3 +16,14 @@
 5. My parcel never waits while a compartment that fits it is free, and a freed compartment goes to the oldest waiting parcel that fits.
 6. My parcel stays in its compartment until I collect it or my deadline passes, and then it's flagged for return.
 7. A door that was opened for a courier ends in a confirmed or a canceled deposit.
+
+## Other rules
+- A code still works at the very moment of its deadline, which is the bank's storage period after the confirmation.
+- A wrong, a used and an expired code get the same refusal.
+- Any freed compartment goes to the overflow list first, whether it was freed by a deadline, a pickup, a cancellation or a withdrawal.
+- A parcel keeps the compartment that's held for it, even if a smaller one comes free before its courier is back.
+- A canceled or withdrawn parcel loses its place in line, and is new if it's entered again.
+- A repeat with other dimensions is refused while the parcel is waiting or assigned. Once its door is open or it's confirmed, the dimensions are ignored.
+- A confirmed parcel's id can never be used again, so a parcel that's sent out a second time needs a new id. Ids are compared exactly.
+- A flagged parcel stays flagged, and its code stays dead, if the clock is set back.
+- A bank has at most 500,000 compartments, since half of the six-digit codes may be resting. Its storage period is longer than zero, and a side is from 1 to 2^32 - 1 millimeters.
