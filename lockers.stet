@@ -108,6 +108,15 @@ pub unique type Bank {
     }
   }
 
+  // A parcel's size and its place in line don't change while it's in the bank.
+  claim every pub method {
+    every parcel: Text {
+      if (old @rack).has(parcel) and @rack.has(parcel) {
+        @rack.details_of(parcel) == (old @rack).details_of(parcel)
+      }
+    }
+  }
+
   claim every pub method {
     @rack.has_same_compartments(old @rack) and @storage_period == old @storage_period
   }
@@ -159,10 +168,15 @@ pub fn Bank.reserve(edit self, parcel: Text, size: Dimensions, now: Moment) -> A
       and (before is none or has_kept_its_place(before, :assigned(reservation.compartment)))
   }
 
+  claim if before is some(:waiting | :assigned(_)) and result is not :reserved(_) {
+    has_kept_its_place(before, @status(parcel))
+  }
+
   // A new parcel that could fit gets a door or a place on the overflow list.
   claim if before is none {
     if (old @rack).could_hold(size) {
-      result is :reserved(_) or (result is :waiting and @status(parcel) == :waiting)
+      @rack.details_of(parcel)?.size == size
+        and (result is :reserved(_) or (result is :waiting and @status(parcel) == :waiting))
     } else {
       result is :too_large and @status(parcel) is none
     }
