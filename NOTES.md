@@ -16,6 +16,7 @@
 5. My parcel never waits while a compartment that fits it is free, and a freed compartment goes to the oldest waiting parcel that fits.
 6. My parcel stays in its compartment until I collect it or my deadline passes, and then it's flagged for return.
 7. A door that was opened for a courier ends in a confirmed or a canceled deposit.
+8. Nobody can work out my code from my parcel or from other codes, and a program only sees it by calling `expose`.
 
 ## Other rules
 - A code still works at the very moment of its deadline, which is the bank's storage period after the confirmation.

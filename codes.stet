@@ -68,6 +68,13 @@ pub fn CodeBook.issue(edit self, parcel: Text) -> PickupCode {
     other == parcel or identical(@code_of(other), (old self).code_of(other))
   }
 
+  // The code is one whole draw from all of the million, so nothing about it can be worked out.
+  claim every random_id(limit) returned _ { limit == 1_000_000 }
+  claim last random_id returned drawn and result.value() == drawn
+
+  // A draw is only passed over if it has to be, or there would be fewer codes to guess from.
+  claim every random_id returned drawn { drawn == result.value() or (old self).is_taken(drawn) }
+
   loop {
     number = random_id(all_codes)
     if @holder_of_number(number) is not none or @is_resting(number) { continue }
@@ -104,4 +111,8 @@ fn CodeBook.is_resting(self, number: Int) -> Bool {
 // The parcel has a live code, and `typed` spells it.
 pub spec fn CodeBook.accepts(self, parcel: Text, typed: Str) -> Bool {
   @code_of(parcel) is some(code) and parse(typed) == code.value()
+}
+
+spec fn CodeBook.is_taken(self, number: Int) -> Bool {
+  @is_resting(number) or any _, code in @live { code.value() == number }
 }
