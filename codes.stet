@@ -12,7 +12,7 @@ pub const max_live_codes = all_codes - resting_codes
 
 sealed Hidden
 
-// It can't be printed, logged, traced, compared or encoded.
+// It can't be printed, logged, compared or encoded, and a trace leaves its digits out.
 pub type PickupCode { number: Hidden<Int> }
 
 // Returns the six digits. Call this only to tell them to the recipient.

@@ -256,3 +256,13 @@ test "a reservation from another bank panics, and doesn't store the parcel over 
     there.confirm(reservation, monday).assignment
   }) fails tasks.StopReport { .. }
 }
+
+test "canceling another bank's reservation panics, and doesn't free a stored parcel's compartment" {
+  sim.allow_panics(1)
+  expect tasks.isolated(() => {
+    var here = bank_of([small]), there = bank_of([small])
+    _ = there.deposit("a", small)
+    reservation = here.open("a", small)
+    there.cancel(reservation)
+  }) fails tasks.StopReport { .. }
+}
