@@ -78,6 +78,10 @@ pub unique type Bank {
   codes: CodeBook,
 }
   claim @rack.is_sound()
+
+  // Whichever call frees a compartment, it can only go to the oldest waiting parcel that fits.
+  claim @rack.has_passed_nobody_over()
+
   claim every parcel in @open_doors {
     @rack.compartment_of(parcel) is not none and not @deposits.has(parcel)
   }
@@ -113,6 +117,17 @@ pub unique type Bank {
     every parcel: Text {
       if (old @rack).has(parcel) and @rack.has(parcel) {
         @rack.details_of(parcel) == (old @rack).details_of(parcel)
+      }
+    }
+  }
+
+  // A new parcel joins the back of the line.
+  claim every pub method {
+    every parcel: Text {
+      every other: Text {
+        if @rack.has(parcel) and not (old @rack).has(parcel) and @rack.has(other) {
+          other == parcel or @rack.came_before(other, parcel)
+        }
       }
     }
   }

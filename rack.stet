@@ -23,8 +23,12 @@ pub type Rack {
     if (old self).is_sound() { @is_sound() }
   }
 
+  claim every pub method {
+    if (old self).is_sound() and (old self).has_passed_nobody_over() { @has_passed_nobody_over() }
+  }
+
 pub fn Rack.new(sizes: [Dimensions]) -> Rack {
-  claim result.is_sound() and result.count() == sizes.size
+  claim result.is_sound() and result.has_passed_nobody_over() and result.count() == sizes.size
   claim every number, size in sizes { result.size_of(number) == size and result.is_free(number) }
   claim every parcel: Text { not result.has(parcel) }
 
@@ -183,6 +187,17 @@ pub spec fn Rack.is_sound(self) -> Bool {
   }
 }
 
+// No parcel waits while one that came after it has a compartment that would fit it.
+pub spec fn Rack.has_passed_nobody_over(self) -> Bool {
+  every parcel: Text {
+    every other: Text {
+      if @is_waiting(parcel) and @compartment_of(other) is some(number) and @fits(parcel, number) {
+        not @came_before(parcel, other)
+      }
+    }
+  }
+}
+
 // The parcel is waiting and fits the compartment, and no older one is and does.
 pub spec fn Rack.is_next_in_line(self, parcel: Text, number: Size) -> Bool {
   @is_waiting(parcel) and @fits(parcel, number) and every other: Text {
@@ -202,6 +217,10 @@ pub spec fn Rack.fits(self, parcel: Text, number: Size) -> Bool {
   number < @count()
     and @details_of(parcel) is some(details)
     and details.size.fits_in(@size_of(number))
+}
+
+pub spec fn Rack.came_before(self, parcel: Text, other: Text) -> Bool {
+  @arrival_of(parcel) < @arrival_of(other)
 }
 
 spec fn Rack.arrival_of(self, parcel: Text) -> Int { @details_of(parcel)?.arrival else @arrivals }
