@@ -121,6 +121,10 @@ pub unique type Bank {
     }
   }
 
+  // A parcel is given the smallest compartment that's left once older parcels have had theirs,
+  // whether it's new or comes from the overflow list. `collect` has a claim of its own.
+  claim every pub method except [collect] { @rack.has_chosen_well(old @rack, none) }
+
   // A new parcel joins the back of the line.
   claim every pub method {
     every parcel: Text {
@@ -293,6 +297,9 @@ pub fn Bank.collect(edit self, typed: Str, now: Moment) -> Assignment fails Wron
     }
   }
 
+  // The overdue compartments were free first, so they're handed on before the one that it opens.
+  claim @rack.has_chosen_well(old @rack, if succeeds { result.compartment } else { none })
+
   // Afterward it opens nothing.
   claim every parcel: Text { not @codes.accepts(parcel, typed) }
 
@@ -321,6 +328,15 @@ pub fn Bank.expire(edit self, now: Moment) {
         if overdue[..at].has(other) { as_of(now, was) } else { was },
         @status(other),
       )
+    }
+
+    invariant @rack.has_chosen_well(old @rack, none)
+    invariant every other: Text {
+      if (old @rack).compartment_of(other) is none and @rack.compartment_of(other) is some(own) {
+        every later in at..overdue.size {
+          @rack.is_chosen_before(own, (old self).assignment_of(overdue[later]).compartment)
+        }
+      }
     }
 
     @end_stay(parcel, :expired)
@@ -382,6 +398,14 @@ fn Bank.overdue(self, now: Moment) -> List<Text> {
   }
 
   claim every i in 0..result.size { not result[..i].has(result[i]) }
+  claim every i in 0..result.size {
+    every j in i..result.size {
+      @rack.is_chosen_before(
+        @assignment_of(result[i]).compartment,
+        @assignment_of(result[j]).compartment,
+      )
+    }
+  }
 
   late = @codes.holders().filter(parcel => @assignment_of(parcel).deadline < now)
   late.sorted_by(parcel => @rack.rank_of(@assignment_of(parcel).compartment))
@@ -398,6 +422,19 @@ fn Bank.end_stay(edit self, parcel: Text, fate: Fate) {
   }
 
   claim @has_same_details(old self)
+
+  // Only the compartment that it frees changes hands.
+  claim every other: Text {
+    if @rack.compartment_of(other) is some(number) and number != stay.compartment {
+      (old @rack).compartment_of(other) == number
+    }
+  }
+
+  claim every other: Text {
+    if (old @rack).has_smallest_left(other, none) {
+      @rack.has_smallest_left(other, stay.compartment)
+    }
+  }
 
   assignment = @assignment_of(parcel)
   @deposits[parcel] = Deposit { assignment, fate }

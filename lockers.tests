@@ -230,6 +230,16 @@ test "when several compartments are freed at once, the oldest parcel gets the sm
   expect bank.status("older") == :assigned(1) and bank.status("newer") == :assigned(0)
 }
 
+test "an overdue compartment is handed on before the one that a code is opening" {
+  var bank = bank_of([large, small])
+  _ = bank.deposit("a", large)
+  _ = bank.deposit("b", small, monday + 1h)
+  _ = bank.ask("older", small)
+  _ = bank.ask("newer", small)
+  _ = bank.collect(bank.digits("b"), too_late)
+  expect bank.status("older") == :assigned(0) and bank.status("newer") == :assigned(1)
+}
+
 test "a parcel stays flagged until it's marked as returned" {
   var bank = bank_of([small, small])
   later = bank.deposit("a", small)

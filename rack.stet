@@ -165,11 +165,10 @@ pub spec fn Rack.is_best_choice(self, size: Dimensions, choice: Size?) -> Bool {
 }
 
 spec fn Rack.is_best_below(self, end: Int, size: Dimensions, choice: Size?) -> Bool {
-  (if choice is some(chosen) { @has_room(chosen, size) }) and every number in 0..end {
-    if @has_room(number, size) {
-      choice is some(chosen) and @size_of(chosen).volume() <= @size_of(number).volume()
+  (if choice is some(chosen) { chosen < end and @has_room(chosen, size) })
+    and every number in 0..end {
+      if @has_room(number, size) { choice is some(chosen) and @is_chosen_before(chosen, number) }
     }
-  }
 }
 
 spec fn Rack.has_room(self, number: Int, size: Dimensions) -> Bool {
@@ -195,6 +194,37 @@ pub spec fn Rack.has_passed_nobody_over(self) -> Bool {
         not @came_before(parcel, other)
       }
     }
+  }
+}
+
+// If the parcel has a compartment, it fits no smaller one that's free or that a later parcel has.
+// `except` is a compartment to leave out.
+pub spec fn Rack.has_smallest_left(self, parcel: Text, except: Size?) -> Bool {
+  every number: Size {
+    if @compartment_of(parcel) is some(own) and @fits(parcel, number) and number != except {
+      @is_chosen_before(own, number) or not @is_left_for(parcel, number)
+    }
+  }
+}
+
+spec fn Rack.is_left_for(self, parcel: Text, number: Size) -> Bool {
+  @is_free(number) or any other: Text {
+    @compartment_of(other) == number and @came_before(parcel, other)
+  }
+}
+
+// The first has less volume, or as much and a number that's no higher.
+pub spec fn Rack.is_chosen_before(self, first: Size, second: Size) -> Bool {
+  first < @count()
+    and second < @count()
+    and (@size_of(first).volume() < @size_of(second).volume()
+      or (@size_of(first).volume() == @size_of(second).volume() and first <= second))
+}
+
+// Each parcel that has been given a compartment since `before` has the smallest that was left.
+pub spec fn Rack.has_chosen_well(self, before: Rack, except: Size?) -> Bool {
+  every parcel: Text {
+    if before.compartment_of(parcel) is none { @has_smallest_left(parcel, except) }
   }
 }
 
