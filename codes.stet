@@ -14,9 +14,26 @@ sealed Hidden
 
 // It can't be printed, logged, compared or encoded, and a trace leaves its digits out.
 pub type PickupCode { number: Hidden<Int> }
+  claim 0 <= @value() < 1_000_000
 
 // Returns the six digits. Call this only to tell them to the recipient.
-pub fn PickupCode.expose(self) -> Text { @value().zero_pad(6) }
+pub fn PickupCode.expose(self) -> Text {
+  claim result.size == 6 and every byte in result.bytes { '0' <= byte <= '9' }
+  claim parse(result) == @value()
+  claim every typed: Text {
+    if parse(typed) == @value() { typed == result }
+  }
+
+  proof number_reads_back(@value(), 6)
+  prove decimal(@value()).size <= 6 by { unfold decimal(@value()) 7 }
+  prove every typed: Text {
+    if parse(typed) == @value() { typed == zero_padded(@value(), 6) }
+  } by {
+    one_spelling(typed.bytes, zero_padded(@value(), 6))
+  }
+
+  @value().zero_pad(6)
+}
 
 fn PickupCode.value(self) -> Int { reveal @number }
 
@@ -108,11 +125,24 @@ fn CodeBook.is_resting(self, number: Int) -> Bool {
   (reveal @retired).get(number) is some(count) and @retired_count - count < resting_codes
 }
 
-// The parcel has a live code, and `typed` spells it.
+// The parcel has a live code, and `typed` is exactly what its recipient was told.
 pub spec fn CodeBook.accepts(self, parcel: Text, typed: Str) -> Bool {
-  @code_of(parcel) is some(code) and parse(typed) == code.value()
+  @code_of(parcel) is some(code) and typed == code.expose()
 }
 
 spec fn CodeBook.is_taken(self, number: Int) -> Bool {
   @is_resting(number) or any _, code in @live { code.value() == number }
+}
+
+// Two runs of digits that are equally long have the same value only if they're the same digits.
+proof fn one_spelling(first: [u8], second: [u8]) {
+  require first.size == second.size, value_of_digits(first, 10) == value_of_digits(second, 10)
+  require every byte in first { '0' <= byte <= '9' }
+  require every byte in second { '0' <= byte <= '9' }
+
+  claim first == second
+
+  if first.size > 0 {
+    one_spelling(first[..first.size - 1], second[..second.size - 1])
+  }
 }
