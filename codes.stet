@@ -47,15 +47,21 @@ pub type CodeBook {
   live: Map<Text, PickupCode> = Map(),
   // For each code that has been retired, what `retired_count` was just afterward.
   retired: Hidden<Map<Int, Size>>,
-  retired_count: Size = 0,
+  pub readonly retired_count: Size = 0,
 }
   // No two parcels share a code.
   claim every parcel, code in @live {
     every other, other_code in @live { parcel == other or code.value() != other_code.value() }
   }
 
+  // No live code is resting, and no code rests for longer than one that has just been retired.
+  claim every _, code in @live { @end_of_rest(code.value()) <= @retired_count }
+  claim every number: Int { @end_of_rest(number) <= @retired_count + 500_000 }
+
+  claim every pub method { @keeps_bars_of(old self) }
+
 pub fn CodeBook.new() -> CodeBook {
-  claim every parcel: Text { result.code_of(parcel) is none }
+  claim result.retired_count == 0 and every parcel: Text { result.code_of(parcel) is none }
 
   CodeBook { retired: Hidden(Map<Int, Size>()) }
 }
@@ -80,7 +86,10 @@ pub fn CodeBook.holder_of(self, typed: Str) -> Text? {
 // Gives a parcel a code, drawn evenly from those that are neither live nor resting. There is one as
 // long as fewer than `max_live_codes` are live.
 pub fn CodeBook.issue(edit self, parcel: Text) -> PickupCode {
-  claim identical(@code_of(parcel), some(result))
+  // A code that was overwritten would never rest.
+  proved require @code_of(parcel) is none
+
+  claim identical(@code_of(parcel), some(result)) and @retired_count == old @retired_count
   claim every other: Text {
     other == parcel or identical(@code_of(other), (old self).code_of(other))
   }
@@ -104,6 +113,8 @@ pub fn CodeBook.issue(edit self, parcel: Text) -> PickupCode {
 // Ends a parcel's code, if it has one.
 pub fn CodeBook.retire(edit self, parcel: Text) {
   claim @code_of(parcel) is none
+  claim @retired_count
+    == old @retired_count + if (old self).code_of(parcel) is none { 0 } else { 1 }
   claim every other: Text {
     other == parcel or identical(@code_of(other), (old self).code_of(other))
   }
@@ -122,16 +133,39 @@ fn CodeBook.holder_of_number(self, number: Int) -> Text? {
 }
 
 fn CodeBook.is_resting(self, number: Int) -> Bool {
-  (reveal @retired).get(number) is some(count) and @retired_count - count < resting_codes
+  @retired_at(number) is some(count) and @retired_count - count < resting_codes
 }
+
+fn CodeBook.retired_at(self, number: Int) -> Size? { (reveal @retired).get(number) }
 
 // The parcel has a live code, and `typed` is exactly what its recipient was told.
 pub spec fn CodeBook.accepts(self, parcel: Text, typed: Str) -> Bool {
   @code_of(parcel) is some(code) and typed == code.expose()
 }
 
+// `typed` can't be this parcel's code until `retired_count` has reached the result.
+pub spec fn CodeBook.barred_until(self, parcel: Text, typed: Str) -> Int {
+  claim if @accepts(parcel, typed) { result <= @retired_count }
+
+  if @holder_of(typed) is some(holder) and holder != parcel { return @retired_count + 1 + 500_000 }
+  if parse(typed) is some(number) { @end_of_rest(number) } else { 0 }
+}
+
+// No code has come any closer to being given to another parcel, except by the count going up.
+pub spec fn CodeBook.keeps_bars_of(self, before: CodeBook) -> Bool {
+  every parcel: Text {
+    every typed: Text {
+      @barred_until(parcel, typed) >= before.barred_until(parcel, typed)
+    }
+  }
+}
+
+spec fn CodeBook.end_of_rest(self, number: Int) -> Int {
+  if @retired_at(number) is some(count) { count + 500_000 } else { 0 }
+}
+
 spec fn CodeBook.is_taken(self, number: Int) -> Bool {
-  @is_resting(number) or any _, code in @live { code.value() == number }
+  @retired_count < @end_of_rest(number) or any _, code in @live { code.value() == number }
 }
 
 // Two runs of digits that are equally long have the same value only if they're the same digits.

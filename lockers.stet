@@ -100,6 +100,12 @@ pub unique type Bank {
     (@codes.code_of(parcel) is not none) == (@deposits.get(parcel)?.fate is some(:stored))
   }
 
+  // A code's rest is measured in parcels that have been collected or have expired.
+  claim @codes.retired_count == @ended_stays()
+
+  // proved.stet shows from this that an old code stays dead, whatever calls are made.
+  claim every pub method { @revives_no_code_of(old self) }
+
   claim every parcel, assignment in @to_return {
     @deposits.get(parcel) == Deposit { assignment, fate: :expired }
   }
@@ -321,7 +327,7 @@ pub fn Bank.expire(edit self, now: Moment) {
   // The smallest is freed first, or a waiting parcel could be given a larger one than it needs.
   overdue = @overdue(now)
   for at, parcel in overdue {
-    invariant @has_same_details(old self)
+    invariant @has_same_details(old self) and @revives_no_code_of(old self)
     invariant every other: Text {
       was = (old self).status(other)
       has_kept_its_place(
@@ -421,7 +427,7 @@ fn Bank.end_stay(edit self, parcel: Text, fate: Fate) {
     other == parcel or has_kept_its_place((old self).status(other), @status(other))
   }
 
-  claim @has_same_details(old self)
+  claim @has_same_details(old self) and @revives_no_code_of(old self)
 
   // Only the compartment that it frees changes hands.
   claim every other: Text {
@@ -452,6 +458,20 @@ fn Bank.assignment_of(self, parcel: Text) -> Assignment {
 // This is false only for a reservation that came from another bank.
 fn Bank.is_reserved(self, parcel: Text, compartment: Size) -> Bool {
   @open_doors.has(parcel) and @rack.compartment_of(parcel) == compartment
+}
+
+// How many parcels have been collected or have expired.
+internal spec fn Bank.ended_stays(self) -> Int {
+  @deposits.values().count(deposit => deposit.fate is not :stored)
+}
+
+// Since `before`, no stay that had ended has begun again, and no code's rest has been cut short.
+internal spec fn Bank.revives_no_code_of(self, before: Bank) -> Bool {
+  @codes.keeps_bars_of(before.codes) and every parcel, deposit in before.deposits {
+    @deposits.get(parcel) is some(now)
+      and now.assignment == deposit.assignment
+      and (now.fate == deposit.fate or deposit.fate is :stored)
+  }
 }
 
 // What a status becomes once the time is `now`.

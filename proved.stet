@@ -1,7 +1,7 @@
 // The harm that must never happen, stated only in terms of what a bank's users can see. This file
 // is here for its proofs, and can't be imported.
 
-import ./lockers { Bank, Status }
+import ./lockers { Assignment, Bank, Dimensions, Reservation, Status }
 
 spec fn compartment_in(status: Status?) -> Size? {
   match try status {
@@ -38,4 +38,88 @@ pub fn revives(edit bank: Bank, typed: Str, first: Moment, second: Moment) -> Bo
   }
 
   false
+}
+
+// Every call that changes a bank. `confirm` and `cancel` pick one of the doors that are open.
+pub type Call =
+  | reserve(Text, Dimensions, Moment)
+  | confirm(Size, Moment)
+  | cancel(Size)
+  | withdraw(Text)
+  | collect(Text, Moment)
+  | expire(Moment)
+  | mark_returned(Text)
+
+// The owner has been told the code `digits`. This makes any calls at all, then types those digits,
+// and returns what they open.
+pub fn opened_later(
+  edit bank: Bank,
+  edit doors: List<Reservation>,
+  owner: Text,
+  digits: Text,
+  calls: [Call],
+  now: Moment,
+) -> Assignment? {
+  require is_code_of(bank, owner, digits)
+
+  // They don't open a stranger's door until the owner's stay and 500,000 others have ended.
+  claim if result is some(opened) and bank.ended_stays() <= (old bank).ended_stays() + 500_000 {
+    opened.parcel == owner
+      and (old bank).status(owner) == :stored(opened)
+      and now <= opened.deadline
+  }
+
+  make_all(edit bank, edit doors, calls)
+  some(bank.collect(digits, now)) catch _ { none }
+}
+
+// Returns true if a code that the `earlier` calls used up, or let expire, opens any door after the
+// `later` ones.
+pub fn old_code_opens(
+  edit bank: Bank,
+  edit doors: List<Reservation>,
+  owner: Text,
+  digits: Text,
+  earlier: [Call],
+  later: [Call],
+  now: Moment,
+) -> Bool {
+  require is_code_of(bank, owner, digits)
+
+  claim if result { bank.ended_stays() > (old bank).ended_stays() + 500_000 }
+
+  make_all(edit bank, edit doors, earlier)
+  if bank.status(owner) is some(:stored(_)) { return false }
+  make_all(edit bank, edit doors, later)
+  _ = bank.collect(digits, now) catch _ { return false }
+  true
+}
+
+fn is_code_of(bank: Bank, parcel: Text, digits: Text) -> Bool {
+  bank.code_of(parcel) is some(code) and code.expose() == digits
+}
+
+fn make_all(edit bank: Bank, edit doors: List<Reservation>, calls: [Call]) {
+  claim bank.revives_no_code_of(old bank)
+
+  for call in calls {
+    invariant bank.revives_no_code_of(old bank)
+
+    make(edit bank, edit doors, call)
+  }
+}
+
+fn make(edit bank: Bank, edit doors: List<Reservation>, call: Call) {
+  match call {
+    :reserve(parcel, size, now) => match bank.reserve(parcel, size, now) {
+      :reserved(door) => doors.push(door)
+      :waiting | :door_already_open(_) | :already_deposited(_) | :too_large | :size_changed => {}
+    }
+    :confirm(at, now) => if at < doors.size { _ = bank.confirm(doors.remove(at), now) }
+    :cancel(at) => if at < doors.size { bank.cancel(doors.remove(at)) }
+    :withdraw(parcel) => _ = bank.withdraw(parcel)
+    :collect(typed, now) => _ = bank.collect(typed, now) catch _ { return }
+    :expire(now) => bank.expire(now)
+    :mark_returned(parcel) => _ = bank.mark_returned(parcel)
+  }
 }
