@@ -1,0 +1,42 @@
+// Runs the largest bank, and a small one for so long that its codes come around again. Unlike the
+// tests, it draws the system's own random numbers. test/load.sh builds it and runs it.
+
+import lockers { Bank, Dimensions }
+
+const box = Dimensions { width: 100, height: 100, depth: 100 }
+const monday = Moment.from_seconds(1_800_000_000)
+
+fn deposit(edit bank: Bank, parcel: Text) -> Text {
+  :reserved(reservation) = bank.reserve(parcel, box, monday) else panic("{parcel} got no door")
+  bank.confirm(reservation, monday).code.expose()
+}
+
+fn use_the_largest_bank() {
+  var bank = Bank.new(List.filled(500_000, box), 72h)
+  codes = List.filled_by(20, n => deposit(edit bank, "parcel {n}"))
+  for n, digits in codes {
+    if bank.collect(digits, monday).compartment != n { panic("code {n} opened the wrong door") }
+  }
+}
+
+fn use_the_codes_again() {
+  var bank = Bank.new([box], 72h), last_use = Map<Text, Int>()
+  for n in 0..1_000_000 {
+    digits = deposit(edit bank, "parcel {n}")
+    if last_use.get(digits) is some(earlier) and n - earlier <= 500_000 {
+      panic("parcel {n} got the code of parcel {earlier}")
+    }
+
+    last_use[digits] = n
+    if n % 2 == 0 { _ = bank.collect(digits, monday) } else { bank.expire(monday + 73h) }
+  }
+
+  // The first half are all different. The second half draws from 500,000 codes at a time, and
+  // finds 1 - 1/e of those that were still unused. That makes 816,060, give or take some hundreds.
+  if not 810_000 <= last_use.size <= 822_000 { panic("{last_use.size} codes were used") }
+}
+
+fn main() {
+  use_the_largest_bank()
+  use_the_codes_again()
+}
