@@ -383,17 +383,29 @@ pub fn Bank.status(self, parcel: Text) -> Status? {
 
 // The overflow list, oldest first.
 pub fn Bank.waiting(self) -> List<Text> {
+  claim every parcel: Text { result.has(parcel) == (@status(parcel) is some(:waiting)) }
+  claim @rack.is_in_arrival_order(result)
+
   @rack.by_arrival().filter(parcel => @status(parcel) is some(:waiting))
 }
 
 // The parcels that have left the overflow list, oldest first. Their couriers can now `reserve`.
 pub fn Bank.assigned(self) -> List<Text> {
+  claim every parcel: Text {
+    result.has(parcel) == (@status(parcel) is some(:assigned(_)))
+  }
+
+  claim @rack.is_in_arrival_order(result)
+
   @rack.by_arrival().filter(parcel => @status(parcel) is some(:assigned(_)))
 }
 
 // The parcels that are flagged for return, earliest deadline first. Their compartments count as
 // free, so a courier who opens one has to take the flagged parcel out.
 pub fn Bank.flagged(self) -> List<Assignment> {
+  claim every stay: Assignment { result.has(stay) == (@status(stay.parcel) == :flagged(stay)) }
+  claim every i in 1..result.size { result[i - 1].deadline <= result[i].deadline }
+
   @to_return.values().sorted_by(each => (each.deadline, each.compartment))
 }
 

@@ -73,7 +73,20 @@ pub fn Rack.could_hold(self, size: Dimensions) -> Bool {
 
 // Lists the parcels, placed or waiting, oldest first.
 pub fn Rack.by_arrival(self) -> List<Text> {
+  claim every parcel: Text { result.has(parcel) == @has(parcel) }
+  claim @is_in_arrival_order(result)
+
   ids = @parcels.by_id.ids().sorted_by(id => @parcels.at(id).arrival)
+  prove every id in ids { @parcels.has(id) }
+  prove every i in 0..ids.size {
+    every j in i + 1..ids.size { ids[i] != ids[j] }
+  }
+
+  prove every i in 0..ids.size {
+    every j in i + 1..ids.size { @parcels.at(ids[i]).arrival <= @parcels.at(ids[j]).arrival }
+  }
+
+  prove every id in ids { @parcels.find(@parcels.name_of(id)) == id }
   ids.map(id => @parcels.name_of(id))
 }
 
@@ -247,6 +260,14 @@ pub spec fn Rack.fits(self, parcel: Text, number: Size) -> Bool {
   number < @count()
     and @details_of(parcel) is some(details)
     and details.size.fits_in(@size_of(number))
+}
+
+pub spec fn Rack.is_in_arrival_order(self, parcels: [Text]) -> Bool {
+  every i in 0..parcels.size {
+    every j in i + 1..parcels.size {
+      parcels[i] != parcels[j] and not @came_before(parcels[j], parcels[i])
+    }
+  }
 }
 
 pub spec fn Rack.came_before(self, parcel: Text, other: Text) -> Bool {
