@@ -197,6 +197,15 @@ pub fn Bank.reserve(edit self, parcel: Text, size: Dimensions, now: Moment) -> A
     has_kept_its_place(before, @status(parcel))
   }
 
+  // A parcel that's in line is only turned away for a change of size, or because it still waits.
+  claim if before is some(:waiting | :assigned(_)) {
+    if (old @rack).details_of(parcel)?.size == size {
+      result is :reserved(_) or (result is :waiting and @status(parcel) == :waiting)
+    } else {
+      result is :size_changed
+    }
+  }
+
   // A new parcel that could fit gets a door or a place on the overflow list.
   claim if before is none {
     if (old @rack).could_hold(size) {
@@ -367,6 +376,14 @@ pub fn Bank.code_of(self, parcel: Text) -> PickupCode? { @codes.code_of(parcel) 
 
 // Returns none for a parcel that was never entered, or was canceled or withdrawn.
 pub fn Bank.status(self, parcel: Text) -> Status? {
+  // What's claimed of the rack is what a user is told.
+  claim (result is some(:waiting)) == @rack.is_waiting(parcel)
+  claim @rack.compartment_of(parcel) == match result {
+    some(:assigned(number) | :door_open(number)) => some(number)
+    some(:stored(stay)) => some(stay.compartment)
+    some(:waiting | :collected(_) | :flagged(_) | :returned(_)) | none => none
+  }
+
   if @deposits.get(parcel) is some(deposit) {
     return match deposit.fate {
       :stored => :stored(deposit.assignment)

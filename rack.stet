@@ -281,3 +281,16 @@ pub proof fn no_compartment_is_shared(rack: Rack, first: Text, second: Text) {
     not rack.is_free(number) and (first == second or rack.compartment_of(second) != number)
   }
 }
+
+// The claims about free compartments would say nothing of one that had been lost.
+pub proof fn no_compartment_is_lost(rack: Rack, number: Size) {
+  require number < rack.count()
+
+  claim rack.is_free(number) or any parcel: Text { rack.compartment_of(parcel) == number }
+
+  if rack.placements.right_of(rack.compartments.id_at(number)) is some(id) {
+    prove rack.parcels.has(id)
+    prove rack.parcels.find(rack.parcels.name_of(id)) == id
+    prove rack.compartment_of(rack.parcels.name_of(id)) == number
+  }
+}
