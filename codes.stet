@@ -25,7 +25,6 @@ pub fn PickupCode.expose(self) -> Text {
   }
 
   proof number_reads_back(@value(), 6)
-  prove decimal(@value()).size <= 6 by { unfold decimal(@value()) 7 }
   prove every typed: Text {
     if parse(typed) == @value() { typed == zero_padded(@value(), 6) }
   } by {

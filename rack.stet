@@ -77,15 +77,6 @@ pub fn Rack.by_arrival(self) -> List<Text> {
   claim @is_in_arrival_order(result)
 
   ids = @parcels.by_id.ids().sorted_by(id => @parcels.at(id).arrival)
-  prove every id in ids { @parcels.has(id) }
-  prove every i in 0..ids.size {
-    every j in i + 1..ids.size { ids[i] != ids[j] }
-  }
-
-  prove every i in 0..ids.size {
-    every j in i + 1..ids.size { @parcels.at(ids[i]).arrival <= @parcels.at(ids[j]).arrival }
-  }
-
   prove every id in ids { @parcels.find(@parcels.name_of(id)) == id }
   ids.map(id => @parcels.name_of(id))
 }
@@ -289,8 +280,6 @@ pub proof fn no_compartment_is_lost(rack: Rack, number: Size) {
   claim rack.is_free(number) or any parcel: Text { rack.compartment_of(parcel) == number }
 
   if rack.placements.right_of(rack.compartments.id_at(number)) is some(id) {
-    prove rack.parcels.has(id)
     prove rack.parcels.find(rack.parcels.name_of(id)) == id
-    prove rack.compartment_of(rack.parcels.name_of(id)) == number
   }
 }
