@@ -152,7 +152,7 @@ pub spec fn CodeBook.barred_until(self, parcel: Text, typed: Str) -> Int {
 
 // No code has come any closer to being given to another parcel, except by the count going up.
 pub spec fn CodeBook.keeps_bars_of(self, before: CodeBook) -> Bool {
-  every parcel: Text {
+  @retired_count >= before.retired_count and every parcel: Text {
     every typed: Text {
       @barred_until(parcel, typed) >= before.barred_until(parcel, typed)
     }

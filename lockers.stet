@@ -318,6 +318,11 @@ pub fn Bank.collect(edit self, typed: Str, now: Moment) -> Assignment fails Wron
   // Afterward it opens nothing.
   claim every parcel: Text { not @codes.accepts(parcel, typed) }
 
+  // It never opens a door for digits that were barred to that parcel.
+  claim if succeeds {
+    @codes.retired_count > (old @codes).barred_until(result.parcel, typed)
+  }
+
   @expire(now)
   parcel = @codes.holder_of(typed) else fail WrongCode {}
   @end_stay(parcel, :collected)
@@ -457,6 +462,7 @@ fn Bank.end_stay(edit self, parcel: Text, fate: Fate) {
   }
 
   claim @has_same_details(old self) and @revives_no_code_of(old self)
+  claim @codes.retired_count == old @codes.retired_count + 1
 
   // Only the compartment that it frees changes hands.
   claim every other: Text {
@@ -492,6 +498,11 @@ fn Bank.is_reserved(self, parcel: Text, compartment: Size) -> Bool {
 // How many parcels have been collected or have expired.
 internal spec fn Bank.ended_stays(self) -> Int {
   @deposits.values().count(deposit => deposit.fate is not :stored)
+}
+
+// `typed` can't be this parcel's code until that many stays have ended.
+internal spec fn Bank.barred_until(self, parcel: Text, typed: Str) -> Int {
+  @codes.barred_until(parcel, typed)
 }
 
 // Since `before`, no stay that had ended has begun again, and no code's rest has been cut short.

@@ -63,7 +63,7 @@ pub fn opened_later(
   require is_code_of(bank, owner, digits)
 
   // They don't open a stranger's door until the owner's stay and 500,000 others have ended.
-  claim if result is some(opened) and bank.ended_stays() <= (old bank).ended_stays() + 500_000 {
+  claim if result is some(opened) and not has_rested(old bank, bank) {
     opened.parcel == owner
       and (old bank).status(owner) == :stored(opened)
       and now <= opened.deadline
@@ -86,13 +86,25 @@ pub fn old_code_opens(
 ) -> Bool {
   require is_code_of(bank, owner, digits)
 
-  claim if result { bank.ended_stays() > (old bank).ended_stays() + 500_000 }
+  claim if result { has_rested(old bank, bank) }
 
   make_all(edit bank, edit doors, earlier)
   if bank.status(owner) is some(:stored(_)) { return false }
   make_all(edit bank, edit doors, later)
+
+  // The owner's stay is over for good, and the digits are barred to everyone else.
+  prove bank.status(owner) is not some(:stored(_))
+  prove every other: Text {
+    other == owner or bank.barred_until(other, digits) > (old bank).ended_stays() + 500_000
+  }
+
   _ = bank.collect(digits, now) catch _ { return false }
   true
+}
+
+// The stays that have ended are the owner's, 500,000 others, and the one that was just collected.
+spec fn has_rested(before: Bank, after: Bank) -> Bool {
+  after.ended_stays() - before.ended_stays() >= 1 + 500_000 + 1
 }
 
 fn is_code_of(bank: Bank, parcel: Text, digits: Text) -> Bool {

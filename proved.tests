@@ -1,0 +1,29 @@
+// A claim says nothing about a call that can't be made or never returns, so these make some.
+
+import ./helpers { small }
+
+const monday = Moment.from_seconds(1_800_000_000)
+
+fn deposit_for_owner(edit bank: Bank) -> Text {
+  :reserved(door) = bank.reserve("owner", small, monday) else panic("the bank is empty")
+  bank.confirm(door, monday).code.expose()
+}
+
+test "a code still opens its own door after another parcel has come and gone" {
+  var bank = Bank.new([small, small], 72h), doors = List<Reservation>()
+  digits = deposit_for_owner(edit bank)
+  calls: List<Call> = [:reserve("other", small, monday), :confirm(0, monday - 73h), :expire(monday)]
+  expect opened_later(edit bank, edit doors, "owner", digits, calls, monday)?.parcel == "owner"
+  expect bank.status("other") is some(:flagged(_))
+  for door in take doors { bank.cancel(door) }
+}
+
+test "a used or expired code doesn't open the door of the stranger who has its compartment now" {
+  var bank = Bank.new([small], 72h), doors = List<Reservation>()
+  digits = deposit_for_owner(edit bank)
+  ending = each<Call>(:collect(digits, monday), :expire(monday + 73h))
+  later: List<Call> = [:reserve("stranger", small, monday), :confirm(0, monday)]
+  expect not old_code_opens(edit bank, edit doors, "owner", digits, [ending], later, monday)
+  expect bank.status("stranger") is some(:stored(_))
+  for door in take doors { bank.cancel(door) }
+}
