@@ -255,6 +255,7 @@ pub fn Bank.confirm(edit self, take reservation: Reservation, now: Moment) -> Re
   claim stay.parcel == old reservation.parcel and stay.compartment == old reservation.compartment
   claim stay.deadline == now + @storage_period and @status(stay.parcel) == :stored(stay)
   claim identical(@code_of(stay.parcel), some(result.code))
+  claim last CodeBook.issue returned drawn and identical(result.code, drawn)
   claim every other: Text {
     other == stay.parcel or @status(other) == (old self).status(other)
   }
