@@ -5,6 +5,7 @@
 - **What is "smallest"?** It's taken to be the least volume.
 - **What should a jammed door do to its compartment?** The spec has no way to take one out of service, so a canceled compartment is free again, and the next try may get the same door.
 - **Should wrong guesses lock the keypad?** The spec gives no limit, so the bank has none. Six digits can be guessed in time, so the program that owns the keypad should slow a guesser down.
+- **May an old code ever be issued again?** The spec says that a code opens only once, but six digits run out. So one is kept dead until 500,000 other parcels have been collected or have expired, and may then go to a new parcel.
 - **How long is a compartment held for a parcel from the overflow list?** The spec gives no deadline, so it's held until the courier comes or the parcel is withdrawn.
 - **Should a bank survive a restart?** The spec doesn't mention saving, so it's kept only in memory.
 

@@ -42,23 +42,34 @@ demo/main.stet is a longer program, with a jam, a retry, the overflow list and a
 - A bank lives in memory, and isn't saved. It remembers every confirmed deposit, in about 150 bytes each. A call's time grows with the compartments and the waiting parcels, and is some microseconds for a bank of 200.
 
 ## What's proved
-- A new parcel gets the free compartment of least volume that it fits. It waits only if none is free, and is refused only if it fits none at all.
+- A parcel gets the free compartment of least volume that it fits, and the lowest number among equals. That goes for a new parcel and for one that leaves the overflow list. When several compartments expire together, older parcels choose first.
+- A new parcel waits only if no compartment that fits it is free, and is refused only if it fits none at all. Every compartment is either free or some parcel's.
+- No parcel waits while a compartment that fits it is free, or while a later parcel has one that fits it. So whichever call frees a compartment, it goes to the oldest waiting parcel that fits.
 - No two parcels have the same compartment, and no two stored parcels have the same code.
-- A code is accepted exactly when its parcel is stored and its deadline hasn't passed. It opens that parcel's compartment, and is then no longer live.
+- A code is six digits. What's typed is accepted exactly when it's a stored parcel's six digits and that parcel's deadline hasn't passed. It opens that parcel's compartment.
+- A used or expired code opens no door, whatever calls follow and even if the clock is set back, until 500,000 other parcels have been collected or have expired.
+- A code is one whole random draw from all of the million. It's drawn again only if it's in use, or is one of those old codes.
 - Repeating a deposit takes no second compartment. Once it's confirmed, a repeat gets the original assignment, even after the parcel has left.
-- No parcel waits while a compartment that fits it is free, and each freed compartment goes to the oldest waiting parcel that fits.
 - A stored parcel keeps its compartment and its code until it's collected or its deadline passes, and then an overdue one is flagged.
-- No index or lookup in the package can panic. That assumes that idmap and the rest of std work as documented.
+- `waiting()` and `assigned()` list exactly the parcels that have that status, oldest first. `flagged()` has every flagged parcel and no other, earliest deadline first.
+- No index or lookup in the package can panic.
+
+Where the proofs stop:
+- After those 500,000 parcels, an old code may be issued again, and it then opens the new parcel's door.
+- `collect` hands on any overdue compartments before it frees the one that it opens. So a waiting parcel may get one of those, although the one that's opened is smaller.
+- They take it that the system's random numbers can't be predicted, that idmap and the rest of std work as documented, and that the time you pass in is right.
+- They're about calls that return. `confirm` draws until it finds a code that it may use, and it isn't proved that it finds one.
 
 ## What the compiler enforces
+test/misuse.sh checks that each of these mistakes is refused.
 - A program doesn't compile if it drops a reservation without confirming or canceling it. A panic can still lose one, and its compartment then stays reserved.
+- A reservation can't be forged, changed or used twice, and a bank can't be copied.
 - A code can't be printed, compared or encoded, except through `expose`.
 
 ## What's only tested, or checked at run time
-Tests cover these, along with long random runs against a plain model of the spec:
-- A code is written as six digits, and only those digits read back as that code.
-- A used or expired code isn't issued again until 500,000 later ones have ended.
-- When several compartments expire at once, each waiting parcel gets the smallest of them that's left. Equal volumes go by number.
-- The contents and the order of `waiting()`, `assigned()` and `flagged()`.
+- The codes are evenly spread, and don't follow from the parcel, the time or the code before (tests/guessing.tests).
+- `flagged()` lists a parcel only once.
+- A bank agrees with a plain model of the spec over long random runs, with several doors open at once (tests/model.tests).
+- The largest bank works, and a million deposits in a row each find a code (test/load.sh).
 
-`confirm` and `cancel` check on every call that this bank has that door open for that parcel, and panic if it doesn't, as when a reservation came from another bank.
+`confirm` and `cancel` check on every call that this bank has that door open for that parcel, and panic if it doesn't, as when a reservation came from another bank. The package also checks at run time that its two counters don't overflow, and that a parcel that it adds isn't in the bank already.

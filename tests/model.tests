@@ -166,7 +166,7 @@ fn Trial.compare(self, parcels: [Text]) {
   expect @bank.waiting() == rows.filter(row => row.status is :waiting).map(row => row.parcel)
   expect @bank.assigned() == rows.filter(row => row.status is :assigned(_)).map(row => row.parcel)
   flagged = rows.filter_map(row => if row.status is :flagged(stay) { stay } else { none })
-  expect Set.of(@bank.flagged()) == Set.of(flagged)
+  expect Set.of(@bank.flagged()) == Set.of(flagged) and @bank.flagged().size == flagged.size
 }
 
 test "a bank agrees with the model" (seed: u64) {
