@@ -205,6 +205,16 @@ test "an expired code stays dead if the clock is set back" {
   expect bank.collect(digits, monday) fails WrongCode {}
 }
 
+test "a code stays dead if the clock is set back, when only a confirmation came after its deadline" {
+  var bank = bank_of([small, small])
+  overdue = bank.deposit("a", small)
+  digits = bank.digits("a")
+  reservation = bank.open("b", small, overdue.deadline)
+  _ = bank.confirm(reservation, too_late)
+  expect bank.collect(digits, monday) fails WrongCode {}
+  expect bank.flagged() == [overdue]
+}
+
 test "a new parcel can have an overdue one's compartment, and a late retry takes none" {
   var bank = bank_of([small, medium])
   original = bank.deposit("a", small)
