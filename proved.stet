@@ -50,6 +50,14 @@ pub type Call =
   | expire(Moment)
   | mark_returned(Text)
 
+// It gives the bank a time that's past the deadline.
+spec fn Call.is_after(self, deadline: Moment) -> Bool {
+  match self {
+    :reserve(_, _, now) | :confirm(_, now) | :collect(_, now) | :expire(now) => now > deadline
+    :cancel(_) | :withdraw(_) | :mark_returned(_) => false
+  }
+}
+
 // The owner has been told the code `digits`. This makes any calls at all, then types those digits,
 // and returns what they open.
 pub fn opened_later(
@@ -67,6 +75,11 @@ pub fn opened_later(
     opened.parcel == owner
       and (old bank).status(owner) == :stored(opened)
       and now <= opened.deadline
+  }
+
+  // Once any call has come after the owner's deadline, setting the clock back doesn't help.
+  claim if result is some(opened) and opened.parcel == owner {
+    every call in calls { not call.is_after(opened.deadline) }
   }
 
   make_all(edit bank, edit doors, calls)
@@ -107,28 +120,41 @@ spec fn has_rested(before: Bank, after: Bank) -> Bool {
   after.ended_stays() - before.ended_stays() >= 1 + 500_000 + 1
 }
 
+// Each parcel that was stored before, and whose deadline the call came after, is stored no longer.
+spec fn has_heeded(call: Call, before: Bank, after: Bank) -> Bool {
+  every parcel: Text {
+    if before.status(parcel) is some(:stored(stay)) and call.is_after(stay.deadline) {
+      after.status(parcel) is not some(:stored(_))
+    }
+  }
+}
+
 fn is_code_of(bank: Bank, parcel: Text, digits: Text) -> Bool {
   bank.code_of(parcel) is some(code) and code.expose() == digits
 }
 
 fn make_all(edit bank: Bank, edit doors: List<Reservation>, calls: [Call]) {
   claim bank.revives_no_code_of(old bank)
+  claim every call in calls { has_heeded(call, old bank, bank) }
 
-  for call in calls {
+  for at, call in calls {
     invariant bank.revives_no_code_of(old bank)
+    invariant every done in calls[..at] { has_heeded(done, old bank, bank) }
 
     make(edit bank, edit doors, call)
   }
 }
 
 fn make(edit bank: Bank, edit doors: List<Reservation>, call: Call) {
+  claim bank.revives_no_code_of(old bank) and has_heeded(call, old bank, bank)
+
   match call {
     :reserve(parcel, size, now) => match bank.reserve(parcel, size, now) {
       :reserved(door) => doors.push(door)
       :waiting | :door_already_open(_) | :already_deposited(_) | :too_large | :size_changed => {}
     }
-    :confirm(at, now) => if at < doors.size { _ = bank.confirm(doors.remove(at), now) }
-    :cancel(at) => if at < doors.size { bank.cancel(doors.remove(at)) }
+    :confirm(at, now) => _ = bank.confirm(doors.remove(at), now)
+    :cancel(at) => bank.cancel(doors.remove(at))
     :withdraw(parcel) => _ = bank.withdraw(parcel)
     :collect(typed, now) => _ = bank.collect(typed, now) catch _ { return }
     :expire(now) => bank.expire(now)
