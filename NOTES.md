@@ -24,7 +24,7 @@
 - A wrong, a used and an expired code get the same refusal.
 - Any freed compartment goes to the overflow list first, whether it was freed by a deadline, a pickup, a cancellation or a withdrawal.
 - A parcel keeps the compartment that's held for it, even if a smaller one comes free before its courier is back.
-- A call that finds overdue parcels hands their compartments on first, before it places a new parcel or frees the compartment that a code opens.
+- A call that finds overdue parcels hands their compartments on first, before it places or stores a new parcel or frees the compartment that a code opens.
 - A canceled or withdrawn parcel loses its place in line, and is new if it's entered again.
 - A repeat with other dimensions is refused while the parcel is waiting or assigned. Once its door is open or it's confirmed, the dimensions are ignored.
 - A confirmed parcel's id can never be used again, so a parcel that's sent out a second time needs a new id. Ids are compared exactly.

@@ -31,7 +31,7 @@ demo/main.stet is a longer program, with a jam, a retry, the overflow list and a
 | `confirm(reservation, now)` | Stores the parcel, and returns its assignment and its code. |
 | `cancel(reservation)` | Frees the compartment, and forgets the parcel. |
 | `collect(typed, now)` | Uses up a code, and says which compartment to open. Otherwise it fails with `WrongCode`. |
-| `expire(now)` | Flags overdue parcels, and hands their compartments on. `reserve` and `collect` do this first, but call it on a timer too. |
+| `expire(now)` | Flags overdue parcels, and hands their compartments on. `reserve`, `confirm` and `collect` do this first, but call it on a timer too. |
 | `waiting()`, `assigned()` | List the parcels on the overflow list, and those that now have a compartment held for them. A courier deposits one of those by calling `reserve` again. |
 | `withdraw(parcel)` | Forgets a waiting or assigned parcel. |
 | `flagged()`, `mark_returned(parcel)` | List the parcels to send back, and record that one has been taken away. |
@@ -47,6 +47,7 @@ demo/main.stet is a longer program, with a jam, a retry, the overflow list and a
 - No parcel waits while a compartment that fits it is free, or while a later parcel has one that fits it. So whichever call frees a compartment, it goes to the oldest waiting parcel that fits.
 - No two parcels have the same compartment, and no two stored parcels have the same code.
 - A code is six digits. What's typed is accepted exactly when it's a stored parcel's six digits and that parcel's deadline hasn't passed. It opens that parcel's compartment.
+- Once any call has been given a time that's past a stored parcel's deadline, that parcel can't be collected, even if the clock is set back.
 - A used or expired code opens no door, whatever calls follow and even if the clock is set back, until 500,000 other parcels have been collected or have expired.
 - A code is one whole random draw from all of the million. It's drawn again only if it's in use, or is one of those old codes.
 - Repeating a deposit takes no second compartment. Once it's confirmed, a repeat gets the original assignment, even after the parcel has left.
@@ -57,7 +58,7 @@ demo/main.stet is a longer program, with a jam, a retry, the overflow list and a
 Where the proofs stop:
 - After those 500,000 parcels, an old code may be issued again, and it then opens the new parcel's door.
 - `collect` hands on any overdue compartments before it frees the one that it opens. So a waiting parcel may get one of those, although the one that's opened is smaller.
-- They take it that the system's random numbers can't be predicted, that idmap and the rest of std work as documented, and that the time you pass in is right.
+- They take it that the system's random numbers can't be predicted, that idmap and the rest of std work as documented, and that the time you pass in is right. If the clock is set back before any call has seen a deadline pass, the code still works.
 - They're about calls that return. `confirm` draws until it finds a code that it may use, and it isn't proved that it finds one.
 
 ## What the compiler enforces

@@ -257,9 +257,10 @@ pub fn Bank.confirm(edit self, take reservation: Reservation, now: Moment) -> Re
   claim identical(@code_of(stay.parcel), some(result.code))
   claim last CodeBook.issue returned drawn and identical(result.code, drawn)
   claim every other: Text {
-    other == stay.parcel or @status(other) == (old self).status(other)
+    other == stay.parcel or has_kept_its_place(as_of(now, (old self).status(other)), @status(other))
   }
 
+  @expire(now)
   Reservation { parcel, compartment } = take reservation
   assignment = Assignment { parcel, compartment, deadline: now + @storage_period }
   _ = @open_doors.swap_remove(parcel)
@@ -331,7 +332,7 @@ pub fn Bank.collect(edit self, typed: Str, now: Moment) -> Assignment fails Wron
 }
 
 // Flags each parcel whose deadline is before `now`, ends its code and frees its compartment.
-// `reserve` and `collect` do this first. Call it on a timer too, for when nobody comes.
+// Every call that's given the time does this first. Call it on a timer too, for when nobody comes.
 pub fn Bank.expire(edit self, now: Moment) {
   claim every parcel: Text {
     has_kept_its_place(as_of(now, (old self).status(parcel)), @status(parcel))

@@ -122,6 +122,7 @@ fn Trial.confirm(edit self, take reservation: Reservation) {
   receipt = @bank.confirm(reservation, @now)
   expect receipt.assignment == stay and not @codes.values().has(receipt.code.expose())
   @codes[stay.parcel] = receipt.code.expose()
+  @model.expire(@now)
   @model.set(stay.parcel, :stored(stay))
 }
 
