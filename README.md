@@ -14,6 +14,11 @@ fn main() {
   book = Dimensions { width: 150, height: 40, depth: 220 }
   if bank.reserve("parcel-1", book, Clock.now()) is :reserved(reservation) {
     // Open the door of reservation.compartment. If it jams, call bank.cancel(reservation).
+    for overdue in bank.flagged().filter(each => each.compartment == reservation.compartment) {
+      // It's still inside. Have the courier take it out, or the next recipient will get it too.
+      _ = bank.mark_returned(overdue.parcel)
+    }
+
     receipt = bank.confirm(reservation, Clock.now())
     digits = receipt.code.expose()  // Send these to the recipient, and not to the courier.
 
@@ -37,7 +42,8 @@ demo/main.stet is a longer program, with a jam, a retry, the overflow list and a
 | `flagged()`, `mark_returned(parcel)` | List the parcels to send back, and record that one has been taken away. |
 | `status(parcel)`, `code_of(parcel)` | Say where a parcel is, and get a stored parcel's code again. |
 
-- An overdue parcel's compartment is freed while the parcel is still inside. When a door opens for a courier, look for its number in `flagged()`, as the demo does.
+- An overdue parcel's compartment is freed while the parcel is still inside. When a door opens for a courier, look for its number in `flagged()`, as the example does.
+- Under `must only panic explicitly`, test that `bank.status(reservation.parcel)` is `:door_open(reservation.compartment)` before `confirm` or `cancel`. Your proofs won't get that from `reserve`.
 - The package doesn't limit wrong guesses, so have your keypad do that.
 - A bank lives in memory, and isn't saved. It remembers every confirmed deposit, in about 150 bytes each. A call's time grows with the compartments and the waiting parcels, and is some microseconds for a bank of 200.
 
@@ -72,5 +78,6 @@ test/misuse.sh checks that each of these mistakes is refused.
 - `flagged()` lists a parcel only once.
 - A bank agrees with a plain model of the spec over long random runs, with several doors open at once (tests/model.tests).
 - The largest bank works, and a million deposits in a row each find a code (test/load.sh).
+- The example above works in a project that adds the package (test/importer.sh).
 
 `confirm` and `cancel` check on every call that this bank has that door open for that parcel, and panic if it doesn't, as when a reservation came from another bank. The package also checks at run time that its two counters don't overflow, and that a parcel that it adds isn't in the bank already.
