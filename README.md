@@ -78,6 +78,7 @@ test/misuse.sh checks that each of these mistakes is refused.
 - `flagged()` lists a parcel only once.
 - A bank agrees with a plain model of the spec over long random runs, with several doors open at once (tests/model.tests).
 - The largest bank works, and a million deposits in a row each find a code (test/load.sh).
+- Enough codes are always out of their rest for every compartment of the largest bank to have one (codes.tests).
 - The example above works in a project that adds the package (test/importer.sh).
 
 `confirm` and `cancel` check on every call that this bank has that door open for that parcel, and panic if it doesn't, as when a reservation came from another bank. The package also checks at run time that its two counters don't overflow, and that a parcel that it adds isn't in the bank already.

@@ -59,8 +59,17 @@ pub type CodeBook {
 
   claim every pub method { @keeps_bars_of(old self) }
 
+  // A code only begins to rest when a parcel gives it up, or there would be fewer to guess from.
+  claim every pub method {
+    every number: Int {
+      @end_of_rest(number) == (old self).end_of_rest(number)
+        or ((old self).is_live(number) and not @is_live(number))
+    }
+  }
+
 pub fn CodeBook.new() -> CodeBook {
   claim result.retired_count == 0 and every parcel: Text { result.code_of(parcel) is none }
+  claim every number: Int { not result.is_taken(number) }
 
   CodeBook { retired: Hidden(Map<Int, Size>()) }
 }
@@ -164,7 +173,11 @@ spec fn CodeBook.end_of_rest(self, number: Int) -> Int {
 }
 
 spec fn CodeBook.is_taken(self, number: Int) -> Bool {
-  @retired_count < @end_of_rest(number) or any _, code in @live { code.value() == number }
+  @retired_count < @end_of_rest(number) or @is_live(number)
+}
+
+spec fn CodeBook.is_live(self, number: Int) -> Bool {
+  any _, code in @live { code.value() == number }
 }
 
 // Two runs of digits that are equally long have the same value only if they're the same digits.

@@ -46,3 +46,20 @@ test "a retired code rests until 500,000 others have been retired" {
   book.retire("b")
   expect book.issue_unluckily("c") == used
 }
+
+// If that were ever false, `issue` would draw forever.
+test "a code is left for the last compartment of the largest bank, however many have been retired" {
+  set_time_limit(120s)
+  var book = CodeBook.new()
+  for number in 0..600_000 {
+    book.live["a"] = PickupCode { number: Hidden(number) }
+    book.retire("a")
+  }
+
+  var usable = 0
+  for number in 0..all_codes {
+    if not book.is_resting(number) { usable += 1 }
+  }
+
+  expect usable == max_live_codes
+}
