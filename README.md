@@ -51,14 +51,14 @@ demo/main.stet is a longer program, with a jam, a retry, the overflow list and a
 - A parcel gets the free compartment of least volume that it fits, and the lowest number among equals. That goes for a new parcel and for one that leaves the overflow list. When several compartments expire together, older parcels choose first.
 - A new parcel waits only if no compartment that fits it is free, and is refused only if it fits none at all. Every compartment is either free or some parcel's.
 - No parcel waits while a compartment that fits it is free, or while a later parcel has one that fits it. So whichever call frees a compartment, it goes to the oldest waiting parcel that fits.
-- No two parcels have the same compartment, and no two stored parcels have the same code.
+- No two parcels have the same compartment, and no two stored parcels have the same code. `code_of` has a code for each stored parcel, and for no other.
 - A code is six digits. What's typed is accepted exactly when it's a stored parcel's six digits and that parcel's deadline hasn't passed. It opens that parcel's compartment.
 - Once any call has been given a time that's past a stored parcel's deadline, that parcel can't be collected, even if the clock is set back.
 - A used or expired code opens no door, whatever calls follow and even if the clock is set back, until 500,000 other parcels have been collected or have expired.
 - A code is one whole random draw from all of the million. It's drawn again only if it's in use, or is one of those old codes.
 - Repeating a deposit takes no second compartment. Once it's confirmed, a repeat gets the original assignment, even after the parcel has left.
 - A stored parcel keeps its compartment and its code until it's collected or its deadline passes, and then an overdue one is flagged.
-- `waiting()` and `assigned()` list exactly the parcels that have that status, oldest first. `flagged()` has every flagged parcel and no other, earliest deadline first.
+- `waiting()` and `assigned()` list exactly the parcels that have that status, oldest first. `flagged()` has every flagged parcel once and no other, earliest deadline first.
 - No index or lookup in the package can panic.
 
 Where the proofs stop:
@@ -75,7 +75,6 @@ test/misuse.sh checks that each of these mistakes is refused.
 
 ## What's only tested, or checked at run time
 - The codes are evenly spread, and don't follow from the parcel, the time or the code before (tests/guessing.tests).
-- `flagged()` lists a parcel only once.
 - A bank agrees with a plain model of the spec over long random runs, with several doors open at once (tests/model.tests).
 - The largest bank works, and a million deposits in a row each find a code (test/load.sh).
 - Enough codes are always out of their rest for every compartment of the largest bank to have one (codes.tests).

@@ -379,7 +379,11 @@ pub fn Bank.mark_returned(edit self, parcel: Text) -> Bool {
 }
 
 // Returns a stored parcel's code again, in case it didn't reach the recipient.
-pub fn Bank.code_of(self, parcel: Text) -> PickupCode? { @codes.code_of(parcel) }
+pub fn Bank.code_of(self, parcel: Text) -> PickupCode? {
+  claim (result is not none) == (@status(parcel) is some(:stored(_)))
+
+  @codes.code_of(parcel)
+}
 
 // Returns none for a parcel that was never entered, or was canceled or withdrawn.
 pub fn Bank.status(self, parcel: Text) -> Status? {
@@ -429,6 +433,7 @@ pub fn Bank.assigned(self) -> List<Text> {
 pub fn Bank.flagged(self) -> List<Assignment> {
   claim every stay: Assignment { result.has(stay) == (@status(stay.parcel) == :flagged(stay)) }
   claim every i in 1..result.size { result[i - 1].deadline <= result[i].deadline }
+  claim every i in 0..result.size { not result[..i].has(result[i]) }
 
   @to_return.values().sorted_by(each => (each.deadline, each.compartment))
 }

@@ -19,6 +19,12 @@ pub proof fn no_compartment_is_shared(bank: Bank, first: Text, second: Text) {
   }
 }
 
+pub proof fn no_code_is_shared(bank: Bank, first: Text, second: Text, digits: Text) {
+  require first != second
+
+  claim not (is_code_of(bank, first, digits) and is_code_of(bank, second, digits))
+}
+
 // Returns true if a code was accepted twice in a row.
 pub fn opens_twice(edit bank: Bank, typed: Str, first: Moment, second: Moment) -> Bool {
   claim not result
