@@ -1,6 +1,7 @@
 # Notes
 
 ## Open questions
+- **How should a door be released if its reservation is lost?** If the program panics between `reserve` and `confirm` and carries on, that compartment and that parcel id stay reserved for as long as the bank lives. The alternative is a time limit, or a call for an operator, but the parcel may be inside by then.
 - **May a parcel be turned to fit?** The spec compares "every dimension", so it isn't: width is compared with width, and so on. The courier enters the parcel the way it will go in.
 - **What is "smallest"?** It's taken to be the least volume.
 - **What should a jammed door do to its compartment?** The spec has no way to take one out of service, so a canceled compartment is free again, and the next try may get the same door.

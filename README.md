@@ -44,6 +44,7 @@ demo/main.stet is a longer program, with a jam, a retry, the overflow list and a
 
 - An overdue parcel's compartment is freed while the parcel is still inside. When a door opens for a courier, look for its number in `flagged()`, as the example does.
 - Under `must only panic explicitly`, test that `bank.status(reservation.parcel)` is `:door_open(reservation.compartment)` before `confirm` or `cancel`. Your proofs won't get that from `reserve`.
+- A port can't return a `PickupCode`. To share a bank between tasks, wrap it as tests/tasks.tests does.
 - The package doesn't limit wrong guesses, so have your keypad do that.
 - A bank lives in memory, and isn't saved. It remembers every confirmed deposit, in about 150 bytes each. A call's time grows with the compartments and the waiting parcels, and is some microseconds for a bank of 200.
 
@@ -76,6 +77,7 @@ test/misuse.sh checks that each of these mistakes is refused.
 ## What's only tested, or checked at run time
 - The codes are evenly spread, and don't follow from the parcel, the time or the code before (tests/guessing.tests).
 - A bank agrees with a plain model of the spec over long random runs, with several doors open at once (tests/model.tests).
+- Couriers in several tasks, who repeat each other's deposits, take one compartment for each parcel (tests/tasks.tests).
 - The largest bank works, and a million deposits in a row each find a code (test/load.sh).
 - Enough codes are always out of their rest for every compartment of the largest bank to have one (codes.tests).
 - The example above works in a project that adds the package (test/importer.sh).

@@ -1,0 +1,54 @@
+// Couriers who share a bank through a port, as they would in a server.
+
+import lockers { Answer, Assignment, Bank, Dimensions, Reservation, Status }
+import sim
+import tasks
+
+const box = Dimensions { width: 100, height: 100, depth: 100 }
+const monday = Moment.from_seconds(1_800_000_000)
+
+// A port can't return a PickupCode, so a server would call `expose` inside its `confirm`.
+shared port Lockers = Desk { reserve, confirm, withdraw, expire, status }
+
+type Desk { bank: Bank }
+
+fn Desk.new(count: Size) -> Desk { Desk { bank: Bank.new(List.filled(count, box), 72h) } }
+
+fn Desk.reserve(edit self, parcel: Text) -> Answer { @bank.reserve(parcel, box, monday) }
+
+fn Desk.confirm(edit self, take door: Reservation) -> Assignment {
+  @bank.confirm(door, monday).assignment
+}
+
+fn Desk.withdraw(edit self, parcel: Text) -> Bool { @bank.withdraw(parcel) }
+
+fn Desk.expire(edit self, now: Moment) { @bank.expire(now) }
+
+fn Desk.status(self, parcel: Text) -> Status? { @bank.status(parcel) }
+
+// Holds the door open for a while, and returns the compartment if the parcel was stored.
+fn deliver(parcel: Text) -> Size? {
+  :reserved(door) = Lockers.reserve(parcel) else return none
+  _ = tasks.sleep(30s)
+  Lockers.confirm(door).compartment
+}
+
+test "couriers who come at once take one compartment for each parcel" with Lockers = Desk.new(3) {
+  taken = tasks.map(["a", "b", "a", "b", "a"], parcel => deliver(parcel))
+  expect taken.filter_map(each => each).sorted() == [0, 1]
+  expect deliver("c") == 2
+}
+
+// NOTES.md asks the owner whether there should be a way out of this.
+test "a door whose reservation was lost in a panic stays reserved" with Lockers = Desk.new(1) {
+  sim.allow_panics(1)
+  expect tasks.isolated(() => {
+    :reserved(door) = Lockers.reserve("a") else return
+    if door.compartment == 0 { panic("the door's driver crashed") }
+    _ = Lockers.confirm(door)
+  }) fails tasks.StopReport { .. }
+
+  Lockers.expire(monday + 24h * 365)
+  expect not Lockers.withdraw("a") and deliver("a") is none and deliver("b") is none
+  expect Lockers.status("a") == :door_open(0) and Lockers.status("b") == :waiting
+}
