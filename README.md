@@ -46,7 +46,7 @@ demo/main.stet is a longer program, with a jam, a retry, the overflow list and a
 - Under `must only panic explicitly`, test that `bank.status(reservation.parcel)` is `:door_open(reservation.compartment)` before `confirm` or `cancel`. Your proofs won't get that from `reserve`.
 - A port can't return a `PickupCode`. To share a bank between tasks, wrap it as tests/tasks.tests does.
 - The package doesn't limit wrong guesses, so have your keypad do that.
-- A bank lives in memory, and isn't saved. It remembers every confirmed deposit, in about 150 bytes each. A call's time grows with the compartments and the waiting parcels, and is some microseconds for a bank of 200.
+- A bank lives in memory, and isn't saved. It remembers every confirmed deposit, in about 150 bytes each. A call's time grows with the compartments and the waiting parcels, and is about 10 microseconds in a full bank of 200, and over a millisecond in one of 20,000. So filling the largest bank would take hours.
 
 ## What's proved
 - A parcel gets the free compartment of least volume that it fits, and the lowest number among equals. That goes for a new parcel and for one that leaves the overflow list. When several compartments expire together, older parcels choose first.
@@ -60,7 +60,7 @@ demo/main.stet is a longer program, with a jam, a retry, the overflow list and a
 - Repeating a deposit takes no second compartment. Once it's confirmed, a repeat gets the original assignment, even after the parcel has left.
 - A stored parcel keeps its compartment and its code until it's collected or its deadline passes, and then an overdue one is flagged.
 - `waiting()` and `assigned()` list exactly the parcels that have that status, oldest first. `flagged()` has every flagged parcel once and no other, earliest deadline first.
-- No index or lookup in the package can panic.
+- No index or lookup in a bank's calls can panic.
 
 Where the proofs stop:
 - After those 500,000 parcels, an old code may be issued again, and it then opens the new parcel's door.
@@ -78,7 +78,7 @@ test/misuse.sh checks that each of these mistakes is refused.
 - The codes are evenly spread, and don't follow from the parcel, the time or the code before (tests/guessing.tests).
 - A bank agrees with a plain model of the spec over long random runs, with several doors open at once (tests/model.tests).
 - Couriers in several tasks, who repeat each other's deposits, take one compartment for each parcel (tests/tasks.tests).
-- The largest bank works, and a million deposits in a row each find a code (test/load.sh).
+- The largest bank can be set up and takes 20 parcels, and a million deposits in a row at a small one each find a code (test/load.sh).
 - Enough codes are always out of their rest for every compartment of the largest bank to have one (codes.tests).
 - The example above works in a project that adds the package (test/importer.sh).
 
