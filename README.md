@@ -42,11 +42,16 @@ demo/main.stet is a longer program, with a jam, a retry, the overflow list and a
 | `flagged()`, `mark_returned(parcel)` | List the parcels to send back, and record that one has been taken away. |
 | `status(parcel)`, `code_of(parcel)` | Say where a parcel is, and get a stored parcel's code again. |
 
-- An overdue parcel's compartment is freed while the parcel is still inside. When a door opens for a courier, look for its number in `flagged()`, as the example does.
+- A parcel isn't turned, so enter it the way it will go in. The smallest compartment is the one with the least volume.
+- A compartment is held for a parcel until its courier comes or you withdraw it.
+- A reservation that's lost in a panic keeps its compartment and its parcel id for as long as the bank lives. There's no time limit and no release, since the parcel may be inside.
+- An overdue parcel's compartment is freed at once, while the parcel is still inside. When a door opens for a courier, look for its number in `flagged()`, as the example does.
 - Under `must only panic explicitly`, test that `bank.status(reservation.parcel)` is `:door_open(reservation.compartment)` before `confirm` or `cancel`. Your proofs won't get that from `reserve`.
 - A port can't return a `PickupCode`. To share a bank between tasks, wrap it as tests/tasks.tests does.
 - The package doesn't limit wrong guesses, so have your keypad do that.
-- A bank lives in memory, and isn't saved. It remembers every confirmed deposit, in about 150 bytes each. A call's time grows with the compartments and the waiting parcels, and is about 10 microseconds in a full bank of 200, and over a millisecond in one of 20,000. So filling the largest bank would take hours.
+- An old code may be issued again, once 500,000 other parcels have been collected or have expired.
+- A bank lives in memory, and isn't saved. After a restart no code works, and full compartments count as free.
+- A bank remembers every confirmed deposit, in about 150 bytes each. A call's time grows with the compartments and the waiting parcels, and is about 10 microseconds in a full bank of 200, and over a millisecond in one of 20,000. So filling the largest bank would take hours.
 
 ## What's proved
 - A parcel gets the free compartment of least volume that it fits, and the lowest number among equals. That goes for a new parcel and for one that leaves the overflow list. When several compartments expire together, older parcels choose first.

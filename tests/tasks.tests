@@ -39,7 +39,7 @@ test "couriers who come at once take one compartment for each parcel" with Locke
   expect deliver("c") == 2
 }
 
-// NOTES.md asks the owner whether there should be a way out of this.
+// There's no time limit and no release, since the parcel may be inside.
 test "a door whose reservation was lost in a panic stays reserved" with Lockers = Desk.new(1) {
   sim.allow_panics(1)
   expect tasks.isolated(() => {
