@@ -31,7 +31,7 @@ pub unique type Answer =
   | waiting  // It's on the overflow list. Ask again once it's listed by `assigned`.
   | door_already_open(Size)
   | already_deposited(Assignment)
-  | too_large     // It fits no compartment of this bank, even an occupied one.
+  | too_large  // It fits no compartment of this bank, even one that's occupied or out of service.
   | size_changed  // It was put on the overflow list with another size. Withdraw it first.
 
 // A Size is the number of a compartment.
@@ -79,8 +79,10 @@ pub unique type Bank {
 }
   claim @rack.is_sound()
 
-  // Whichever call frees a compartment, it can only go to the oldest waiting parcel that fits.
-  claim @rack.has_passed_nobody_over()
+  // Whichever call frees a compartment, it can only go to the oldest waiting parcel that fits. A
+  // new bank has no parcels, so one only waits behind a later one if `take_out_of_service` took its
+  // hold.
+  claim every pub method except [take_out_of_service] { @rack.passes_nobody_over_since(old @rack) }
 
   claim every parcel in @open_doors {
     @rack.compartment_of(parcel) is not none and not @deposits.has(parcel)
@@ -143,8 +145,10 @@ pub unique type Bank {
   }
 
   claim every pub method {
-    @rack.has_same_compartments(old @rack) and @storage_period == old @storage_period
+    @rack.has_same_sizes(old @rack) and @storage_period == old @storage_period
   }
+
+  claim every pub method except [take_out_of_service] { @rack.has_same_compartments(old @rack) }
 
 // A compartment's number is its position in `compartments`, from 0. A parcel's deadline is
 // `storage_period` after its deposit is confirmed.
@@ -352,6 +356,7 @@ pub fn Bank.expire(edit self, now: Moment) {
       )
     }
 
+    invariant @rack.passes_nobody_over_since(old @rack)
     invariant @rack.has_chosen_well(old @rack, none)
     invariant every other: Text {
       if (old @rack).compartment_of(other) is none and @rack.compartment_of(other) is some(own) {
@@ -376,6 +381,29 @@ pub fn Bank.mark_returned(edit self, parcel: Text) -> Bool {
   }
 
   @to_return.swap_remove(parcel) is not none
+}
+
+// Stops a compartment from being given to any parcel, as when its door has jammed. A parcel that's
+// stored there, or whose door is open, keeps it. One that it's only held for gets the smallest free
+// compartment that fits, or waits at its original place. Returns false, and changes nothing, for a
+// number that the bank doesn't have.
+pub fn Bank.take_out_of_service(edit self, number: Int) -> Bool {
+  if not 0 <= number < @rack.count() { return false }
+  holder = @rack.parcel_in(number)
+  is_only_held = holder is some(parcel) and @status(parcel) is some(:assigned(_))
+  @rack.take_out(number)
+  if is_only_held and holder is some(parcel) { @rack.evict(parcel) }
+  true
+}
+
+// The numbers of the compartments that are out of service, lowest first.
+pub fn Bank.out_of_service(self) -> List<Size> {
+  var numbers = List<Size>()
+  for number in 0..@rack.count() {
+    if not @rack.is_in_service(number) { numbers.push(number) }
+  }
+
+  numbers
 }
 
 // Returns a stored parcel's code again, in case it didn't reach the recipient.
@@ -428,8 +456,8 @@ pub fn Bank.assigned(self) -> List<Text> {
   @rack.by_arrival().filter(parcel => @status(parcel) is some(:assigned(_)))
 }
 
-// The parcels that are flagged for return, earliest deadline first. Their compartments count as
-// free, so a courier who opens one has to take the flagged parcel out.
+// The parcels that are flagged for return, earliest deadline first. They no longer have their
+// compartments, so a courier who opens one has to take the flagged parcel out.
 pub fn Bank.flagged(self) -> List<Assignment> {
   claim every stay: Assignment { result.has(stay) == (@status(stay.parcel) == :flagged(stay)) }
   claim every i in 1..result.size { result[i - 1].deadline <= result[i].deadline }
@@ -478,11 +506,15 @@ fn Bank.end_stay(edit self, parcel: Text, fate: Fate) {
     }
   }
 
-  claim every other: Text {
-    if (old @rack).has_smallest_left(other, none) {
-      @rack.has_smallest_left(other, stay.compartment)
+  claim every before: Rack {
+    every other: Text {
+      if (old @rack).has_smallest_left(other, before, none) {
+        @rack.has_smallest_left(other, before, stay.compartment)
+      }
     }
   }
+
+  claim @rack.passes_nobody_over_since(old @rack)
 
   assignment = @assignment_of(parcel)
   @deposits[parcel] = Deposit { assignment, fate }

@@ -4,7 +4,7 @@
 import idmap { Id, IdMap, NamedIdMap, Pairs }
 import ./dimensions { Dimensions }
 
-type Compartment { size: Dimensions }
+type Compartment { size: Dimensions, is_in_service: Bool = true }
 
 // `arrival` counts the parcels that were admitted before this one.
 pub data Parcel { size: Dimensions, arrival: Size }
@@ -23,12 +23,12 @@ pub type Rack {
     if (old self).is_sound() { @is_sound() }
   }
 
-  claim every pub method {
-    if (old self).is_sound() and (old self).has_passed_nobody_over() { @has_passed_nobody_over() }
+  claim every pub method except [evict] {
+    if (old self).is_sound() { @passes_nobody_over_since(old self) }
   }
 
 pub fn Rack.new(sizes: [Dimensions]) -> Rack {
-  claim result.is_sound() and result.has_passed_nobody_over() and result.count() == sizes.size
+  claim result.is_sound() and result.count() == sizes.size
   claim every number, size in sizes { result.size_of(number) == size and result.is_free(number) }
   claim every parcel: Text { not result.has(parcel) }
 
@@ -52,8 +52,12 @@ pub fn Rack.rank_of(self, number: Size) -> (i128, Size) {
   (@size_of(number).volume(), number)
 }
 
+pub fn Rack.is_in_service(self, number: Size) -> Bool {
+  number < @count() and @compartments.values[number].is_in_service
+}
+
 pub fn Rack.is_free(self, number: Size) -> Bool {
-  number < @count() and @placements.right_of(@compartments.id_at(number)) is none
+  @is_in_service(number) and @placements.right_of(@compartments.id_at(number)) is none
 }
 
 pub fn Rack.has(self, parcel: Text) -> Bool { @parcels.find(parcel) is not none }
@@ -64,7 +68,15 @@ pub fn Rack.compartment_of(self, parcel: Text) -> Size? {
   @compartments.position_of(try @placements.left_of(try @parcels.find(parcel)))
 }
 
-// True if the parcel fits some compartment, whether or not that's free.
+pub fn Rack.parcel_in(self, number: Size) -> Text? {
+  require number < @count()
+
+  claim every parcel: Text { (result == parcel) == (@compartment_of(parcel) == number) }
+
+  @parcels.name_of(try @placements.right_of(@compartments.id_at(number)))
+}
+
+// True if the parcel fits some compartment, whether or not that's free or in service.
 pub fn Rack.could_hold(self, size: Dimensions) -> Bool {
   claim result == any number in 0..@count() { size.fits_in(@size_of(number)) }
 
@@ -103,7 +115,8 @@ pub fn Rack.admit(edit self, parcel: Text, size: Dimensions) {
   if choice is some(number) { @placements.put(@compartments.id_at(number), id) }
 }
 
-// Forgets a parcel. If it had a compartment, that goes to the oldest waiting parcel that fits.
+// Forgets a parcel. If it had a compartment that's in service, that goes to the oldest waiting
+// parcel that fits.
 pub fn Rack.remove(edit self, parcel: Text) {
   spec freed = (old self).compartment_of(parcel)
 
@@ -116,6 +129,7 @@ pub fn Rack.remove(edit self, parcel: Text) {
   claim every other: Text {
     if other != parcel and @compartment_of(other) != (old self).compartment_of(other) {
       freed is some(number)
+        and @is_in_service(number)
         and @compartment_of(other) == number
         and (old self).is_next_in_line(other, number)
     }
@@ -123,12 +137,31 @@ pub fn Rack.remove(edit self, parcel: Text) {
 
   id = @parcels.find(parcel) else return
   if @placements.left_of(id) is some(compartment) {
-    successor = @oldest_waiting(@compartments.at(compartment).size)
+    space = @compartments.at(compartment)
+    successor = if space.is_in_service { @oldest_waiting(space.size) } else { none }
     _ = @placements.remove_right(id)
     if successor is some(next) { @placements.put(compartment, next) }
   }
 
   _ = @parcels.remove(id)
+}
+
+// Stops a compartment from being given out. A parcel that has it keeps it.
+pub fn Rack.take_out(edit self, number: Size) {
+  require number < @count()
+
+  @compartments.at(@compartments.id_at(number)).is_in_service = false
+}
+
+// Moves a parcel from a compartment that's out of service to the smallest free one that it fits.
+// If there is none, it waits, and is as old as it was.
+pub fn Rack.evict(edit self, parcel: Text) {
+  proved require @compartment_of(parcel) is some(number) and not @is_in_service(number)
+
+  id = @parcels.find(parcel) else panic("the parcel has a compartment")
+  choice = @smallest_free(@parcels.at(id).size)
+  _ = @placements.remove_right(id)
+  if choice is some(number) { @placements.put(@compartments.id_at(number), id) }
 }
 
 fn Rack.oldest_waiting(self, space: Dimensions) -> Id<Parcel>? {
@@ -190,30 +223,42 @@ pub spec fn Rack.is_sound(self) -> Bool {
   }
 }
 
-// No parcel waits while one that came after it has a compartment that would fit it.
-pub spec fn Rack.has_passed_nobody_over(self) -> Bool {
+// The parcel waits while `other`, which came after it, has a compartment that would fit it.
+pub spec fn Rack.is_passed_over(self, parcel: Text, other: Text) -> Bool {
+  @is_waiting(parcel)
+    and @compartment_of(other) is some(number)
+    and @fits(parcel, number)
+    and @came_before(parcel, other)
+}
+
+// A parcel is only passed over if it already was, by the same parcel in the same compartment.
+pub spec fn Rack.passes_nobody_over_since(self, before: Rack) -> Bool {
   every parcel: Text {
     every other: Text {
-      if @is_waiting(parcel) and @compartment_of(other) is some(number) and @fits(parcel, number) {
-        not @came_before(parcel, other)
+      if @is_passed_over(parcel, other) {
+        before.is_passed_over(parcel, other) and not @has_moved(other, before)
       }
     }
   }
 }
 
-// If the parcel has a compartment, it fits no smaller one that's free or that a later parcel has.
-// `except` is a compartment to leave out.
-pub spec fn Rack.has_smallest_left(self, parcel: Text, except: Size?) -> Bool {
+pub spec fn Rack.has_moved(self, parcel: Text, before: Rack) -> Bool {
+  @compartment_of(parcel) != before.compartment_of(parcel)
+}
+
+// If the parcel has a compartment, it fits no smaller one that's free, or that a later parcel has
+// been given since `before`. `except` is a compartment to leave out.
+pub spec fn Rack.has_smallest_left(self, parcel: Text, before: Rack, except: Size?) -> Bool {
   every number: Size {
     if @compartment_of(parcel) is some(own) and @fits(parcel, number) and number != except {
-      @is_chosen_before(own, number) or not @is_left_for(parcel, number)
+      @is_chosen_before(own, number) or not @is_left_for(parcel, number, before)
     }
   }
 }
 
-spec fn Rack.is_left_for(self, parcel: Text, number: Size) -> Bool {
+spec fn Rack.is_left_for(self, parcel: Text, number: Size, before: Rack) -> Bool {
   @is_free(number) or any other: Text {
-    @compartment_of(other) == number and @came_before(parcel, other)
+    @compartment_of(other) == number and @came_before(parcel, other) and @has_moved(other, before)
   }
 }
 
@@ -228,7 +273,7 @@ pub spec fn Rack.is_chosen_before(self, first: Size, second: Size) -> Bool {
 // Each parcel that has been given a compartment since `before` has the smallest that was left.
 pub spec fn Rack.has_chosen_well(self, before: Rack, except: Size?) -> Bool {
   every parcel: Text {
-    if before.compartment_of(parcel) is none { @has_smallest_left(parcel, except) }
+    if before.compartment_of(parcel) is none { @has_smallest_left(parcel, before, except) }
   }
 }
 
@@ -239,8 +284,14 @@ pub spec fn Rack.is_next_in_line(self, parcel: Text, number: Size) -> Bool {
   }
 }
 
+// They have the same sizes, and the same ones are in service.
 pub spec fn Rack.has_same_compartments(self, other: Rack) -> Bool {
   identical(@compartments, other.compartments)
+}
+
+pub spec fn Rack.has_same_sizes(self, other: Rack) -> Bool {
+  @count() == other.count()
+    and every number in 0..@count() { @size_of(number) == other.size_of(number) }
 }
 
 pub spec fn Rack.is_waiting(self, parcel: Text) -> Bool {
@@ -275,7 +326,7 @@ pub proof fn no_compartment_is_shared(rack: Rack, first: Text, second: Text) {
 
 // The claims about free compartments would say nothing of one that had been lost.
 pub proof fn no_compartment_is_lost(rack: Rack, number: Size) {
-  require number < rack.count()
+  require rack.is_in_service(number)
 
   claim rack.is_free(number) or any parcel: Text { rack.compartment_of(parcel) == number }
 
