@@ -148,7 +148,9 @@ pub unique type Bank {
     @rack.has_same_sizes(old @rack) and @storage_period == old @storage_period
   }
 
-  claim every pub method except [take_out_of_service] { @rack.has_same_compartments(old @rack) }
+  claim every pub method except [take_out_of_service, put_back_in_service] {
+    @rack.has_same_compartments(old @rack)
+  }
 
 // A compartment's number is its position in `compartments`, from 0. A parcel's deadline is
 // `storage_period` after its deposit is confirmed.
@@ -393,6 +395,14 @@ pub fn Bank.take_out_of_service(edit self, number: Int) -> Bool {
   is_only_held = holder is some(parcel) and @status(parcel) is some(:assigned(_))
   @rack.take_out(number)
   if is_only_held and holder is some(parcel) { @rack.evict(parcel) }
+  true
+}
+
+// Lets a compartment be used again. If no parcel has it, it goes to the oldest waiting parcel that
+// fits. Returns false, and changes nothing, for a number that the bank doesn't have.
+pub fn Bank.put_back_in_service(edit self, number: Int) -> Bool {
+  if not 0 <= number < @rack.count() { return false }
+  @rack.put_back(number)
   true
 }
 

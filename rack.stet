@@ -164,6 +164,17 @@ pub fn Rack.evict(edit self, parcel: Text) {
   if choice is some(number) { @placements.put(@compartments.id_at(number), id) }
 }
 
+// If no parcel has the compartment, it goes to the oldest waiting parcel that fits.
+pub fn Rack.put_back(edit self, number: Size) {
+  require number < @count()
+
+  compartment = @compartments.id_at(number)
+  is_empty = @placements.right_of(compartment) is none
+  successor = if is_empty { @oldest_waiting(@size_of(number)) } else { none }
+  @compartments.at(compartment).is_in_service = true
+  if successor is some(next) { @placements.put(compartment, next) }
+}
+
 fn Rack.oldest_waiting(self, space: Dimensions) -> Id<Parcel>? {
   claim if result is some(oldest) { @waits_for(oldest, space) }
   claim every id: Id<Parcel> {

@@ -45,6 +45,18 @@ fn full_bank(waiting: [Text]) -> Bank {
   bank
 }
 
+test "after a jam at a deposit, no parcel is sent to that door until it's put back" {
+  var bank = new_bank()
+  reservation = open(edit bank, "A")
+  expect reservation.compartment == 0
+  expect bank.take_out_of_service(0) and bank.status("A") == :door_open(0)
+  bank.cancel(reservation)
+  expect store(edit bank, "A").compartment == 1 and store(edit bank, "B").compartment == 2
+  expect waits(edit bank, "C") and bank.out_of_service() == [0]
+  expect bank.put_back_in_service(0)
+  expect bank.status("C") == :assigned(0) and bank.out_of_service() == []
+}
+
 test "after a jam at a pickup, the next parcel waits at its place and the code stays used" {
   var bank = full_bank(["D", "E"])
   digits = digits_of(bank, "A")
@@ -97,9 +109,48 @@ test "a canceled deposit's compartment goes to no waiting parcel while it's out 
   expect bank.waiting() == ["E", "D"] and bank.assigned() == []
 }
 
+test "a parcel that only fits a compartment that's out of service waits for it" {
+  var bank = new_bank()
+  expect bank.take_out_of_service(2)
+  expect waits(edit bank, "fits", Dimensions { width: 300, height: 200, depth: 400 })
+  match bank.reserve("huge", Dimensions { width: 500, height: 500, depth: 500 }, start) {
+    :too_large => {}
+    else => panic("it should be too large")
+  }
+
+  expect bank.put_back_in_service(2) and bank.status("fits") == :assigned(2)
+}
+
+test "an open door can be confirmed out of service, and its parcel stays when it's put back" {
+  var bank = new_bank()
+  reservation = open(edit bank, "A")
+  expect bank.take_out_of_service(0)
+  stay = bank.confirm(reservation, start).assignment
+  expect stay.compartment == 0 and bank.status("A") == :stored(stay)
+  expect bank.put_back_in_service(0)
+  expect store(edit bank, "B").compartment == 1 and pick_up(edit bank, "A") == 0
+}
+
+test "a parcel that lost its hold gets the compartment again when it's put back" {
+  var bank = full_bank(["D", "E"])
+  _ = pick_up(edit bank, "A")
+  expect bank.take_out_of_service(0) and bank.put_back_in_service(0)
+  expect bank.status("D") == :assigned(0) and bank.waiting() == ["E"]
+  expect bank.put_back_in_service(0)
+  expect bank.status("D") == :assigned(0) and bank.waiting() == ["E"]
+}
+
+test "those that are out are listed lowest first, and a repeat changes nothing" {
+  var bank = new_bank()
+  for number in [2, 0, 0] { expect bank.take_out_of_service(number) }
+  expect bank.put_back_in_service(1) and bank.out_of_service() == [0, 2]
+  expect bank.put_back_in_service(0) and bank.out_of_service() == [2]
+}
+
 test "a number that the bank doesn't have is refused" {
   var bank = new_bank()
   number = each(3, -1, Int.min_value(), Int.max_value())
-  expect not bank.take_out_of_service(number)
-  expect bank.out_of_service() == []
+  expect bank.take_out_of_service(2)
+  expect not bank.take_out_of_service(number) and not bank.put_back_in_service(number)
+  expect bank.out_of_service() == [2]
 }
