@@ -1,5 +1,5 @@
-// Compares the package with a slow model that's written from SPEC.md, and calls none of its code.
-// Several couriers have doors open at once, and the clock sometimes runs backward.
+// Compares the package with a slow model that's written from SPEC.md and NOTES.md, and calls none
+// of its code. Several couriers have doors open at once, and the clock sometimes runs backward.
 
 import lockers { Assignment, Bank, Dimensions, Reservation, Status, WrongCode }
 import random
@@ -19,7 +19,7 @@ const shapes: List<Dimensions> = [
 type Row { parcel: Text, size: Dimensions, status: Status }
 
 // The rows are in order of arrival.
-type Model { compartments: List<Dimensions>, rows: List<Row> = [] }
+type Model { compartments: List<Dimensions>, rows: List<Row> = [], out: Set<Int> = Set() }
 
 fn fits(size: Dimensions, space: Dimensions) -> Bool {
   size.width <= space.width and size.height <= space.height and size.depth <= space.depth
@@ -49,6 +49,7 @@ fn Model.serve_waiting(edit self) {
     if @rows[at].status is not :waiting { continue }
     var choices = List<(Int, Size)>()
     for number, space in @compartments {
+      if @out.has(number) { continue }
       if fits(@rows[at].size, space) and not @rows.any(row => row.occupies(number)) {
         choices.push((space.width * space.height * space.depth, number))
       }
@@ -69,6 +70,24 @@ fn Model.expire(edit self, now: Moment) {
   }
 
   @serve_waiting()
+}
+
+fn Model.take_out(edit self, number: Int) -> Bool {
+  if number < 0 or number >= @compartments.size { return false }
+  @out.add(number)
+  for edit row in @rows {
+    if row.status is :assigned(held) and held == number { row.status = :waiting }
+  }
+
+  @serve_waiting()
+  true
+}
+
+fn Model.put_back(edit self, number: Int) -> Bool {
+  if number < 0 or number >= @compartments.size { return false }
+  _ = @out.swap_remove(number)
+  @serve_waiting()
+  true
 }
 
 fn Model.reserve(edit self, parcel: Text, size: Dimensions, now: Moment) -> Text {
@@ -155,6 +174,14 @@ fn Trial.mark_returned(edit self, parcel: Text) {
   if @model.status(parcel) is some(:flagged(stay)) { @model.set(parcel, :returned(stay)) }
 }
 
+fn Trial.take_out(edit self, number: Int) {
+  expect @bank.take_out_of_service(number) == @model.take_out(number)
+}
+
+fn Trial.put_back(edit self, number: Int) {
+  expect @bank.put_back_in_service(number) == @model.put_back(number)
+}
+
 fn Trial.compare(self, parcels: [Text]) {
   for parcel in parcels {
     status = @model.status(parcel)
@@ -168,10 +195,12 @@ fn Trial.compare(self, parcels: [Text]) {
   expect @bank.assigned() == rows.filter(row => row.status is :assigned(_)).map(row => row.parcel)
   flagged = rows.filter_map(row => if row.status is :flagged(stay) { stay } else { none })
   expect Set.of(@bank.flagged()) == Set.of(flagged) and @bank.flagged().size == flagged.size
+  expect @bank.out_of_service().map(number => Int(number)) == @model.out.keys().sorted()
 }
 
 test "a bank agrees with the model" (seed: u64) {
   set_time_limit(120s)
+  has_jams = each(false, true)
   var rng = random.new(seed)
   compartments = List.filled_by(1 + rng.below(6), _ => shapes[rng.below(shapes.size)])
   bank = Bank.new(compartments, storage_period)
@@ -199,6 +228,13 @@ test "a bank agrees with the model" (seed: u64) {
     }
 
     trial.compare(parcels)
+
+    // More are put back than taken out, so that the bank stays busy. Two of the numbers aren't its.
+    if has_jams and rng.below(2) == 0 {
+      number = rng.below(compartments.size + 2) - 1
+      if rng.below(3) == 0 { trial.take_out(number) } else { trial.put_back(number) }
+      trial.compare(parcels)
+    }
   }
 
   for reservation in take doors { trial.cancel(reservation) }

@@ -8,7 +8,7 @@ const box = Dimensions { width: 100, height: 100, depth: 100 }
 const monday = Moment.from_seconds(1_800_000_000)
 
 // A port can't return a PickupCode, so a server would call `expose` inside its `confirm`.
-shared port Lockers = Desk { reserve, confirm, withdraw, expire, status }
+shared port Lockers = Desk { reserve, confirm, report_jam, withdraw, expire, status }
 
 type Desk { bank: Bank }
 
@@ -18,6 +18,11 @@ fn Desk.reserve(edit self, parcel: Text) -> Answer { @bank.reserve(parcel, box, 
 
 fn Desk.confirm(edit self, take door: Reservation) -> Assignment {
   @bank.confirm(door, monday).assignment
+}
+
+fn Desk.report_jam(edit self, take door: Reservation) {
+  _ = @bank.take_out_of_service(door.compartment)
+  @bank.cancel(door)
 }
 
 fn Desk.withdraw(edit self, parcel: Text) -> Bool { @bank.withdraw(parcel) }
@@ -37,6 +42,23 @@ test "couriers who come at once take one compartment for each parcel" with Locke
   taken = tasks.map(["a", "b", "a", "b", "a"], parcel => deliver(parcel))
   expect taken.filter_map(each => each).sorted() == [0, 1]
   expect deliver("c") == 2
+}
+
+test "of couriers who come at once, only one is sent to a jammed door" with Lockers = Desk.new(3) {
+  jams = tasks.map(["a", "b", "c"], parcel => {
+    :reserved(door) = Lockers.reserve(parcel) else panic("there's a door for each")
+    _ = tasks.sleep(30s)
+    if door.compartment != 0 {
+      _ = Lockers.confirm(door)
+      return false
+    }
+
+    Lockers.report_jam(door)
+    expect deliver(parcel) is none and Lockers.status(parcel) == :waiting
+    true
+  })
+
+  expect jams.count(has_jammed => has_jammed) == 1 and deliver("d") is none
 }
 
 // There's no time limit and no release, since the parcel may be inside.
