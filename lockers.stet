@@ -88,6 +88,13 @@ pub unique type Bank {
     @rack.compartment_of(parcel) is not none and not @deposits.has(parcel)
   }
 
+  // A compartment that's out of service is never just held for a parcel.
+  claim every parcel: Text {
+    if @rack.compartment_of(parcel) is some(number) and not @rack.is_in_service(number) {
+      @open_doors.has(parcel) or @deposits.has(parcel)
+    }
+  }
+
   // A confirmed parcel has its compartment and a code while it's stored, and neither afterward.
   claim every parcel, deposit in @deposits {
     deposit.assignment.parcel == parcel
@@ -163,7 +170,9 @@ pub fn Bank.new(compartments: [Dimensions], storage_period: Duration) -> Bank fa
   claim if succeeds {
     result.storage_period == storage_period
       and result.rack.count() == compartments.size
-      and every number, size in compartments { result.rack.size_of(number) == size }
+      and every number, size in compartments {
+        result.rack.size_of(number) == size and result.rack.is_in_service(number)
+      }
   }
 
   if storage_period <= 0s { fail :storage_period_not_positive }
@@ -196,6 +205,7 @@ pub fn Bank.reserve(edit self, parcel: Text, size: Dimensions, now: Moment) -> A
     reservation.parcel == parcel
       and @status(parcel) == :door_open(reservation.compartment)
       and size.fits_in(@rack.size_of(reservation.compartment))
+      and @rack.is_in_service(reservation.compartment)
       and (before is none or has_kept_its_place(before, :assigned(reservation.compartment)))
   }
 
@@ -390,6 +400,31 @@ pub fn Bank.mark_returned(edit self, parcel: Text) -> Bool {
 // compartment that fits, or waits at its original place. Returns false, and changes nothing, for a
 // number that the bank doesn't have.
 pub fn Bank.take_out_of_service(edit self, number: Int) -> Bool {
+  claim result == (0 <= number < @rack.count())
+  claim if result { not @rack.is_in_service(number) }
+  claim @rack.has_same_but_service_of(number, old @rack)
+
+  // Only a parcel that it was held for is affected, and that one chooses from what was free.
+  claim every parcel: Text {
+    if (old self).status(parcel) is some(:assigned(held)) and held == number {
+      @status(parcel) is some(:waiting | :assigned(_))
+        and @rack.details_of(parcel) is some(details)
+        and (old @rack).is_best_choice(details.size, @rack.compartment_of(parcel))
+    } else {
+      @status(parcel) == (old self).status(parcel)
+    }
+  }
+
+  // No other parcel is passed over, and that one only by those that had their compartments already.
+  claim every parcel: Text {
+    every other: Text {
+      if @rack.is_passed_over(parcel, other) {
+        not @rack.has_moved(other, old @rack)
+          and ((old @rack).is_passed_over(parcel, other) or @rack.has_moved(parcel, old @rack))
+      }
+    }
+  }
+
   if not 0 <= number < @rack.count() { return false }
   holder = @rack.parcel_in(number)
   is_only_held = holder is some(parcel) and @status(parcel) is some(:assigned(_))
@@ -401,6 +436,17 @@ pub fn Bank.take_out_of_service(edit self, number: Int) -> Bool {
 // Lets a compartment be used again. If no parcel has it, it goes to the oldest waiting parcel that
 // fits. Returns false, and changes nothing, for a number that the bank doesn't have.
 pub fn Bank.put_back_in_service(edit self, number: Int) -> Bool {
+  claim result == (0 <= number < @rack.count())
+  claim if result { @rack.is_in_service(number) }
+  claim @rack.has_same_but_service_of(number, old @rack)
+  claim every parcel: Text {
+    @status(parcel) == (old self).status(parcel)
+      or (result
+        and not (old @rack).is_in_service(number)
+        and (old @rack).is_next_in_line(parcel, number)
+        and @status(parcel) == :assigned(number))
+  }
+
   if not 0 <= number < @rack.count() { return false }
   @rack.put_back(number)
   true
@@ -408,6 +454,12 @@ pub fn Bank.put_back_in_service(edit self, number: Int) -> Bool {
 
 // The numbers of the compartments that are out of service, lowest first.
 pub fn Bank.out_of_service(self) -> List<Size> {
+  claim every number: Size {
+    result.has(number) == (number < @rack.count() and not @rack.is_in_service(number))
+  }
+
+  claim every i in 1..result.size { result[i - 1] < result[i] }
+
   var numbers = List<Size>()
   for number in 0..@rack.count() {
     if not @rack.is_in_service(number) { numbers.push(number) }
@@ -518,7 +570,8 @@ fn Bank.end_stay(edit self, parcel: Text, fate: Fate) {
 
   claim every before: Rack {
     every other: Text {
-      if (old @rack).has_smallest_left(other, before, none) {
+      if (old @rack).passes_nobody_over_since(before)
+          and (old @rack).has_smallest_left(other, before, none) {
         @rack.has_smallest_left(other, before, stay.compartment)
       }
     }

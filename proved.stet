@@ -55,12 +55,15 @@ pub type Call =
   | collect(Text, Moment)
   | expire(Moment)
   | mark_returned(Text)
+  | take_out_of_service(Int)
+  | put_back_in_service(Int)
 
 // It gives the bank a time that's past the deadline.
 spec fn Call.is_after(self, deadline: Moment) -> Bool {
   match self {
     :reserve(_, _, now) | :confirm(_, now) | :collect(_, now) | :expire(now) => now > deadline
     :cancel(_) | :withdraw(_) | :mark_returned(_) => false
+    :take_out_of_service(_) | :put_back_in_service(_) => false
   }
 }
 
@@ -165,5 +168,7 @@ fn make(edit bank: Bank, edit doors: List<Reservation>, call: Call) {
     :collect(typed, now) => _ = bank.collect(typed, now) catch _ { return }
     :expire(now) => bank.expire(now)
     :mark_returned(parcel) => _ = bank.mark_returned(parcel)
+    :take_out_of_service(number) => _ = bank.take_out_of_service(number)
+    :put_back_in_service(number) => _ = bank.put_back_in_service(number)
   }
 }

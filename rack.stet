@@ -73,7 +73,9 @@ pub fn Rack.parcel_in(self, number: Size) -> Text? {
 
   claim every parcel: Text { (result == parcel) == (@compartment_of(parcel) == number) }
 
-  @parcels.name_of(try @placements.right_of(@compartments.id_at(number)))
+  id = try @placements.right_of(@compartments.id_at(number))
+  prove @parcels.find(@parcels.name_of(id)) == id
+  @parcels.name_of(id)
 }
 
 // True if the parcel fits some compartment, whether or not that's free or in service.
@@ -150,6 +152,9 @@ pub fn Rack.remove(edit self, parcel: Text) {
 pub fn Rack.take_out(edit self, number: Size) {
   require number < @count()
 
+  claim not @is_in_service(number) and @has_same_but_service_of(number, old self)
+  claim every parcel: Text { not @has_moved(parcel, old self) }
+
   @compartments.at(@compartments.id_at(number)).is_in_service = false
 }
 
@@ -157,6 +162,14 @@ pub fn Rack.take_out(edit self, number: Size) {
 // If there is none, it waits, and is as old as it was.
 pub fn Rack.evict(edit self, parcel: Text) {
   proved require @compartment_of(parcel) is some(number) and not @is_in_service(number)
+
+  claim (old self).details_of(parcel) is some(details)
+    and (old self).is_best_choice(details.size, @compartment_of(parcel))
+  claim @has_same_compartments(old self)
+  claim every other: Text {
+    @details_of(other) == (old self).details_of(other)
+      and (other == parcel or not @has_moved(other, old self))
+  }
 
   id = @parcels.find(parcel) else panic("the parcel has a compartment")
   choice = @smallest_free(@parcels.at(id).size)
@@ -167,6 +180,15 @@ pub fn Rack.evict(edit self, parcel: Text) {
 // If no parcel has the compartment, it goes to the oldest waiting parcel that fits.
 pub fn Rack.put_back(edit self, number: Size) {
   require number < @count()
+
+  claim @is_in_service(number) and @has_same_but_service_of(number, old self)
+
+  // Only a parcel that was next in line for it moves.
+  claim every parcel: Text {
+    if @has_moved(parcel, old self) {
+      @compartment_of(parcel) == number and (old self).is_next_in_line(parcel, number)
+    }
+  }
 
   compartment = @compartments.id_at(number)
   is_empty = @placements.right_of(compartment) is none
@@ -303,6 +325,16 @@ pub spec fn Rack.has_same_compartments(self, other: Rack) -> Bool {
 pub spec fn Rack.has_same_sizes(self, other: Rack) -> Bool {
   @count() == other.count()
     and every number in 0..@count() { @size_of(number) == other.size_of(number) }
+}
+
+// They have the same compartments and parcels, and only `number` may have gone in or out of
+// service.
+pub spec fn Rack.has_same_but_service_of(self, number: Int, other: Rack) -> Bool {
+  @has_same_sizes(other)
+    and (every each: Size {
+      each == number or @is_in_service(each) == other.is_in_service(each)
+    })
+    and every parcel: Text { @details_of(parcel) == other.details_of(parcel) }
 }
 
 pub spec fn Rack.is_waiting(self, parcel: Text) -> Bool {
