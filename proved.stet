@@ -25,6 +25,39 @@ pub proof fn no_code_is_shared(bank: Bank, first: Text, second: Text, digits: Te
   claim not (is_code_of(bank, first, digits) and is_code_of(bank, second, digits))
 }
 
+pub proof fn nothing_is_held_out_of_service(bank: Bank, parcel: Text) {
+  claim if bank.status(parcel) is some(:assigned(number)) { not bank.out_of_service().has(number) }
+}
+
+// Returns true if a courier is sent to a door that was listed as out of service.
+pub fn opens_out_of_service(edit bank: Bank, parcel: Text, size: Dimensions, now: Moment) -> Bool {
+  claim not result
+
+  listed = bank.out_of_service()
+  :reserved(door) = bank.reserve(parcel, size, now) else return false
+  is_listed = listed.has(door.compartment)
+  bank.cancel(door)
+  is_listed
+}
+
+// Takes a compartment out or puts it back, which mustn't cost any parcel its place or its code.
+pub fn set_service(edit bank: Bank, number: Int, is_in_service: Bool) {
+  claim every parcel: Text {
+    if (old bank).status(parcel) is some(:waiting | :assigned(_)) {
+      bank.status(parcel) is some(:waiting | :assigned(_))
+    } else {
+      bank.status(parcel) == (old bank).status(parcel)
+        and identical(bank.code_of(parcel), (old bank).code_of(parcel))
+    }
+  }
+
+  _ = if is_in_service {
+    bank.put_back_in_service(number)
+  } else {
+    bank.take_out_of_service(number)
+  }
+}
+
 // Returns true if a code was accepted twice in a row.
 pub fn opens_twice(edit bank: Bank, typed: Str, first: Moment, second: Moment) -> Bool {
   claim not result

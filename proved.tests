@@ -27,3 +27,14 @@ test "a used or expired code doesn't open the door of the stranger who has its c
   expect bank.status("stranger") is some(:stored(_))
   for door in take doors { bank.cancel(door) }
 }
+
+test "a parcel is sent past a compartment that's out of service, and to it once it's back" {
+  var bank = Bank.new([small, small], 72h)
+  set_service(edit bank, 0, false)
+  expect not opens_out_of_service(edit bank, "other", small, monday)
+  _ = deposit_for_owner(edit bank)
+  expect bank.status("owner") is some(:stored(stay)) and stay.compartment == 1
+  expect not opens_out_of_service(edit bank, "other", small, monday)
+  set_service(edit bank, 0, true)
+  expect bank.status("other") == :assigned(0)
+}
