@@ -12,7 +12,7 @@ stet add "$package" parcels/lockers >/dev/null
 echo '  may use Random' >>package.stet
 
 sed -n '/^```stet$/,/^```$/p' "$package/README.md" | grep -v '^```' >src/main.stet
-test "$(stet run)" = 'open door 1'
+test "$(stet run)" = 'door 2 is open'
 
 # An importer can rule out the panic in `confirm` and `cancel` by the test that README.md gives.
 cat >src/doors.stet <<'END'
