@@ -112,7 +112,7 @@ test/misuse.sh checks that each of these mistakes is refused.
 - The codes are evenly spread, and don't follow from the parcel, the time or the code before (tests/guessing.tests).
 - A bank agrees with a plain model of the spec over long random runs, with several doors open at once, and compartments going in and out of service (tests/model.tests).
 - Couriers in several tasks, who repeat each other's deposits, take one compartment for each parcel, and only one of them is sent to a jammed door (tests/tasks.tests).
-- The largest bank can be set up and takes 20 parcels, and a million deposits in a row at a small one each find a code (test/load.sh).
+- The largest bank can be set up and takes 20 parcels, and a million deposits in a row at a small one each find a code. All of the largest bank's compartments can be taken out and put back (test/load.sh).
 - Enough codes are always out of their rest for every compartment of the largest bank to have one (codes.tests).
 - The example above works in a project that adds the package (test/importer.sh).
 

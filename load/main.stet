@@ -19,6 +19,19 @@ fn use_the_largest_bank() {
   }
 }
 
+fn take_out_the_largest_bank() {
+  var bank = Bank.new(List.filled(500_000, box), 72h)
+  for number in reverse 0..500_000 { _ = bank.take_out_of_service(number) }
+  out = bank.out_of_service()
+  if out.size != 500_000 or not out.is_sorted() { panic("the list is wrong") }
+
+  :waiting = bank.reserve("parcel", box, monday) else panic("the parcel should wait")
+  for number in reverse 0..500_000 { _ = bank.put_back_in_service(number) }
+  if bank.status("parcel") != :assigned(499_999) { panic("it should have the first one back") }
+  _ = bank.take_out_of_service(499_999)
+  if bank.status("parcel") != :assigned(0) { panic("it should have moved to the lowest number") }
+}
+
 fn use_the_codes_again() {
   var bank = Bank.new([box], 72h), last_use = Map<Text, Int>()
   for n in 0..1_000_000 {
@@ -38,5 +51,6 @@ fn use_the_codes_again() {
 
 fn main() {
   use_the_largest_bank()
+  take_out_the_largest_bank()
   use_the_codes_again()
 }
