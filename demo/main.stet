@@ -19,7 +19,7 @@ fn deliver(edit bank: Bank, parcel: Text, size: Dimensions, door: Door, now: Mom
         Console.print(
           "{parcel}: the door jammed, so it's out of service and the deposit is canceled"
         )
-        return deliver(edit bank, parcel, size, :works, now)
+        return none  // The courier enters the parcel again.
       }
 
       take_out_flagged(edit bank, reservation.compartment)
@@ -80,7 +80,8 @@ fn main() {
   var bank = Bank.new([large, small, small], 72h)
 
   monday = Moment.from_seconds(1_803_891_600)
-  novel_code = deliver(edit bank, "novel", book, :jams, monday) else panic("a door is free")
+  _ = deliver(edit bank, "novel", book, :jams, monday)
+  novel_code = deliver(edit bank, "novel", book, :works, monday) else panic("a door is free")
   _ = deliver(edit bank, "novel", book, :works, monday)
   boots_code = deliver(edit bank, "boots", shoebox, :works, monday) else panic("a door is free")
   _ = deliver(edit bank, "sandals", shoebox, :works, monday)
