@@ -217,13 +217,16 @@ fn Rack.waits_for(self, id: Id<Parcel>, space: Dimensions) -> Bool {
 fn Rack.smallest_free(self, size: Dimensions) -> Size? {
   claim @is_best_choice(size, result)
 
-  var best: Size? = none
+  var best: Size? = none, best_volume: i128 = 0
   for number, compartment in @compartments.values {
     invariant @is_best_below(number, size, best)
+    invariant if best is some(rival) { best_volume == @size_of(rival).volume() }
 
     if not size.fits_in(compartment.size) or not @is_free(number) { continue }
-    if best is some(rival) and @size_of(rival).volume() <= compartment.size.volume() { continue }
+    volume = compartment.size.volume()
+    if best is not none and best_volume <= volume { continue }
     best = number
+    best_volume = volume
   }
 
   best
