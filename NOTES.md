@@ -1,7 +1,7 @@
 # Notes
 
 ## Open questions
-- **Should a parcel from the overflow list keep its place in line when its door jams?** At a jam the deposit is canceled and entered again, and a canceled parcel is new. So if no other compartment is free, it waits behind parcels that came after it. The alternative is for `cancel` to keep its place when the compartment is out of service.
+None.
 
 ## Rules that must always hold
 1. My parcel goes in the smallest free compartment that it fits, and never in one that's too small.
@@ -10,10 +10,14 @@
 4. However often the courier repeats my deposit, it takes one compartment, and a confirmed one gets its original assignment.
 5. My parcel never waits while a compartment that fits it is free and in service, and a freed compartment goes to the oldest waiting parcel that fits.
 6. My parcel stays in its compartment until I collect it or my deadline passes, and then it's flagged for return.
-7. A door that was opened for a courier ends in a confirmed or a canceled deposit, unless the program panics first.
-8. Nobody can work out my code from my parcel or from other codes, and a program only sees it by calling `expose`.
+7. A door that was opened for a courier ends in a confirmed or a canceled deposit, unless the program stops or panics first. Restoring a save hands back each door that was open in it, to be ended in the same way.
+8. Nobody can work out my code from my parcel or from other codes, and a program only sees it by calling `expose`, or by decrypting a save with its key.
 9. While a compartment is out of service, it's never held for a parcel, and no new deposit starts in it.
 10. Taking a compartment out of service or putting it back never costs my parcel its place in line, nor a stored parcel its compartment, code or deadline.
+11. A restart from the latest save changes no answer: my parcel keeps its compartment, code, deadline and place in line, and a used or expired code stays dead.
+12. Without the key, nobody can learn my code from a save, or alter a save and have it accepted.
+13. If the revision hasn't changed since a save, restoring that save loses nothing.
+14. Every later version restores the saves that this one makes.
 
 ## Other rules
 - A code still works at the very moment of its deadline, which is the bank's storage period after the confirmation.
@@ -25,8 +29,12 @@
 - A parcel that fits only compartments that are out of service waits, and isn't too large.
 - Taking out or putting back a number that the bank doesn't have, even a negative one, is refused and changes nothing. Taking out one that's already out, or putting back one that's in service, is accepted and changes nothing. Neither call flags anything.
 - A call that finds overdue parcels hands their compartments on first, before it places or stores a new parcel or frees the compartment that a code opens.
-- A canceled or withdrawn parcel loses its place in line, and is new if it's entered again.
+- A canceled or withdrawn parcel loses its place in line, and is new if it's entered again, even after a jam.
 - A repeat with other dimensions is refused while the parcel is waiting or assigned. Once its door is open or it's confirmed, the dimensions are ignored.
 - A confirmed parcel's id can never be used again, so a parcel that's sent out a second time needs a new id. Ids are compared exactly.
 - A flagged parcel stays flagged, and its code stays dead, if the clock is set back.
 - A bank has at most 500,000 compartments, since half of the six-digit codes may be resting. Its storage period is longer than zero, and a side is from 1 to 2^32 - 1 millimeters.
+- The revision is 0 in a new bank. A call that changes anything raises it, sometimes by more than one, and no other call does. A refused call changes something if it flags a parcel.
+- Saving changes nothing. Restoring keeps the revision and flags nothing, so the next call that's given the time flags what became overdue meanwhile.
+- A key has at least 16 bytes. A shorter one is refused for restoring as well as for saving.
+- A save is only refused as too old if nothing else is wrong with it.

@@ -105,7 +105,7 @@ test "a canceled deposit's compartment goes to no waiting parcel while it's out 
   bank.cancel(reservation)
   expect waits(edit bank, "D")
 
-  // It's the cancellation that costs D its place. NOTES.md asks the owner whether it should.
+  // It's the cancellation that costs D its place: a canceled parcel is new, even after a jam.
   expect bank.waiting() == ["E", "D"] and bank.assigned() == []
 }
 
