@@ -76,6 +76,8 @@ pub unique type Bank {
   // The expired parcels that haven't been taken away yet.
   to_return: Map<Text, Assignment> = Map(),
   codes: CodeBook,
+  // It rises with every call that changes anything, so it tells the caller when to save.
+  pub readonly revision: Size = 0,
 }
   claim @rack.is_sound()
 
@@ -255,10 +257,12 @@ pub fn Bank.reserve(edit self, parcel: Text, size: Dimensions, now: Moment) -> A
   } else {
     if not @rack.could_hold(size) { return :too_large }
     @rack.admit(parcel, size)
+    @revision += 1
   }
 
   compartment = @rack.compartment_of(parcel) else return :waiting
   @open_doors.add(parcel)
+  @revision += 1
   :reserved(Reservation { parcel, compartment })
 }
 
@@ -281,6 +285,7 @@ pub fn Bank.confirm(edit self, take reservation: Reservation, now: Moment) -> Re
   assignment = Assignment { parcel, compartment, deadline: now + @storage_period }
   _ = @open_doors.swap_remove(parcel)
   @deposits[parcel] = Deposit { assignment, fate: :stored }
+  @revision += 1
   Receipt { assignment, code: @codes.issue(parcel) }
 }
 
@@ -296,6 +301,7 @@ pub fn Bank.cancel(edit self, take reservation: Reservation) {
   Reservation { parcel, .. } = take reservation
   _ = @open_doors.swap_remove(parcel)
   @rack.remove(parcel)
+  @revision += 1
 }
 
 // Forgets a parcel that's waiting or assigned. Returns false, and changes nothing, for any other.
@@ -308,6 +314,7 @@ pub fn Bank.withdraw(edit self, parcel: Text) -> Bool {
 
   if @status(parcel) is not some(:waiting | :assigned(_)) { return false }
   @rack.remove(parcel)
+  @revision += 1
   true
 }
 
@@ -392,7 +399,9 @@ pub fn Bank.mark_returned(edit self, parcel: Text) -> Bool {
     other == parcel or @status(other) == (old self).status(other)
   }
 
-  @to_return.swap_remove(parcel) is not none
+  if @to_return.swap_remove(parcel) is none { return false }
+  @revision += 1
+  true
 }
 
 // Stops a compartment from being given to any parcel, as when its door has jammed. A parcel that's
@@ -426,10 +435,12 @@ pub fn Bank.take_out_of_service(edit self, number: Int) -> Bool {
   }
 
   if not 0 <= number < @rack.count() { return false }
+  if not @rack.is_in_service(number) { return true }
   holder = @rack.parcel_in(number)
   is_only_held = holder is some(parcel) and @status(parcel) is some(:assigned(_))
   @rack.take_out(number)
   if is_only_held and holder is some(parcel) { @rack.evict(parcel) }
+  @revision += 1
   true
 }
 
@@ -448,7 +459,9 @@ pub fn Bank.put_back_in_service(edit self, number: Int) -> Bool {
   }
 
   if not 0 <= number < @rack.count() { return false }
+  if @rack.is_in_service(number) { return true }
   @rack.put_back(number)
+  @revision += 1
   true
 }
 
@@ -584,6 +597,7 @@ fn Bank.end_stay(edit self, parcel: Text, fate: Fate) {
   if fate is :expired { @to_return[parcel] = assignment }
   @codes.retire(parcel)
   @rack.remove(parcel)
+  @revision += 1
 }
 
 fn Bank.assignment_of(self, parcel: Text) -> Assignment {

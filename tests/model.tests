@@ -112,7 +112,15 @@ fn Model.reserve(edit self, parcel: Text, size: Dimensions, now: Moment) -> Text
 }
 
 // The bank and its model, with every code that has been issued, by parcel.
-unique type Trial { bank: Bank, model: Model, now: Moment, codes: Map<Text, Text> = Map() }
+unique type Trial {
+  bank: Bank,
+  model: Model,
+  now: Moment,
+  codes: Map<Text, Text> = Map(),
+  // The model and the bank's revision, as they were when the two were last compared.
+  last_model: Model,
+  last_revision: Size = 0,
+}
 
 fn Trial.reserve(edit self, parcel: Text, size: Dimensions, edit doors: List<Reservation>) {
   answer = match @bank.reserve(parcel, size, @now) {
@@ -182,7 +190,7 @@ fn Trial.put_back(edit self, number: Int) {
   expect @bank.put_back_in_service(number) == @model.put_back(number)
 }
 
-fn Trial.compare(self, parcels: [Text]) {
+fn Trial.compare(edit self, parcels: [Text]) {
   for parcel in parcels {
     status = @model.status(parcel)
     expect @bank.status(parcel) == status
@@ -196,6 +204,15 @@ fn Trial.compare(self, parcels: [Text]) {
   flagged = rows.filter_map(row => if row.status is :flagged(stay) { stay } else { none })
   expect Set.of(@bank.flagged()) == Set.of(flagged) and @bank.flagged().size == flagged.size
   expect @bank.out_of_service().map(number => Int(number)) == @model.out.keys().sorted()
+
+  expect if @model == @last_model {
+    @bank.revision == @last_revision
+  } else {
+    @bank.revision > @last_revision
+  }
+
+  @last_model = @model
+  @last_revision = @bank.revision
 }
 
 test "a bank agrees with the model" (seed: u64) {
@@ -204,7 +221,8 @@ test "a bank agrees with the model" (seed: u64) {
   var rng = random.new(seed)
   compartments = List.filled_by(1 + rng.below(6), _ => shapes[rng.below(shapes.size)])
   bank = Bank.new(compartments, storage_period)
-  var trial = Trial { bank, model: Model { compartments }, now: Moment.epoch() }
+  model = Model { compartments }
+  var trial = Trial { bank, model, now: Moment.epoch(), last_model: model }
   var doors = List<Reservation>()
   parcels = List.filled_by(30, n => "parcel {n}")
 
