@@ -4,7 +4,7 @@
 import idmap { Id, IdMap, NamedIdMap, Pairs }
 import ./dimensions { Dimensions }
 
-type Compartment { size: Dimensions, is_in_service: Bool = true }
+pub data Compartment { size: Dimensions, is_in_service: Bool = true }
 
 // `arrival` counts the parcels that were admitted before this one.
 pub data Parcel { size: Dimensions, arrival: Size }
@@ -27,6 +27,15 @@ pub type Rack {
     if (old self).is_sound() { @passes_nobody_over_since(old self) }
   }
 
+// What a save holds of a rack. It names a parcel's compartment by number, since ids aren't kept.
+pub data SavedRack {
+  compartments: List<Compartment>,
+  parcels: Map<Text, SavedParcel>,
+  arrivals: Size,
+}
+
+pub data SavedParcel { details: Parcel, compartment: Size? }
+
 pub fn Rack.new(sizes: [Dimensions]) -> Rack {
   claim result.is_sound() and result.count() == sizes.size
   claim every number, size in sizes { result.size_of(number) == size and result.is_free(number) }
@@ -35,6 +44,49 @@ pub fn Rack.new(sizes: [Dimensions]) -> Rack {
   var compartments = IdMap<Compartment>.new()
   for size in sizes { _ = compartments.add(Compartment { size }) }
   Rack { compartments, parcels: NamedIdMap.new(), placements: Pairs.new() }
+}
+
+pub fn Rack.saved(self) -> SavedRack {
+  var parcels = Map<Text, SavedParcel>()
+  for parcel in @by_arrival() {
+    details = @details_of(parcel) else panic("the parcel was listed")
+    parcels[parcel] = SavedParcel { details, compartment: @compartment_of(parcel) }
+  }
+
+  SavedRack { compartments: @compartments.values, parcels, arrivals: @arrivals }
+}
+
+// Returns none if what was saved breaks a rack's rules.
+pub fn Rack.restore(saved: SavedRack) -> Rack? {
+  var compartments = IdMap<Compartment>.new()
+  for compartment in saved.compartments { _ = compartments.add(compartment) }
+
+  var rack = Rack {
+    compartments,
+    parcels: NamedIdMap.new(),
+    placements: Pairs.new(),
+    arrivals: saved.arrivals,
+  }
+
+  var places_in_line = Set<Size>()
+  for parcel, entry in saved.parcels {
+    SavedParcel { details, compartment } = entry
+    if details.arrival >= rack.arrivals or places_in_line.has(details.arrival) { return none }
+    places_in_line.add(details.arrival)
+    if compartment is some(number) {
+      if number >= rack.count() or rack.parcel_in(number) is not none { return none }
+      if not details.size.fits_in(rack.size_of(number)) { return none }
+    }
+
+    id = rack.parcels.add(parcel, details) else panic("a Map has each key once")
+    if compartment is some(number) { rack.placements.put(rack.compartments.id_at(number), id) }
+  }
+
+  for _, entry in saved.parcels {
+    if entry.compartment is none and not rack.has_to_wait(entry.details.size) { return none }
+  }
+
+  rack
 }
 
 pub fn Rack.count(self) -> Size { @compartments.size() }
@@ -195,6 +247,11 @@ pub fn Rack.put_back(edit self, number: Size) {
   successor = if is_empty { @oldest_waiting(@size_of(number)) } else { none }
   @compartments.at(compartment).is_in_service = true
   if successor is some(next) { @placements.put(compartment, next) }
+}
+
+// True if the parcel fits some compartment, but none that's free.
+fn Rack.has_to_wait(self, size: Dimensions) -> Bool {
+  @could_hold(size) and @smallest_free(size) is none
 }
 
 fn Rack.oldest_waiting(self, space: Dimensions) -> Id<Parcel>? {
