@@ -1,4 +1,5 @@
-// Issues and checks pickup codes. No other module can read one, except by calling `expose`.
+// Issues and checks pickup codes. No other module can read one, except by calling `expose`, or
+// `saved`, whose result has to be encrypted before it leaves the package.
 
 import clock { random_id }
 
@@ -67,11 +68,58 @@ pub type CodeBook {
     }
   }
 
+// A code's number plus a million. A small number is written in fewer bytes, so without that, the
+// size of a save would hint at its codes.
+pub type SavedCode = Int where 1_000_000 <= it < 2_000_000
+
+// What a save holds of a code book.
+pub data SavedCodes {
+  live: Map<Text, SavedCode>,
+  retired: Map<SavedCode, Size>,
+  retired_count: Size,
+}
+
 pub fn CodeBook.new() -> CodeBook {
   claim result.retired_count == 0 and every parcel: Text { result.code_of(parcel) is none }
   claim every number: Int { not result.is_taken(number) }
 
   CodeBook { retired: Hidden(Map<Int, Size>()) }
+}
+
+pub fn CodeBook.saved(self) -> SavedCodes {
+  var live = Map<Text, SavedCode>(), retired = Map<SavedCode, Size>()
+  for parcel, code in @live { live[parcel] = code.value() + all_codes }
+  for number, count in reveal @retired { retired[number + all_codes] = count }
+  SavedCodes { live, retired, retired_count: @retired_count }
+}
+
+// Returns none if what was saved breaks a code book's rules.
+pub fn CodeBook.restore(saved: SavedCodes) -> CodeBook? {
+  if not saved.has_each_rest() { return none }
+
+  var retired = Map<Int, Size>()
+  for code, count in saved.retired {
+    if not 1 <= count <= saved.retired_count { return none }
+    retired[code - all_codes] = count
+  }
+
+  var book = CodeBook { retired: Hidden(retired), retired_count: saved.retired_count }
+  var numbers = Set<Int>()
+  for parcel, code in saved.live {
+    number = code - all_codes
+    if numbers.has(number) or book.is_resting(number) { return none }
+    numbers.add(number)
+    book.live[parcel] = PickupCode { number: Hidden(number) }
+  }
+
+  book
+}
+
+// True if each of the last 500,000 retirements has one resting code. With fewer, an old code could
+// be issued too soon, and with more, there might be none left to issue.
+fn SavedCodes.has_each_rest(self) -> Bool {
+  counts = @retired.values().filter(count => @retired_count - count < resting_codes)
+  counts.size == min(@retired_count, resting_codes) and Set.of(counts).size == counts.size
 }
 
 pub fn CodeBook.code_of(self, parcel: Text) -> PickupCode? { @live.get(parcel) }

@@ -1,3 +1,4 @@
+import bytes
 import clock { FakeRandom }
 
 // Every call draws the same numbers, so a later code collides with each earlier one.
@@ -62,4 +63,71 @@ test "a code is left for the last compartment of the largest bank, however many 
   }
 
   expect usable == max_live_codes
+}
+
+fn CodeBook.restarted(self) -> CodeBook { CodeBook.restore(@saved()) else panic("it was refused") }
+
+fn CodeBook.use_up(edit self, number: Int) {
+  @live["used"] = PickupCode { number: Hidden(number) }
+  @retire("used")
+}
+
+test "a restored book has the same live codes, and doesn't issue one that's resting" {
+  var book = CodeBook.new()
+  used = book.issue_unluckily("a")
+  live = book.issue_unluckily("b")
+  book.retire("a")
+
+  book = book.restarted()
+  expect book.holder_of(live) == "b" and book.holder_of(used) is none
+  expect not [used, live].has(book.issue_unluckily("c"))
+}
+
+test "a restart neither shortens nor lengthens a code's rest" {
+  set_time_limit(120s)
+  var book = CodeBook.new()
+  for number in 0..500_001 { book.use_up(number) }
+  book.live["a"] = PickupCode { number: Hidden(0) }  // Its rest is over, so it may be live again.
+
+  book = book.restarted()
+  expect book.holder_of("000000") == "a" and book.is_resting(1)
+  book.use_up(999_999)
+  expect not book.is_resting(1) and book.is_resting(2)
+}
+
+test "every code is saved in the same number of bytes" {
+  number = each(0, 23, 24, 255, 256, 65_535, 65_536, 999_999)
+  var book = CodeBook.new()
+  book.live["a"] = PickupCode { number: Hidden(number) }
+  expect bytes.encode(book.saved().live).size == 7
+  book.retire("a")
+  expect bytes.encode(book.saved().retired).size == 6
+}
+
+type Fault =
+  | shared_code
+  | live_and_resting
+  | rest_is_missing
+  | two_retired_at_once
+  | retired_in_the_future
+  | retired_before_any
+
+test "saved codes that break a rule are refused" {
+  var saved = SavedCodes {
+    live: Map.of_pairs([("a", 1_000_001), ("b", 1_000_002)]),
+    retired: Map.of_pairs([(1_000_003, 1), (1_000_004, 2)]),
+    retired_count: 2,
+  }
+
+  expect CodeBook.restore(saved) is not none
+  match each(Fault.all) {
+    :shared_code => saved.live["b"] = 1_000_001
+    :live_and_resting => saved.live["b"] = 1_000_003
+    :rest_is_missing => _ = saved.retired.swap_remove(1_000_003)
+    :two_retired_at_once => saved.retired[1_000_003] = 2
+    :retired_in_the_future => saved.retired[1_000_003] = 3
+    :retired_before_any => saved.retired[1_000_003] = 0
+  }
+
+  expect CodeBook.restore(saved) is none
 }
