@@ -2,6 +2,8 @@
 
 pub module
 
+part saving
+
 // A crash would lose track of every parcel in the bank.
 must only panic explicitly
 
@@ -64,7 +66,7 @@ WrongCode is Shown {
 
 // What has become of a confirmed deposit.
 type Fate = stored | collected | expired
-type Deposit { assignment: Assignment, fate: Fate }
+data Deposit { assignment: Assignment, fate: Fate }
 
 // It's unique because a copy would give out the same compartments a second time.
 pub unique type Bank {

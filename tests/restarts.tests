@@ -1,11 +1,12 @@
 // Revisions, saves and restarts, as a user of the package sees them.
 
-import lockers { Assignment, Bank, Dimensions, Reservation, WrongCode }
+import lockers { Assignment, Bank, Dimensions, KeyTooShort, Reservation, WrongCode }
 
 const low = Dimensions { width: 400, height: 80, depth: 500 }
 const tall = Dimensions { width: 400, height: 300, depth: 500 }
 const book = Dimensions { width: 150, height: 40, depth: 220 }
 const start = Moment.from_seconds(1_800_000_000)
+const key = "a key of thirty-two bytes, or so"
 
 fn new_bank() -> Bank { Bank.new([low, low, tall], 72h) }
 
@@ -45,6 +46,104 @@ fn stay(parcel: Text, compartment: Size) -> Assignment {
   Assignment { parcel, compartment, deadline: start + 72h }
 }
 
+// Restores a save in which no door was open.
+fn restore(save: [u8], lowest_revision: Int = 0, with_key: [u8] = key) -> Bank {
+  (bank, doors) = Bank.restore(save, with_key, lowest_revision)
+  for _ in take doors { panic("a reservation was handed back") }
+  bank
+}
+
+fn restart(edit bank: Bank) { bank = restore(bank.save(key)) }
+
+// Stores A, B and C in 0, 1 and 2, and returns their codes. The other parcels wait.
+fn fill(edit bank: Bank, waiting: [Text]) -> List<Text> {
+  codes = ["A", "B", "C"].map(parcel => store(edit bank, parcel))
+  for parcel in waiting { expect ask(edit bank, parcel) == :waiting }
+  codes
+}
+
+test "after a restart, a used code is dead, a live one works once, and a retry is recognized" {
+  var bank = new_bank()
+  a = store(edit bank, "A")
+  b = store(edit bank, "B")
+  expect bank.collect(a, start + 1h).compartment == 0
+
+  restart(edit bank)
+  expect bank.collect(a, start + 1h) fails WrongCode {}
+  expect ask(edit bank, "A") == :already_deposited(stay("A", 0))
+  expect bank.collect(b, start + 72h) == stay("B", 1)
+  expect bank.collect(b, start + 72h) fails WrongCode {}
+}
+
+test "a restart keeps the line, its holds and what's out of service" {
+  var bank = new_bank()
+  codes = fill(edit bank, ["D", "E", "F"])
+  for digits in codes[..2] { _ = bank.collect(digits, start + 1h) }
+  expect bank.take_out_of_service(0)
+
+  restart(edit bank)
+  expect bank.out_of_service() == [0] and bank.status("E") == :assigned(1)
+  expect bank.waiting() == ["D", "F"]
+  expect ask(edit bank, "G", book, start + 1h) == :waiting and bank.waiting() == ["D", "F", "G"]
+  _ = bank.collect(codes[2], start + 1h)
+  expect bank.status("D") == :assigned(2)
+}
+
+test "a restart flags nothing, time that's spent off counts, and flags are kept" {
+  var bank = new_bank()
+  codes = fill(edit bank, ["D"])
+  restart(edit bank)
+  expect bank.flagged() == []
+  expect bank.collect(codes[0], start + 80h) fails WrongCode {}
+  expect bank.flagged() == [stay("A", 0), stay("B", 1), stay("C", 2)]
+  expect bank.status("D") == :assigned(0) and bank.mark_returned("A")
+
+  restart(edit bank)
+  expect bank.status("A") == :returned(stay("A", 0)) and bank.status("D") == :assigned(0)
+  expect bank.flagged() == [stay("B", 1), stay("C", 2)]
+  expect bank.collect(codes[1], start + 2h) fails WrongCode {}
+}
+
+test "flagged parcels with the same deadline and compartment keep their order" {
+  var bank = new_bank()
+  for parcel in ["A", "B", "C", "D"] {
+    _ = store(edit bank, parcel)
+    bank.expire(start + 73h)  // The clock is set back for the next one.
+  }
+
+  expect bank.mark_returned("A")
+  before = bank.flagged()
+  restart(edit bank)
+  expect bank.flagged() == before
+}
+
+test "each door that was open is handed back, lowest compartment first" {
+  var before = new_bank()
+  a = open(edit before, "A")
+  b = open(edit before, "B")
+  before.cancel(a)
+  c = open(edit before, "C")
+  expect before.take_out_of_service(1)
+  save = before.save(key) catch _ { panic("the key is long enough") }
+  for door in take [b, c] { before.cancel(door) }
+
+  var (bank, doors) = Bank.restore(save, key, 0)
+  first = doors.remove(0)
+  second = doors.remove(0)
+  for _ in take doors { panic("only two were open") }
+  expect first.parcel == "C" and first.compartment == 0
+  expect second.parcel == "B" and second.compartment == 1
+  expect ask(edit bank, "B") == :door_already_open(1)
+
+  stored = bank.confirm(second, start + 5h).assignment
+  expect stored == Assignment { parcel: "B", compartment: 1, deadline: start + 77h }
+  expect bank.status("B") == :stored(stored)
+  bank.cancel(first)
+  d = open(edit bank, "D", start + 5h)
+  expect d.compartment == 0
+  bank.cancel(d)
+}
+
 test "the revision only rises when something changes" {
   var bank = new_bank()
   expect bank.revision == 0
@@ -58,8 +157,52 @@ test "the revision only rises when something changes" {
   expect ask(edit bank, "huge", Dimensions { width: 500, height: 500, depth: 500 }) == :too_large
   expect bank.put_back_in_service(1) and not bank.withdraw("G")
   bank.expire(start + 72h)
+  restart(edit bank)
   expect bank.revision == revision
 
   expect bank.collect(wrong, start + 73h) fails WrongCode {}
   expect bank.revision > revision and bank.flagged() == [stay("A", 0)]
+}
+
+test "a save below the lowest revision to accept is too old" {
+  var bank = new_bank()
+  a = store(edit bank, "A")
+  first = bank.save(key)
+  _ = bank.collect(a, start + 1h)
+  b = store(edit bank, "B", start + 1h)
+  second = bank.save(key)
+  revision = bank.revision
+
+  expect restore(first, revision) fails :too_old
+  bank = restore(second, revision)
+  expect bank.revision == revision
+  expect bank.collect(a, start + 1h) fails WrongCode {}
+  expect bank.collect(b, start + 1h).compartment == 0
+  expect restore(second, revision + 1) fails :too_old
+}
+
+test "a save shows no id and no code, and only restores whole and with its key" {
+  var bank = new_bank()
+  digits = store(edit bank, "parcel-for-flat-12")
+  save = bank.save(key)
+  expect not save.contains("parcel-for-flat-12") and not save.contains(digits)
+
+  var altered = copy save
+  altered[save.size / 2] ^= 1
+  lowest = each(0, bank.revision + 1)
+  expect restore(save, lowest, "another key of thirty-two bytes.") fails :unreadable
+  expect restore(save, lowest, "four") fails :unreadable
+  expect restore(altered, lowest) fails :unreadable
+  expect restore(save[..save.size / 2], lowest) fails :unreadable
+  expect restore([], lowest) fails :unreadable
+
+  bank = restore(save)
+  expect bank.collect(digits, start + 1h).compartment == 0
+  expect bank.save("four") fails KeyTooShort {}
+}
+
+test "a bank with no compartments, or a storage period that never runs out, is restored" {
+  compartments = each<List<Dimensions>>([], [low])
+  save = Bank.new(compartments, each(1us, Duration.from_ms(Int.max_value()))).save(key)
+  expect restore(save).save(key) == save
 }
