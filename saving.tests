@@ -1,0 +1,132 @@
+// Saves that have the right key and the wrong contents, which only the package itself can make.
+
+import ./helpers { small }
+
+const key = "a key of thirty-two bytes, or so"
+const monday = Moment.from_seconds(1_800_000_000)
+
+fn Bank.store(edit self, parcel: Text, now: Moment) -> Text {
+  :reserved(door) = @reserve(parcel, small, now) else panic("{parcel} got no door")
+  @confirm(door, now).code.expose()
+}
+
+// "stored" has 0, "open" has 1 and "held" has 2, and there's a parcel with each other status.
+fn busy_bank() -> SavedBank {
+  var bank = Bank.new([small, small, small], 72h)
+  _ = bank.store("stored", monday)
+  _ = bank.store("flagged", monday - 73h)
+  _ = bank.store("returned", monday - 73h)
+  _ = bank.collect(bank.store("collected", monday), monday)
+  expect bank.mark_returned("returned")
+
+  for parcel in ["open", "held", "waiting"] { bank.rack.admit(parcel, small) }
+  bank.open_doors.add("open")
+  bank.saved()
+}
+
+// Returns the parcels whose doors were open.
+fn restore_plain(plain: [u8]) -> List<Text> {
+  save = encrypt(plain, key) else panic("the key is long enough")
+  var (bank, doors) = Bank.restore(save, key, 0)
+  var parcels = List<Text>()
+  for door in take doors {
+    parcels.push(door.parcel)
+    bank.cancel(door)
+  }
+
+  // Whatever was accepted has to work as a bank.
+  bank.expire(monday + 73h)
+  for parcel in bank.assigned() { _ = bank.withdraw(parcel) }
+  parcels
+}
+
+type Fault =
+  | no_storage_period
+  | shared_compartment
+  | shared_code
+  | open_door_of_a_stranger
+  | open_door_while_waiting
+  | open_door_while_stored
+  | held_out_of_service
+  | deposit_under_another_id
+  | stored_in_another_compartment
+  | stored_in_no_compartment
+  | left_no_such_compartment
+  | collected_but_in_line
+  | stored_without_a_code
+  | code_without_a_deposit
+  | code_after_pickup
+  | code_that_never_rested
+  | flagged_but_collected
+  | flagged_with_another_deadline
+
+fn SavedBank.unused_code(self) -> codes.SavedCode {
+  var code = 1_000_000
+  while @codes.retired.has(code) or @codes.live.values().has(code) { code += 1 }
+  code
+}
+
+fn SavedBank.spoil(edit self, fault: Fault) {
+  match fault {
+    :no_storage_period => @storage_period = 0s
+    :shared_compartment => @rack.parcels["held"].compartment = 0
+    :shared_code => {
+      assignment = Assignment { parcel: "held", compartment: 2, deadline: monday }
+      @deposits["held"] = Deposit { assignment, fate: :stored }
+      @codes.live["held"] = @codes.live["stored"]
+    }
+    :open_door_of_a_stranger => @open_doors.add("stranger")
+    :open_door_while_waiting => @open_doors.add("waiting")
+    :open_door_while_stored => @open_doors.add("stored")
+    :held_out_of_service => @rack.compartments[2].is_in_service = false
+    :deposit_under_another_id => @deposits["collected"].assignment.parcel = "stranger"
+    :stored_in_another_compartment => @deposits["stored"].assignment.compartment = 2
+    :stored_in_no_compartment => @rack.parcels["stored"].compartment = none
+    :left_no_such_compartment => @deposits["collected"].assignment.compartment = 3
+    :collected_but_in_line => {
+      entry = @rack.parcels.swap_remove("waiting") else panic("it's there")
+      @rack.parcels["collected"] = entry
+    }
+    :stored_without_a_code => @codes.live.clear()
+    :code_without_a_deposit => @codes.live["open"] = @unused_code()
+    :code_after_pickup => @codes.live["collected"] = @unused_code()
+    :code_that_never_rested => {
+      @codes.retired.retain((_, count) => count != 3)
+      @codes.retired_count = 2
+    }
+    :flagged_but_collected => @to_return["collected"] = @deposits["collected"].assignment
+    :flagged_with_another_deadline => @to_return["flagged"].deadline += 1h
+  }
+}
+
+test "a save whose contents break a rule is refused, though its key is right" {
+  var saved = busy_bank()
+  expect restore_plain(bytes.encode(saved)) == ["open"]
+  saved.spoil(each(Fault.all))
+  expect restore_plain(bytes.encode(saved)) fails :invalid
+}
+
+test "a save with more compartments than a bank can have is refused" {
+  set_time_limit(120s)
+  var saved = Bank.new([small], 72h).saved()
+  saved.rack.compartments = List.filled(500_001, saved.rack.compartments[0])
+  expect restore_plain(bytes.encode(saved)) fails :invalid
+}
+
+test "contents that are cut short or added to are refused" {
+  plain = bytes.encode(busy_bank())
+  for size in 0..plain.size { expect restore_plain(plain[..size]) fails :invalid }
+  expect restore_plain(plain + [0]) fails :invalid
+}
+
+test "no change to a bit of the contents causes a panic" {
+  set_time_limit(120s)
+  plain = bytes.encode(busy_bank())
+  for at in 0..plain.size {
+    for bit in 0..8 {
+      var altered = copy plain
+      altered[at] ^= u8(1) << bit
+      _ = restore_plain(altered) catch :invalid { [] }
+    }
+  }
+}
