@@ -130,3 +130,14 @@ test "no change to a bit of the contents causes a panic" {
     }
   }
 }
+
+const first_format: [u8] = embed "tests/first_format.save"
+
+// tests/restarts.tests checks the rest of this save, which a user can see.
+test "the old codes in a save of the first format are still resting" {
+  var (bank, doors) = Bank.restore(first_format, key, 0)
+  for door in take doors { bank.cancel(door) }
+  saved = bank.saved().codes
+  expect saved.retired_count == 3
+  expect saved.retired == Map.of_pairs([(1_978_629, 1), (1_797_771, 2), (1_628_607, 3)])
+}

@@ -206,3 +206,27 @@ test "a bank with no compartments, or a storage period that never runs out, is r
   save = Bank.new(compartments, each(1us, Duration.from_ms(Int.max_value()))).save(key)
   expect restore(save).save(key) == save
 }
+
+// Every later version has to restore this file, so never make it again. Add another beside it.
+const first_format: [u8] = embed "first_format.save"
+
+test "a save in the first format still restores" {
+  var (bank, doors) = Bank.restore(first_format, key, 22)
+  door = doors.remove(0)
+  for _ in take doors { panic("only one was open") }
+  expect bank.revision == 22 and door.parcel == "open"
+  expect bank.confirm(door, start).assignment == stay("open", 2)
+
+  long_ago = start - 28h
+  expect bank.status("returned")
+    == :returned(Assignment { parcel: "returned", compartment: 0, deadline: long_ago })
+  expect bank.flagged() == [Assignment { parcel: "flagged", compartment: 1, deadline: long_ago }]
+  expect bank.status("collected") == :collected(stay("collected", 1))
+  expect bank.status("held") == :assigned(1) and bank.out_of_service() == [3]
+  expect ask(edit bank, "newest", tall) == :waiting and ask(edit bank, "older") == :waiting
+  expect bank.waiting() == ["older", "newer", "newest"]
+
+  for dead in ["978629", "797771", "628607"] { expect bank.collect(dead, start) fails WrongCode {} }
+  expect bank.collect("830727", start) == stay("stored", 0)
+  expect bank.status("older") == :assigned(0)
+}
