@@ -1,10 +1,12 @@
 // Compares the package with a slow model that's written from SPEC.md and NOTES.md, and calls none
 // of its code. Several couriers have doors open at once, and the clock sometimes runs backward.
+// The bank is sometimes restarted, which the model knows nothing of.
 
 import lockers { Assignment, Bank, Dimensions, Reservation, Status, WrongCode }
 import random
 
 const storage_period = 10h
+const key = "a key of thirty-two bytes, or so"
 
 // Some of these have equal volumes, and some have less volume than one that they don't fit in.
 const shapes: List<Dimensions> = [
@@ -120,6 +122,9 @@ unique type Trial {
   // The model and the bank's revision, as they were when the two were last compared.
   last_model: Model,
   last_revision: Size = 0,
+  // It's only replaced when the revision has changed, as a caller would do.
+  save: List<u8>,
+  saved_revision: Size = 0,
 }
 
 fn Trial.reserve(edit self, parcel: Text, size: Dimensions, edit doors: List<Reservation>) {
@@ -190,6 +195,29 @@ fn Trial.put_back(edit self, number: Int) {
   expect @bank.put_back_in_service(number) == @model.put_back(number)
 }
 
+fn Trial.restart(edit self, edit doors: List<Reservation>) {
+  if @bank.revision != @saved_revision {
+    @save = @bank.save(key)
+    @saved_revision = @bank.revision
+  }
+
+  // The old bank is thrown away, with its reservations.
+  while doors.pop() is some(door) { @bank.cancel(door) }
+  (bank, restored) = Bank.restore(@save, key, @saved_revision)
+  @bank = bank
+  var handed_back = List<(Size, Text)>()
+  for door in take restored {
+    handed_back.push((door.compartment, door.parcel))
+    doors.push(door)
+  }
+
+  open = @model.rows.filter_map(row => {
+    if row.status is :door_open(number) { (number, row.parcel) } else { none }
+  })
+
+  expect handed_back == open.sorted()
+}
+
 fn Trial.compare(edit self, parcels: [Text]) {
   for parcel in parcels {
     status = @model.status(parcel)
@@ -218,11 +246,13 @@ fn Trial.compare(edit self, parcels: [Text]) {
 test "a bank agrees with the model" (seed: u64) {
   set_time_limit(120s)
   has_jams = each(false, true)
+  has_restarts = each(false, true)
   var rng = random.new(seed)
   compartments = List.filled_by(1 + rng.below(6), _ => shapes[rng.below(shapes.size)])
   bank = Bank.new(compartments, storage_period)
   model = Model { compartments }
-  var trial = Trial { bank, model, now: Moment.epoch(), last_model: model }
+  save = bank.save(key)
+  var trial = Trial { bank, model, now: Moment.epoch(), last_model: model, save }
   var doors = List<Reservation>()
   parcels = List.filled_by(30, n => "parcel {n}")
 
@@ -251,6 +281,11 @@ test "a bank agrees with the model" (seed: u64) {
     if has_jams and rng.below(2) == 0 {
       number = rng.below(compartments.size + 2) - 1
       if rng.below(3) == 0 { trial.take_out(number) } else { trial.put_back(number) }
+      trial.compare(parcels)
+    }
+
+    if has_restarts and rng.below(4) == 0 {
+      trial.restart(edit doors) catch e { panic("{e}") }
       trial.compare(parcels)
     }
   }

@@ -6,9 +6,10 @@ import tasks
 
 const box = Dimensions { width: 100, height: 100, depth: 100 }
 const monday = Moment.from_seconds(1_800_000_000)
+const key = "a key of thirty-two bytes, or so"
 
 // A port can't return a PickupCode, so a server would call `expose` inside its `confirm`.
-shared port Lockers = Desk { reserve, confirm, report_jam, withdraw, expire, status }
+shared port Lockers = Desk { reserve, confirm, report_jam, withdraw, expire, status, save, recover }
 
 type Desk { bank: Bank }
 
@@ -30,6 +31,23 @@ fn Desk.withdraw(edit self, parcel: Text) -> Bool { @bank.withdraw(parcel) }
 fn Desk.expire(edit self, now: Moment) { @bank.expire(now) }
 
 fn Desk.status(self, parcel: Text) -> Status? { @bank.status(parcel) }
+
+fn Desk.save(self) -> List<u8> {
+  @bank.save(key) catch e { panic("{e}") }
+}
+
+// Restarts from a save, cancels each deposit whose door was open, and returns those parcels.
+fn Desk.recover(edit self, save: List<u8>) -> List<Text> {
+  (bank, doors) = Bank.restore(save, key, 0) catch e { panic("{e}") }
+  @bank = bank
+  var parcels = List<Text>()
+  for door in take doors {
+    parcels.push(door.parcel)
+    @bank.cancel(door)
+  }
+
+  parcels
+}
 
 // Holds the door open for a while, and returns the compartment if the parcel was stored.
 fn deliver(parcel: Text) -> Size? {
@@ -61,7 +79,20 @@ test "of couriers who come at once, only one is sent to a jammed door" with Lock
   expect jams.count(has_jammed => has_jammed) == 1 and deliver("d") is none
 }
 
-// There's no time limit and no release, since the parcel may be inside.
+test "a save that's made among couriers has each of their doors" with Lockers = Desk.new(3) {
+  saves = tasks.map(["a", "b", "c"], parcel => {
+    :reserved(door) = Lockers.reserve(parcel) else panic("there's a door for each")
+    _ = tasks.sleep(10s)
+    save = Lockers.save()
+    _ = tasks.sleep(20s)
+    _ = Lockers.confirm(door)
+    save
+  })
+
+  for save in saves { expect Lockers.recover(save).sorted() == ["a", "b", "c"] }
+}
+
+// There's no time limit, and only a restart releases it, since the parcel may be inside.
 test "a door whose reservation was lost in a panic stays reserved" with Lockers = Desk.new(1) {
   sim.allow_panics(1)
   expect tasks.isolated(() => {
@@ -73,4 +104,6 @@ test "a door whose reservation was lost in a panic stays reserved" with Lockers 
   Lockers.expire(monday + 24h * 365)
   expect not Lockers.withdraw("a") and deliver("a") is none and deliver("b") is none
   expect Lockers.status("a") == :door_open(0) and Lockers.status("b") == :waiting
+
+  expect Lockers.recover(Lockers.save()) == ["a"] and Lockers.status("b") == :assigned(0)
 }
