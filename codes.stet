@@ -11,6 +11,8 @@ const resting_codes = 500_000
 
 pub const max_live_codes = all_codes - resting_codes
 
+type Number = Int where 0 <= it < 1_000_000
+
 sealed Hidden
 
 // It can't be printed, logged, compared or encoded, and a trace leaves its digits out.
@@ -46,7 +48,7 @@ pub type CodeBook {
   // By parcel id.
   live: Map<Text, PickupCode> = Map(),
   // For each code that has been retired, what `retired_count` was just afterward.
-  retired: Hidden<Map<Int, Size>>,
+  retired: Hidden<Map<Number, Size>>,
   pub readonly retired_count: Size = 0,
 }
   // No two parcels share a code.
@@ -83,10 +85,12 @@ pub fn CodeBook.new() -> CodeBook {
   claim result.retired_count == 0 and every parcel: Text { result.code_of(parcel) is none }
   claim every number: Int { not result.is_taken(number) }
 
-  CodeBook { retired: Hidden(Map<Int, Size>()) }
+  CodeBook { retired: Hidden(Map<Number, Size>()) }
 }
 
 pub fn CodeBook.saved(self) -> SavedCodes {
+  claim @is_saved_as(result)
+
   var live = Map<Text, SavedCode>(), retired = Map<SavedCode, Size>()
   for parcel, code in @live { live[parcel] = code.value() + all_codes }
   for number, count in reveal @retired { retired[number + all_codes] = count }
@@ -95,10 +99,17 @@ pub fn CodeBook.saved(self) -> SavedCodes {
 
 // Returns none if what was saved breaks a code book's rules.
 pub fn CodeBook.restore(saved: SavedCodes) -> CodeBook? {
+  claim if result is some(book) { book.is_saved_as(saved) }
+
   if not saved.has_each_rest() { return none }
 
-  var retired = Map<Int, Size>()
+  var retired = Map<Number, Size>()
   for code, count in saved.retired {
+    invariant every other: SavedCode {
+      retired.get(other - 1_000_000)
+        == if _rest.has(other) { none } else { saved.retired.get(other) }
+    }
+
     if not 1 <= count <= saved.retired_count { return none }
     retired[code - all_codes] = count
   }
@@ -106,6 +117,11 @@ pub fn CodeBook.restore(saved: SavedCodes) -> CodeBook? {
   var book = CodeBook { retired: Hidden(retired), retired_count: saved.retired_count }
   var numbers = Set<Int>()
   for parcel, code in saved.live {
+    invariant every _, issued in book.live { numbers.has(issued.value()) }
+    invariant every other: Text {
+      book.has_code(other, if _rest.has(other) { none } else { saved.live.get(other) })
+    }
+
     number = code - all_codes
     if numbers.has(number) or book.is_resting(number) { return none }
     numbers.add(number)
@@ -192,7 +208,22 @@ fn CodeBook.is_resting(self, number: Int) -> Bool {
   @retired_at(number) is some(count) and @retired_count - count < resting_codes
 }
 
-fn CodeBook.retired_at(self, number: Int) -> Size? { (reveal @retired).get(number) }
+fn CodeBook.retired_at(self, number: Int) -> Size? { (reveal @retired).get(try Number.of(number)) }
+
+// What's saved has the same live codes, and each old code is as far through its rest.
+pub spec fn CodeBook.is_saved_as(self, saved: SavedCodes) -> Bool {
+  @retired_count == saved.retired_count
+    and (every parcel: Text { @has_code(parcel, saved.live.get(parcel)) })
+    and every code: SavedCode { saved.retired.get(code) == @retired_at(code - 1_000_000) }
+}
+
+spec fn CodeBook.has_code(self, parcel: Text, saved: SavedCode?) -> Bool {
+  if @code_of(parcel) is some(code) {
+    saved is some(same) and same == code.value() + 1_000_000
+  } else {
+    saved is none
+  }
+}
 
 // The parcel has a live code, and `typed` is exactly what its recipient was told.
 pub spec fn CodeBook.accepts(self, parcel: Text, typed: Str) -> Bool {
@@ -239,4 +270,20 @@ proof fn one_spelling(first: [u8], second: [u8]) {
   if first.size > 0 {
     one_spelling(first[..first.size - 1], second[..second.size - 1])
   }
+}
+
+pub proof fn one_save_has_one_book(first: CodeBook, second: CodeBook, saved: SavedCodes) {
+  require first.is_saved_as(saved), second.is_saved_as(saved)
+
+  claim every parcel: Text { identical(first.code_of(parcel), second.code_of(parcel)) }
+  claim first.keeps_bars_of(second) and second.keeps_bars_of(first)
+
+  prove every parcel: Text { identical(first.code_of(parcel), second.code_of(parcel)) }
+  prove every number: Number {
+    first.retired_at(number) == saved.retired.get(number + 1_000_000)
+      and second.retired_at(number) == saved.retired.get(number + 1_000_000)
+  }
+
+  prove every number: Int { first.end_of_rest(number) == second.end_of_rest(number) }
+  prove every typed: Text { first.holder_of(typed) == second.holder_of(typed) }
 }

@@ -16,6 +16,9 @@ const header_size = 1 + tag_size
 
 // Returns none if the key is too short.
 pub fn encrypt(plain: [u8], key: [u8]) -> List<u8>? {
+  claim (result is not none) == (key.size >= 16)
+  claim if result is some(encrypted) { decrypt(encrypted, key) == plain }
+
   if key.size < min_key_size { return none }
   tag = sha256.hmac_bytes(derive(key, "lockers save 1 tag"), plain)
   concat([[format], tag, mask(plain, key, tag)])
@@ -44,6 +47,8 @@ fn mask(input: [u8], key: [u8], tag: [u8]) -> List<u8> {
 
 // Returns at least `size` bytes, which are the HMACs of 0, 1, 2 and so on.
 fn keystream(key: [u8; 32], size: Size) -> List<u8> {
+  claim result.size >= size
+
   keyed = sha256.Hmac.new(key)
   var stream = List<u8>(), counter: u64 = 0
   while stream.size < size {
@@ -54,4 +59,9 @@ fn keystream(key: [u8; 32], size: Size) -> List<u8> {
   }
 
   stream
+}
+
+// No byte goes unchecked, so an altered save is only accepted if it has its own contents' tag.
+pub proof fn only_its_own_bytes_are_accepted(encrypted: [u8], key: [u8]) {
+  claim if decrypt(encrypted, key) is some(plain) { encrypt(plain, key) == encrypted }
 }

@@ -82,6 +82,15 @@ pub unique type Bank {
   pub readonly revision: Size = 0,
 }
   claim @rack.is_sound()
+  claim @storage_period > 0s and @rack.count() <= 500_000
+
+  // While the revision stays the same, so does everything else, and the last save is still right.
+  claim every pub method { @has_counted_changes_since(old self) }
+
+  // It only rises if the caller could see why.
+  claim every pub method {
+    if @revision != old @revision { @looks_different_from(old self) }
+  }
 
   // Whichever call frees a compartment, it can only go to the oldest waiting parcel that fits. A
   // new bank has no parcels, so one only waits behind a later one if `take_out_of_service` took its
@@ -167,6 +176,7 @@ pub unique type Bank {
 // `storage_period` after its deposit is confirmed.
 pub fn Bank.new(compartments: [Dimensions], storage_period: Duration) -> Bank fails SetupError {
   claim succeeds == (storage_period > 0s and compartments.size <= 500_000)
+  claim if succeeds { result.revision == 0 }
   claim if succeeds {
     every parcel: Text { result.status(parcel) is none }
   }
@@ -364,11 +374,17 @@ pub fn Bank.expire(edit self, now: Moment) {
   }
 
   claim @has_same_details(old self)
+  claim if @revision != old @revision {
+    any parcel: Text {
+      (old self).status(parcel) is some(:stored(_)) and @status(parcel) is some(:flagged(_))
+    }
+  }
 
   // The smallest is freed first, or a waiting parcel could be given a larger one than it needs.
   overdue = @overdue(now)
   for at, parcel in overdue {
     invariant @has_same_details(old self) and @revives_no_code_of(old self)
+    invariant @revision == old @revision + at and (at > 0 or identical(self, old self))
     invariant every other: Text {
       was = (old self).status(other)
       has_kept_its_place(
@@ -574,7 +590,7 @@ fn Bank.end_stay(edit self, parcel: Text, fate: Fate) {
   }
 
   claim @has_same_details(old self) and @revives_no_code_of(old self)
-  claim @codes.retired_count == old @codes.retired_count + 1
+  claim @codes.retired_count == old @codes.retired_count + 1 and @revision == old @revision + 1
 
   // Only the compartment that it frees changes hands.
   claim every other: Text {
@@ -629,6 +645,27 @@ internal spec fn Bank.revives_no_code_of(self, before: Bank) -> Bool {
     @deposits.get(parcel) is some(now)
       and now.assignment == deposit.assignment
       and (now.fate == deposit.fate or deposit.fate is :stored)
+  }
+}
+
+// They have the same compartments and storage period, and each parcel has the same size and age.
+internal spec fn Bank.has_same_setup_and_line(self, other: Bank) -> Bool {
+  @storage_period == other.storage_period
+    and @rack.has_same_sizes(other.rack)
+    and (every number: Size {
+      @rack.is_in_service(number) == other.rack.is_in_service(number)
+    })
+    and every parcel: Text { @rack.details_of(parcel) == other.rack.details_of(parcel) }
+}
+
+spec fn Bank.has_counted_changes_since(self, before: Bank) -> Bool {
+  @revision > before.revision or identical(self, before)
+}
+
+// Some parcel has another status, or some compartment has gone in or out of service.
+spec fn Bank.looks_different_from(self, before: Bank) -> Bool {
+  (any parcel: Text { @status(parcel) != before.status(parcel) }) or any number: Size {
+    @rack.is_in_service(number) != before.rack.is_in_service(number)
   }
 }
 

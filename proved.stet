@@ -79,6 +79,24 @@ pub fn revives(edit bank: Bank, typed: Str, first: Moment, second: Moment) -> Bo
   false
 }
 
+// Saves the bank and goes on with the restored one, which mustn't change what any parcel is told.
+pub fn restart(edit bank: Bank, edit doors: List<Reservation>, key: [u8]) {
+  claim every parcel: Text { bank.status(parcel) == (old bank).status(parcel) }
+  claim every parcel: Text { identical(bank.code_of(parcel), (old bank).code_of(parcel)) }
+  claim every number: Size {
+    bank.out_of_service().has(number) == (old bank).out_of_service().has(number)
+  }
+
+  claim bank.revision == old bank.revision and bank.has_same_setup_and_line(old bank)
+  claim bank.revives_no_code_of(old bank) and (old bank).revives_no_code_of(bank)
+
+  save = bank.save(key)
+  (restored, handed_back) = Bank.restore(save, key, bank.revision)
+  proof lockers.one_save_has_one_bank(restored, bank, save, key)
+  bank = restored
+  for door in take handed_back { doors.push(door) }
+}
+
 // Every call that changes a bank. `confirm` and `cancel` pick one of the doors that are open.
 pub type Call =
   | reserve(Text, Dimensions, Moment)
@@ -90,13 +108,14 @@ pub type Call =
   | mark_returned(Text)
   | take_out_of_service(Int)
   | put_back_in_service(Int)
+  | restart(List<u8>)
 
 // It gives the bank a time that's past the deadline.
 spec fn Call.is_after(self, deadline: Moment) -> Bool {
   match self {
     :reserve(_, _, now) | :confirm(_, now) | :collect(_, now) | :expire(now) => now > deadline
     :cancel(_) | :withdraw(_) | :mark_returned(_) => false
-    :take_out_of_service(_) | :put_back_in_service(_) => false
+    :take_out_of_service(_) | :put_back_in_service(_) | :restart(_) => false
   }
 }
 
@@ -203,5 +222,6 @@ fn make(edit bank: Bank, edit doors: List<Reservation>, call: Call) {
     :mark_returned(parcel) => _ = bank.mark_returned(parcel)
     :take_out_of_service(number) => _ = bank.take_out_of_service(number)
     :put_back_in_service(number) => _ = bank.put_back_in_service(number)
+    :restart(key) => restart(edit bank, edit doors, key) catch _ {}
   }
 }

@@ -38,3 +38,15 @@ test "a parcel is sent past a compartment that's out of service, and to it once 
   set_service(edit bank, 0, true)
   expect bank.status("other") == :assigned(0)
 }
+
+test "a used code stays dead through a restart, and a live one still works" {
+  var bank = Bank.new([small], 72h), doors = List<Reservation>()
+  digits = deposit_for_owner(edit bank)
+  key = copy "a key of thirty-two bytes, or so".bytes
+  restart(edit bank, edit doors, key) catch e { panic("{e}") }
+  later: List<Call> = [:reserve("stranger", small, monday), :confirm(0, monday), :restart(key)]
+  earlier: List<Call> = [:collect(digits, monday), :restart(key)]
+  expect not old_code_opens(edit bank, edit doors, "owner", digits, earlier, later, monday)
+  expect bank.status("owner") is some(:collected(_)) and bank.status("stranger") is some(:stored(_))
+  for door in take doors { bank.cancel(door) }
+}

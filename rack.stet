@@ -47,6 +47,8 @@ pub fn Rack.new(sizes: [Dimensions]) -> Rack {
 }
 
 pub fn Rack.saved(self) -> SavedRack {
+  claim @is_saved_as(result)
+
   var parcels = Map<Text, SavedParcel>()
   for parcel in @by_arrival() {
     details = @details_of(parcel) else panic("the parcel was listed")
@@ -58,8 +60,14 @@ pub fn Rack.saved(self) -> SavedRack {
 
 // Returns none if what was saved breaks a rack's rules.
 pub fn Rack.restore(saved: SavedRack) -> Rack? {
+  claim if result is some(rack) { rack.is_sound() and rack.is_saved_as(saved) }
+
   var compartments = IdMap<Compartment>.new()
-  for compartment in saved.compartments { _ = compartments.add(compartment) }
+  for at, compartment in saved.compartments {
+    invariant compartments.values == saved.compartments[..at]
+
+    _ = compartments.add(compartment)
+  }
 
   var rack = Rack {
     compartments,
@@ -70,16 +78,17 @@ pub fn Rack.restore(saved: SavedRack) -> Rack? {
 
   var places_in_line = Set<Size>()
   for parcel, entry in saved.parcels {
-    SavedParcel { details, compartment } = entry
-    if details.arrival >= rack.arrivals or places_in_line.has(details.arrival) { return none }
-    places_in_line.add(details.arrival)
-    if compartment is some(number) {
-      if number >= rack.count() or rack.parcel_in(number) is not none { return none }
-      if not details.size.fits_in(rack.size_of(number)) { return none }
+    invariant rack.compartments.values == saved.compartments and rack.arrivals == saved.arrivals
+    invariant every other: Text {
+      rack.has_entry(other, if _rest.has(other) { none } else { saved.parcels.get(other) })
     }
 
-    id = rack.parcels.add(parcel, details) else panic("a Map has each key once")
-    if compartment is some(number) { rack.placements.put(rack.compartments.id_at(number), id) }
+    invariant every other: Text {
+      if rack.compartment_of(other) is some(number) { rack.fits(other, number) }
+    }
+
+    if places_in_line.has(entry.details.arrival) or not rack.readmit(parcel, entry) { return none }
+    places_in_line.add(entry.details.arrival)
   }
 
   for _, entry in saved.parcels {
@@ -249,6 +258,29 @@ pub fn Rack.put_back(edit self, number: Size) {
   if successor is some(next) { @placements.put(compartment, next) }
 }
 
+// Puts a saved parcel back where it was. Returns false if it can't have been there.
+fn Rack.readmit(edit self, parcel: Text, entry: SavedParcel) -> Bool {
+  require not @has(parcel)
+
+  claim if result { @has_entry(parcel, entry) }
+  claim if @compartment_of(parcel) is some(number) { @fits(parcel, number) }
+  claim @has_same_compartments(old self) and @arrivals == old @arrivals
+  claim every other: Text {
+    other == parcel
+      or (@details_of(other) == (old self).details_of(other) and not @has_moved(other, old self))
+  }
+
+  if entry.details.arrival >= @arrivals { return false }
+  if entry.compartment is some(number) {
+    if number >= @count() or @parcel_in(number) is not none { return false }
+    if not entry.details.size.fits_in(@size_of(number)) { return false }
+  }
+
+  id = @parcels.add(parcel, entry.details) else panic("the parcel is new")
+  if entry.compartment is some(number) { @placements.put(@compartments.id_at(number), id) }
+  true
+}
+
 // True if the parcel fits some compartment, but none that's free.
 fn Rack.has_to_wait(self, size: Dimensions) -> Bool {
   @could_hold(size) and @smallest_free(size) is none
@@ -287,6 +319,17 @@ fn Rack.smallest_free(self, size: Dimensions) -> Size? {
   }
 
   best
+}
+
+// What's saved has the same compartments, and the same parcels in the same places.
+pub spec fn Rack.is_saved_as(self, saved: SavedRack) -> Bool {
+  @compartments.values == saved.compartments
+    and @arrivals == saved.arrivals
+    and every parcel: Text { @has_entry(parcel, saved.parcels.get(parcel)) }
+}
+
+spec fn Rack.has_entry(self, parcel: Text, entry: SavedParcel?) -> Bool {
+  @details_of(parcel) == entry?.details and @compartment_of(parcel) == entry?.compartment
 }
 
 // The choice is the smallest free compartment that fits, or none if no free one does.
@@ -436,4 +479,14 @@ pub proof fn no_compartment_is_lost(rack: Rack, number: Size) {
   if rack.placements.right_of(rack.compartments.id_at(number)) is some(id) {
     prove rack.parcels.find(rack.parcels.name_of(id)) == id
   }
+}
+
+pub proof fn one_save_has_one_rack(first: Rack, second: Rack, saved: SavedRack) {
+  require first.is_saved_as(saved), second.is_saved_as(saved)
+
+  claim first.has_same_sizes(second)
+  claim every number: Size { first.is_in_service(number) == second.is_in_service(number) }
+  claim every parcel: Text { first.details_of(parcel) == second.details_of(parcel) }
+  claim every parcel: Text { first.has(parcel) == second.has(parcel) }
+  claim every parcel: Text { not first.has_moved(parcel, second) }
 }

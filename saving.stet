@@ -43,7 +43,15 @@ data SavedBank is Bytes {
 // Returns the whole bank, even with doors open, encrypted with a key of at least 16 random bytes.
 // Store the save, then its revision, and only then open a door or send a code.
 pub fn Bank.save(self, key: [u8]) -> List<u8> fails KeyTooShort {
-  encrypt(bytes.encode(@saved()), key) else fail KeyTooShort {}
+  claim succeeds == (key.size >= 16)
+  claim if succeeds {
+    contents_of(result, key) is some(contents) and @is_saved_as(contents)
+  }
+
+  saved = @saved()
+  plain = bytes.encode(saved)
+  prove bytes.try_decode<SavedBank>(plain) == saved
+  encrypt(plain, key) else fail KeyTooShort {}
 }
 
 // Returns the bank as it was saved, and a reservation for each door that was open, lowest
@@ -51,6 +59,17 @@ pub fn Bank.save(self, key: [u8]) -> List<u8> fails KeyTooShort {
 // that has been used since an older save would work again.
 pub fn Bank.restore(save: [u8], key: [u8], lowest_revision: Int) -> (Bank, List<Reservation>)
     fails RestoreError {
+  claim if succeeds {
+    contents_of(save, key) is some(saved) and result.0.is_saved_as(saved)
+  }
+
+  claim if succeeds { result.0.revision >= lowest_revision }
+  claim if fails :too_old {
+    contents_of(save, key) is some(saved) and saved.revision < lowest_revision
+  }
+
+  claim if succeeds { result.0.has_open_doors(result.1) }
+
   plain = decrypt(save, key) else fail :unreadable
   saved = bytes.try_decode<SavedBank>(plain) else fail :invalid
   bank = Bank.from_saved(saved) else fail :invalid
@@ -60,6 +79,8 @@ pub fn Bank.restore(save: [u8], key: [u8], lowest_revision: Int) -> (Bank, List<
 }
 
 fn Bank.saved(self) -> SavedBank {
+  claim @is_saved_as(result)
+
   SavedBank {
     rack: @rack.saved(),
     storage_period: @storage_period,
@@ -73,6 +94,8 @@ fn Bank.saved(self) -> SavedBank {
 
 // Returns none if what was saved breaks a bank's rules.
 fn Bank.from_saved(take saved: SavedBank) -> Bank? {
+  claim if result is some(bank) { bank.is_saved_as(old saved) }
+
   if saved.storage_period <= 0s or saved.rack.compartments.size > max_live_codes { return none }
   restored_rack = try Rack.restore(saved.rack)
   restored_codes = try CodeBook.restore(saved.codes)
@@ -97,6 +120,31 @@ fn Bank.from_saved(take saved: SavedBank) -> Bank? {
 // True if each open door and each stored parcel has its compartment, no parcel that has left still
 // has one, and none that's out of service is only held.
 fn SavedBank.agrees_with_rack(self, restored: Rack) -> Bool {
+  claim if result {
+    every parcel in @open_doors {
+      restored.compartment_of(parcel) is not none and not @deposits.has(parcel)
+    }
+  }
+
+  claim if result {
+    every parcel, deposit in @deposits {
+      deposit.assignment.parcel == parcel
+        and if deposit.fate is :stored {
+          restored.compartment_of(parcel) == deposit.assignment.compartment
+        } else {
+          not restored.has(parcel)
+        }
+    }
+  }
+
+  claim if result {
+    every parcel: Text {
+      if restored.compartment_of(parcel) is some(number) and not restored.is_in_service(number) {
+        @open_doors.has(parcel) or @deposits.has(parcel)
+      }
+    }
+  }
+
   for parcel in @open_doors {
     if restored.compartment_of(parcel) is none or @deposits.has(parcel) { return false }
   }
@@ -131,12 +179,63 @@ fn SavedBank.agrees_with_codes(self, restored: CodeBook) -> Bool {
 
 // Only `restore` may call this, or a door would have two reservations.
 fn Bank.reservations(self) -> List<Reservation> {
+  claim @has_open_doors(result)
+
   var doors = List<Reservation>()
   for compartment in 0..@rack.count() {
+    invariant every parcel: Text {
+      if @status(parcel) is some(:door_open(number)) and number < compartment {
+        any i in 0..doors.size { doors[i].parcel == parcel }
+      }
+    }
+
     if @rack.parcel_in(compartment) is some(parcel) and @open_doors.has(parcel) {
       doors.push(Reservation { parcel, compartment })
     }
   }
 
   doors
+}
+
+// What a save holds, for the claims to speak of.
+fn contents_of(save: [u8], key: [u8]) -> SavedBank? {
+  bytes.try_decode<SavedBank>(try decrypt(save, key))
+}
+
+spec fn Bank.is_saved_as(self, saved: SavedBank) -> Bool {
+  @rack.is_saved_as(saved.rack)
+    and @codes.is_saved_as(saved.codes)
+    and @storage_period == saved.storage_period
+    and @revision == saved.revision
+    and @open_doors == saved.open_doors
+    and @deposits == saved.deposits
+    and @to_return == saved.to_return
+}
+
+// These are exactly the doors that are open, lowest compartment first.
+spec fn Bank.has_open_doors(self, doors: [Reservation]) -> Bool {
+  (every i in 0..doors.size { @status(doors[i].parcel) == :door_open(doors[i].compartment) })
+    and (every i in 1..doors.size { doors[i - 1].compartment < doors[i].compartment })
+    and every parcel: Text {
+      if @status(parcel) is some(:door_open(_)) {
+        any i in 0..doors.size { doors[i].parcel == parcel }
+      }
+    }
+}
+
+// A save leaves out nothing that a bank's answers depend on.
+internal proof fn one_save_has_one_bank(first: Bank, second: Bank, save: [u8], key: [u8]) {
+  require contents_of(save, key) is some(saved)
+    and first.is_saved_as(saved)
+    and second.is_saved_as(saved)
+
+  claim every parcel: Text { first.status(parcel) == second.status(parcel) }
+  claim every parcel: Text { identical(first.code_of(parcel), second.code_of(parcel)) }
+  claim first.revision == second.revision and first.has_same_setup_and_line(second)
+  claim first.revives_no_code_of(second) and second.revives_no_code_of(first)
+
+  if contents_of(save, key) is some(saved) {
+    rack.one_save_has_one_rack(first.rack, second.rack, saved.rack)
+    codes.one_save_has_one_book(first.codes, second.codes, saved.codes)
+  }
 }
