@@ -63,11 +63,7 @@ pub fn Rack.restore(saved: SavedRack) -> Rack? {
   claim if result is some(rack) { rack.is_sound() and rack.is_saved_as(saved) }
 
   var compartments = IdMap<Compartment>.new()
-  for at, compartment in saved.compartments {
-    invariant compartments.values == saved.compartments[..at]
-
-    _ = compartments.add(compartment)
-  }
+  for compartment in saved.compartments { _ = compartments.add(compartment) }
 
   var rack = Rack {
     compartments,
