@@ -1,31 +1,46 @@
-// A few days at a bank of three lockers. A real program would read the clock, and work real doors.
+// A few days at a bank of three lockers. A real program would read the clock, work real doors, and
+// store its saves in files, as README.md shows.
 
-import lockers { Bank, Dimensions }
+import lockers { Bank, Dimensions, Receipt, Reservation }
 
 const shoebox = Dimensions { width: 200, height: 120, depth: 330 }
 const book = Dimensions { width: 150, height: 40, depth: 220 }
 
+// A real key is random, and is kept apart from the saves.
+const key = "a key that's only for this demo"
+
 type Door = works | jams
 
+// `save` and `revision` stand for what's on disk, which is all that survives a power cut.
+unique type Kiosk { bank: Bank, save: List<u8> = [], revision: Size = 0 }
+
+// This comes before any door opens or any code is sent. The save is stored before its revision, or
+// a power cut between the two would leave only a save that's too old.
+fn Kiosk.store(edit self) {
+  if not @save.is_empty() and @revision == @bank.revision { return }
+  @save = @bank.save(key) catch e { panic("{e}") }
+  @revision = @bank.revision
+}
+
 // A courier's visit. It returns the digits that were sent to the recipient, if any were.
-fn deliver(edit bank: Bank, parcel: Text, size: Dimensions, door: Door, now: Moment) -> Text? {
-  match bank.reserve(parcel, size, now) {
+fn Kiosk.deliver(edit self, parcel: Text, size: Dimensions, door: Door, now: Moment) -> Text? {
+  answer = @bank.reserve(parcel, size, now)
+  @store()
+  match take answer {
     :reserved(reservation) => {
       Console.print("{parcel}: door {reservation.compartment} opens")
       if door is :jams {
         // It's taken out first, or canceling would hand it to a waiting parcel.
-        _ = bank.take_out_of_service(reservation.compartment)
-        bank.cancel(reservation)
+        _ = @bank.take_out_of_service(reservation.compartment)
+        @bank.cancel(reservation)
+        @store()
         Console.print(
           "{parcel}: the door jammed, so it's out of service and the deposit is canceled"
         )
         return none  // The courier enters the parcel again.
       }
 
-      take_out_flagged(edit bank, reservation.compartment)
-      receipt = bank.confirm(reservation, now)
-      Console.print("{parcel}: stored until {receipt.assignment.deadline}")
-      return receipt.code.expose()
+      return @confirm(reservation, now)
     }
     :waiting => Console.print("{parcel}: on the overflow list")
     :door_already_open(number) => Console.print("{parcel}: door {number} is open already")
@@ -38,23 +53,57 @@ fn deliver(edit bank: Bank, parcel: Text, size: Dimensions, door: Door, now: Mom
   none
 }
 
+// Returns the digits to send to the recipient.
+fn Kiosk.confirm(edit self, take reservation: Reservation, now: Moment) -> Text {
+  @take_out_flagged(reservation.compartment)
+  Receipt { assignment, code } = @bank.confirm(reservation, now)
+  @store()
+  Console.print("{assignment.parcel}: stored until {assignment.deadline}")
+  code.expose()
+}
+
+// A courier puts a parcel in, and the power fails before the deposit is confirmed.
+fn Kiosk.deliver_in_a_power_cut(edit self, parcel: Text, size: Dimensions, now: Moment) {
+  :reserved(reservation) = @bank.reserve(parcel, size, now) else panic("a door is held")
+  @store()
+  Console.print("{parcel}: door {reservation.compartment} opens, and the power fails")
+  @bank.cancel(reservation)  // This is never stored. It stands for losing what's in memory.
+}
+
+// Staff look behind each door that was open. Returns the digits for each parcel that they found.
+fn Kiosk.restart(edit self, found: [Text], now: Moment) -> List<Text> {
+  (bank, doors) = Bank.restore(@save, key, @revision) catch e { panic("{e}") }
+  @bank = bank
+  var codes = List<Text>()
+  for door in take doors {
+    Console.print("restart: door {door.compartment} was open for {door.parcel}")
+    if found.has(door.parcel) { codes.push(@confirm(door, now)) } else { @bank.cancel(door) }
+  }
+
+  @store()
+  codes
+}
+
 // An overdue parcel's compartment is freed while the parcel is still inside.
-fn take_out_flagged(edit bank: Bank, compartment: Size) {
-  for overdue in bank.flagged().filter(each => each.compartment == compartment) {
-    _ = bank.mark_returned(overdue.parcel)
+fn Kiosk.take_out_flagged(edit self, compartment: Size) {
+  for overdue in @bank.flagged().filter(each => each.compartment == compartment) {
+    _ = @bank.mark_returned(overdue.parcel)
     Console.print("{overdue.parcel}: taken out, to be sent back")
   }
 }
 
-fn type_at_keypad(edit bank: Bank, digits: Str, door: Door, now: Moment) {
-  pickup = bank.collect(digits, now) catch e {
+fn Kiosk.type_at_keypad(edit self, digits: Str, door: Door, now: Moment) {
+  pickup = @bank.collect(digits, now) catch e {
+    @store()  // Even a wrong code may have flagged a parcel.
     Console.print("keypad: {e}")
     return
   }
 
+  @store()
   if door is :jams {
     // The code is used and the compartment has been freed, but the parcel is still inside.
-    _ = bank.take_out_of_service(pickup.compartment)
+    _ = @bank.take_out_of_service(pickup.compartment)
+    @store()
     Console.print("keypad: door {pickup.compartment} jammed, so staff hand over {pickup.parcel}")
     return
   }
@@ -63,44 +112,52 @@ fn type_at_keypad(edit bank: Bank, digits: Str, door: Door, now: Moment) {
 }
 
 // A technician's visit, once staff have emptied any compartment that jammed at a pickup.
-fn mend_doors(edit bank: Bank) {
-  for number in bank.out_of_service() {
-    _ = bank.put_back_in_service(number)
+fn Kiosk.mend_doors(edit self) {
+  for number in @bank.out_of_service() {
+    _ = @bank.put_back_in_service(number)
+    @store()
     Console.print("door {number}: mended, and back in service")
   }
 }
 
-fn call_couriers(bank: Bank) {
-  for parcel in bank.assigned() { Console.print("{parcel}: a compartment is ready") }
+fn Kiosk.call_couriers(self) {
+  for parcel in @bank.assigned() { Console.print("{parcel}: a compartment is ready") }
 }
 
 fn main() {
   large = Dimensions { width: 400, height: 300, depth: 500 }
   small = Dimensions { width: 400, height: 80, depth: 500 }
-  var bank = Bank.new([large, small, small], 72h)
+  var kiosk = Kiosk { bank: Bank.new([large, small, small], 72h) }
 
   monday = Moment.from_seconds(1_803_891_600)
-  _ = deliver(edit bank, "novel", book, :jams, monday)
-  novel_code = deliver(edit bank, "novel", book, :works, monday) else panic("a door is free")
-  _ = deliver(edit bank, "novel", book, :works, monday)
-  boots_code = deliver(edit bank, "boots", shoebox, :works, monday) else panic("a door is free")
-  _ = deliver(edit bank, "sandals", shoebox, :works, monday)
+  _ = kiosk.deliver("novel", book, :jams, monday)
+  novel_code = kiosk.deliver("novel", book, :works, monday) else panic("a door is free")
+  _ = kiosk.deliver("novel", book, :works, monday)
+  boots_code = kiosk.deliver("boots", shoebox, :works, monday) else panic("a door is free")
+  _ = kiosk.deliver("sandals", shoebox, :works, monday)
 
   tuesday = monday + 24h
-  type_at_keypad(edit bank, novel_code, :works, tuesday)
-  type_at_keypad(edit bank, novel_code, :works, tuesday)
+  kiosk.type_at_keypad(novel_code, :works, tuesday)
+  kiosk.type_at_keypad(novel_code, :works, tuesday)
 
   friday = monday + 96h
-  bank.expire(friday)
-  call_couriers(bank)
-  sandals_code = deliver(edit bank, "sandals", shoebox, :works, friday) else panic("a door is held")
-  type_at_keypad(edit bank, boots_code, :works, friday)
-  _ = deliver(edit bank, "skates", shoebox, :works, friday)
+  kiosk.bank.expire(friday)
+  kiosk.store()
+  kiosk.call_couriers()
+  sandals_code = kiosk.deliver("sandals", shoebox, :works, friday) else panic("a door is held")
+  kiosk.type_at_keypad(boots_code, :works, friday)
+  _ = kiosk.deliver("skates", shoebox, :works, friday)
 
   saturday = monday + 120h
-  type_at_keypad(edit bank, sandals_code, :jams, saturday)
-  type_at_keypad(edit bank, sandals_code, :works, saturday)
-  _ = deliver(edit bank, "skates", shoebox, :works, saturday)
-  mend_doors(edit bank)
-  call_couriers(bank)
+  kiosk.type_at_keypad(sandals_code, :jams, saturday)
+  kiosk.type_at_keypad(sandals_code, :works, saturday)
+  _ = kiosk.deliver("skates", shoebox, :works, saturday)
+  kiosk.mend_doors()
+  kiosk.call_couriers()
+
+  sunday = monday + 144h
+  kiosk.deliver_in_a_power_cut("skates", shoebox, sunday)
+  [skates_code] = kiosk.restart(["skates"], sunday + 1h) else panic("one door was open")
+  kiosk.type_at_keypad(sandals_code, :works, sunday + 2h)
+  kiosk.type_at_keypad(skates_code, :works, sunday + 2h)
 }

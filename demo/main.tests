@@ -1,6 +1,6 @@
 import system { FakeLog, FakeStdout }
 
-test "the demo tells the story of four parcels and two jams" {
+test "the demo tells the story of four parcels, two jams and a power cut" {
   var stdout = FakeStdout.new()
   code = with Console = edit stdout, Log = FakeLog.new() { main() }
   expect code == 0
@@ -27,5 +27,10 @@ test "the demo tells the story of four parcels and two jams" {
     "door 0: mended, and back in service",
     "door 1: mended, and back in service",
     "skates: a compartment is ready",
+    "skates: door 0 opens, and the power fails",
+    "restart: door 0 was open for skates",
+    "skates: stored until 2027-03-10T10:00:00.000Z",
+    "keypad: that code is wrong, used or expired",
+    "keypad: door 0 opens for skates",
   ]
 }
