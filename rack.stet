@@ -168,6 +168,11 @@ pub fn Rack.admit(edit self, parcel: Text, size: Dimensions) {
 
   claim @has_same_compartments(old self)
 
+  // It takes nothing that an earlier choice should have had.
+  claim every before: Rack {
+    if (old self).has_chosen_well(before, none) { @has_chosen_well(before, none) }
+  }
+
   choice = @smallest_free(size)
   id = @parcels.add(parcel, Parcel { size, arrival: @arrivals }) else panic("the parcel is new")
   @arrivals += 1
