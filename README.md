@@ -1,7 +1,9 @@
 # lockers
-A Stet package that runs a bank of parcel lockers. It gives each parcel the smallest free compartment that fits, issues six-digit pickup codes, recognizes a courier's retries, keeps an overflow list, flags overdue parcels for return, and sends no parcel to a compartment that you take out of service. Your program works the doors, tells recipients their codes and passes in the time.
+A Stet package that runs a bank of parcel lockers. It gives each parcel the smallest free compartment that fits, issues six-digit pickup codes, recognizes a courier's retries, keeps an overflow list, flags overdue parcels for return, sends no parcel to a compartment that you take out of service, and restores a bank from an encrypted save. Your program works the doors, tells recipients their codes, stores the saves and passes in the time.
 
-Add it to a project with `stet add PATH_TO_THIS_FOLDER parcels/lockers`. It draws its codes from the system's random numbers, so put an indented line `may use Random` below its entry in your package.stet.
+Add it to a project with `stet add PATH_TO_THIS_FOLDER parcels/lockers`. It draws its codes from the system's random numbers, so put an indented line `may use Random` below its entry in your package.stet. Saving and restoring need no other permission.
+
+This first example keeps its bank in memory only. To survive a restart, add the steps under [Saving and restarting](#saving-and-restarting).
 
 ```stet
 import parcels/lockers { Bank, Dimensions }
@@ -43,7 +45,7 @@ fn main() {
 }
 ```
 
-demo/main.stet is a longer program, with a jam at a deposit and at a pickup, a retry, the overflow list and a return. Build it with `stet build demo/main.stet -o tmp/demo`, and run `tmp/demo`.
+demo/main.stet is a longer program, with a jam at a deposit and at a pickup, a retry, the overflow list, a return and a restart with a door open. Build it with `stet build demo/main.stet -o tmp/demo`, and run `tmp/demo`.
 
 | Call | What it does |
 |-|-|
@@ -58,17 +60,85 @@ demo/main.stet is a longer program, with a jam at a deposit and at a pickup, a r
 | `take_out_of_service(number)`, `put_back_in_service(number)` | Stop a compartment from being given to any parcel, and let it be used again. They're safe to repeat, and flag nothing. They return false, and change nothing, if the bank has no such number. |
 | `out_of_service()` | Lists the compartments that are out of service, lowest first. |
 | `status(parcel)`, `code_of(parcel)` | Say where a parcel is, and get a stored parcel's code again. |
+| `save(key)` | Returns the whole bank as encrypted bytes, even with doors open, and changes nothing. It fails with `KeyTooShort` for a key of under 16 bytes. |
+| `Bank.restore(save, key, lowest_revision)` | Returns the bank, and a reservation for each door that was open, lowest compartment first. It flags nothing. It fails with `unreadable` for a wrong key or a damaged save, `invalid` for contents that break the bank's rules, and otherwise `too_old` for a lower revision. |
+| `revision` | A field that's 0 in a new bank, and rises when a call changes anything, even a call that's refused but flags a parcel. |
 
 - A parcel isn't turned, so enter it the way it will go in. The smallest compartment is the one with the least volume.
 - A compartment is held for a parcel until its courier comes or you withdraw it, unless the compartment goes out of service.
-- A reservation that's lost in a panic keeps its compartment and its parcel id for as long as the bank lives. There's no time limit and no release, since the parcel may be inside.
+- A reservation that's lost in a panic keeps its compartment and its parcel id with no time limit, since the parcel may be inside. To get it back, save the bank and restore it.
 - An overdue parcel's compartment is freed at once, while the parcel is still inside. When a door opens for a courier, look for its number in `flagged()`, as the example does.
 - Under `must only panic explicitly`, test that `bank.status(reservation.parcel)` is `:door_open(reservation.compartment)` before `confirm` or `cancel`. Your proofs won't get that from `reserve`.
 - A port can't return a `PickupCode`. To share a bank between tasks, wrap it as tests/tasks.tests does.
 - The package doesn't limit wrong guesses, so have your keypad do that.
 - An old code may be issued again, once 500,000 other parcels have been collected or have expired.
-- A bank lives in memory, and isn't saved. After a restart no code works, and full compartments count as free.
 - A bank remembers every confirmed deposit, in about 150 bytes each. A call's time grows with the compartments and the waiting parcels, and is about 10 microseconds in a full bank of 200, and over a millisecond in one of 20,000. So filling the largest bank would take hours.
+
+## Saving and restarting
+Whenever the revision has changed, **store the save, then its revision, and only then open a door or send a code.** Run this program with the argument `install`, and it stops with a door open. Run it again with none, and it carries on. If your package.stet limits your own program, it needs `may edit bank.save, bank.revision` there.
+
+```stet
+import io
+import parcels/lockers { Bank, Dimensions }
+import settings
+
+// If this can't be done, no door may open. `io.save` returns once the file is safely on disk.
+fn store(bank: Bank, key: [u8]) {
+  save = bank.save(key) catch e { panic("{e}") }
+  io.save("bank.save", save) catch e { panic("{e}") }
+  io.save("bank.revision", "{bank.revision}") catch e { panic("{e}") }
+}
+
+// This stands in for staff, who look behind a door for that very parcel.
+fn is_inside(_parcel: Text, _compartment: Size) -> Bool { true }
+
+fn install(key: [u8]) {
+  var bank = Bank.new([Dimensions { width: 400, height: 80, depth: 500 }], 72h)
+  book = Dimensions { width: 150, height: 40, depth: 220 }
+  :reserved(reservation) = bank.reserve("parcel-1", book, Clock.now()) else return
+  store(bank, key)
+  Console.print("door {reservation.compartment} opens")
+  panic("the power fails")
+}
+
+fn restart(key: [u8]) {
+  // If this fails, call staff. A new bank would count full compartments as free.
+  lowest = io.read_text("bank.revision").to_int() else panic("the revision is damaged")
+  var (bank, doors) = Bank.restore(io.read("bank.save"), key, lowest)
+  store(bank, key)  // The power may have failed between the save and its revision.
+
+  for door in take doors {
+    if is_inside(door.parcel, door.compartment) {
+      receipt = bank.confirm(door, Clock.now())
+      store(bank, key)
+      Console.print("send {receipt.code.expose()} to the recipient of {receipt.assignment.parcel}")
+    } else {
+      bank.cancel(door)
+      store(bank, key)
+    }
+  }
+}
+
+fn main() {
+  secret = settings.secret("LOCKER_KEY") else panic("set LOCKER_KEY to 32 random hex digits")
+  key = "{secret.expose()}"
+  if Env.args().is_empty() { restart(key) } else { install(key) }
+}
+```
+
+- **The key** has to be at least 16 random bytes, and not a password, since anyone who has a save can try keys against it. Keep it apart from the saves. Without it, a save can't be restored.
+- **The revision** stops an old save from being restored, in which a used code would work again. So keep it where someone who could swap the save can't lower it.
+- **Time that's spent switched off counts.** The next call that's given the time flags what's overdue.
+- **A save's size** is about 14 bytes for each compartment, and for each deposit that the bank has ever had, about 35 bytes and twice the length of its id. A bank of 200 that has had 100,000 deposits with 12-byte ids takes 5.7 MB, and about 40 ms to save or to restore.
+- **If the power fails before a recipient's door opens,** the save already has the code as used and the compartment as free, while the parcel is still inside. So write down what `collect` returned before you store the save, and cross it out once the door has opened. If a restart finds it still written down and the parcel is `collected`, treat it as a jam at a pickup: take the compartment out of service before any courier is served, and have staff hand the parcel over. If it's still `stored`, nothing was lost.
+- **If the power fails before a code is sent,** get it again with `code_of`.
+
+Its limits:
+- Changes since the last save are lost.
+- Only one bank may run from a save. Two would give out the same compartments and accept the same codes, and the package can't tell. After restoring, stop using the old bank and its reservations.
+- Whoever has the key can read the codes and the parcel ids, and can make a save that's accepted.
+- Without the key, someone can still see a save's size, which hints at the number of parcels and the length of their ids, and whether two saves are the same.
+- The encryption is the standard SIV construction, written here on std's HMAC-SHA-256 (encryption.stet). No cryptographer has reviewed either.
 
 ## When a door jams
 - **At a deposit,** take the compartment out of service, cancel, and enter the parcel again. It gets another compartment or waits. As after any cancellation, it's a new parcel, at the back of the line.
@@ -94,26 +164,36 @@ A compartment that's out of service doesn't count as free.
 - Repeating a deposit takes no second compartment. Once it's confirmed, a repeat gets the original assignment, even after the parcel has left.
 - A stored parcel keeps its compartment and its code until it's collected or its deadline passes, and then an overdue one is flagged.
 - `waiting()` and `assigned()` list exactly the parcels that have that status, oldest first. `flagged()` has every flagged parcel once and no other, earliest deadline first.
+- A new bank's revision is 0, and it never falls. While it stays the same, nothing at all in the bank has changed. A call only raises it if it changes some parcel's status, or whether a compartment is in service.
+- If a bank is saved and then restored, it has the same compartments, in service and out, the same storage period and the same revision. Each parcel has the same status, compartment, code, deadline, size and place in line, and an old code stays dead for just as long.
+- Restoring hands back one reservation for each door that was open and for no other, lowest compartment first. It accepts no revision below the one that you give, and only calls a save too old if it's below that.
+- Any bank that `restore` returns keeps all of these rules, whatever was in the save. That's because it checks the contents on every call, and the proof is that those checks are enough.
+- Saving is refused exactly when the key has under 16 bytes. A save is only decrypted if it's byte for byte what that key makes of its contents.
 - No index or lookup in a bank's calls can panic.
 
 Where the proofs stop:
 - After those 500,000 parcels, an old code may be issued again, and it then opens the new parcel's door.
 - `collect` hands on any overdue compartments before it frees the one that it opens. So a waiting parcel may get one of those, although the one that's opened is smaller.
 - They take it that the system's random numbers can't be predicted, that idmap and the rest of std work as documented, and that the time you pass in is right. If the clock is set back before any call has seen a deadline pass, the code still works.
+- It's only tested that `restore` accepts every save that a bank makes, and that flagged parcels with the same deadline and compartment keep their order.
+- That nobody can read or forge a save without the key rests on HMAC-SHA-256, and isn't proved.
 - They're about calls that return. `confirm` draws until it finds a code that it may use, and it isn't proved that it finds one.
 
 ## What the compiler enforces
 test/misuse.sh checks that each of these mistakes is refused.
-- A program doesn't compile if it drops a reservation without confirming or canceling it. A panic can still lose one, and its compartment then stays reserved.
-- A reservation can't be forged, changed or used twice, and a bank can't be copied.
-- A code can't be printed, compared or encoded, except through `expose`.
+- A program doesn't compile if it drops a reservation without confirming or canceling it, even one that `restore` handed back. A panic can still lose one, and its compartment then stays reserved until a restart.
+- A reservation can't be forged, changed or used twice, and a bank can't be copied, except by restoring a save. Its revision can't be set.
+- A code can't be printed, compared or encoded, except through `expose`, or encrypted in a save.
 
 ## What's only tested, or checked at run time
 - The codes are evenly spread, and don't follow from the parcel, the time or the code before (tests/guessing.tests).
-- A bank agrees with a plain model of the spec over long random runs, with several doors open at once, and compartments going in and out of service (tests/model.tests).
+- A bank agrees with a plain model of the spec over long random runs, with several doors open at once, compartments going in and out of service, and restarts from a save that's only replaced when the revision changes (tests/model.tests).
+- A save with a wrong key, a changed bit or a missing end is refused, and no id or code shows in it (encryption.tests, tests/restarts.tests). Every code takes the same number of bytes, so a save's size doesn't hint at its digits (codes.tests).
+- A save with the right key is refused if it breaks a rule, and no changed bit in its contents causes a panic (saving.tests, rack.tests, codes.tests).
+- A save of the first format still restores (tests/first_format.save). saved/ records the saved types, and `stet check` compares each later version with them.
 - Couriers in several tasks, who repeat each other's deposits, take one compartment for each parcel, and only one of them is sent to a jammed door (tests/tasks.tests).
-- The largest bank can be set up and takes 20 parcels, and a million deposits in a row at a small one each find a code. All of the largest bank's compartments can be taken out and put back (test/load.sh).
+- The largest bank can be set up and takes 20 parcels, and a million deposits in a row at a small one each find a code. All of the largest bank's compartments can be taken out and put back. Both banks are restarted along the way, and one of 200 with 100,000 deposits saves and restores in under a second each (test/load.sh).
 - Enough codes are always out of their rest for every compartment of the largest bank to have one (codes.tests).
-- The example above works in a project that adds the package (test/importer.sh).
+- The examples above work in a project that adds the package (test/importer.sh).
 
-`confirm` and `cancel` check on every call that this bank has that door open for that parcel, and panic if it doesn't, as when a reservation came from another bank. The package also checks at run time that its two counters don't overflow, and that a parcel that it adds isn't in the bank already.
+`confirm` and `cancel` check on every call that this bank has that door open for that parcel, and panic if it doesn't, as when a reservation came from another bank. The package also checks at run time that its counters don't overflow, and that a parcel that it adds isn't in the bank already.

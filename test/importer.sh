@@ -1,5 +1,5 @@
 #!/bin/sh
-# Adds the package to a new project as README.md says, and runs the example there. The demo can't
+# Adds the package to a new project as README.md says, and runs its examples there. The demo can't
 # stand in for this, since it needs no grant and its proofs can see more than an importer's.
 
 set -e
@@ -11,8 +11,26 @@ cd "$folder/user"
 stet add "$package" parcels/lockers >/dev/null
 echo '  may use Random' >>package.stet
 
-sed -n '/^```stet$/,/^```$/p' "$package/README.md" | grep -v '^```' >src/main.stet
+example() {
+  awk -v wanted="$1" '/^```/ { inside = /stet/ && ++seen == wanted; next } inside' \
+    "$package/README.md" >src/main.stet
+}
+
+example 1
 test "$(stet run)" = 'door 2 is open'
+
+# The second example stops with a door open, and confirms that deposit in its next run only.
+example 2
+sed -i 's/^  may run nothing$/&\n  may edit bank.save, bank.revision/' package.stet
+stet build --dev -o tmp/kiosk >/dev/null
+export LOCKER_KEY=3f9a1c0e7b5d42688e01aa97c4f2d65b
+test "$(tmp/kiosk install 2>/dev/null)" = 'door 0 opens'
+cp bank.save first.save
+tmp/kiosk | grep -qx 'send [0-9]\{6\} to the recipient of parcel-1'
+output=$(tmp/kiosk)
+test -z "$output"
+cp first.save bank.save
+tmp/kiosk 2>&1 | grep -q 'older than the lowest revision'
 
 # An importer can rule out the panic in `confirm` and `cancel` by the test that README.md gives.
 cat >src/doors.stet <<'END'
