@@ -194,6 +194,6 @@ test/misuse.sh checks that each of these mistakes is refused.
 - Couriers in several tasks, who repeat each other's deposits, take one compartment for each parcel, and only one of them is sent to a jammed door (tests/tasks.tests).
 - The largest bank can be set up and takes 20 parcels, and a million deposits in a row at a small one each find a code. All of the largest bank's compartments can be taken out and put back. Both banks are restarted along the way, and one of 200 with 100,000 deposits saves and restores in under a second each (test/load.sh).
 - Enough codes are always out of their rest for every compartment of the largest bank to have one (codes.tests).
-- The examples above work in a project that adds the package (test/importer.sh).
+- The examples above work in a project that adds the package (slow/importer.sh, which takes over a minute, so `stet test --scripts` leaves it out).
 
 `confirm` and `cancel` check on every call that this bank has that door open for that parcel, and panic if it doesn't, as when a reservation came from another bank. The package also checks at run time that its counters don't overflow, and that a parcel that it adds isn't in the bank already.

@@ -1,6 +1,7 @@
 #!/bin/sh
 # Adds the package to a new project as README.md says, and runs its examples there. The demo can't
 # stand in for this, since it needs no grant and its proofs can see more than an importer's.
+# Run it from the package's folder. Nearly all of its time goes to `stet add`, which proves claims.
 
 set -e
 package=$PWD
