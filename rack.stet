@@ -51,6 +51,7 @@ pub fn Rack.saved(self) -> SavedRack {
 
   var parcels = Map<Text, SavedParcel>()
   for parcel in @by_arrival() {
+    prove @details_of(parcel) is not none  // So this lookup can't panic.
     details = @details_of(parcel) else panic("the parcel was listed")
     parcels[parcel] = SavedParcel { details, compartment: @compartment_of(parcel) }
   }
