@@ -18,9 +18,14 @@ None.
 12. Without the key, nobody can learn my code from a save, or alter a save and have it accepted.
 13. If the revision hasn't changed since a save, restoring that save loses nothing.
 14. Every later version restores the saves that this one makes.
+15. Once I've been given more time, my parcel stays and my code works until I collect it or the new deadline passes.
+16. My parcel's extensions never add up to more than one storage period, even across restarts.
+17. Giving me more time changes nobody else's deadline.
 
 ## Other rules
-- A code still works at the very moment of its deadline, which is the bank's storage period after the confirmation.
+- A code still works at the very moment of its deadline, which is the bank's storage period after the confirmation, plus any extensions. It can still be extended at that moment too.
+- A courier who repeats a deposit gets the deadline that it was confirmed with, even after an extension (rule 4). The parcel's status, its pickup and the flagged list give the new one.
+- No deadline is later than the last moment that a clock can give, in about 18,000 years. An extension that reaches past it is granted, and counts in full toward the limit.
 - A wrong, a used and an expired code get the same refusal.
 - Any freed compartment goes to the overflow list first, whether it was freed by a deadline, a pickup, a cancellation or a withdrawal, or was put back in service with no parcel in it.
 - A parcel keeps the compartment that's held for it, even if a smaller one comes free before its courier is back.
