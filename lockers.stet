@@ -32,7 +32,7 @@ pub unique type Answer =
   | reserved(Reservation)
   | waiting  // It's on the overflow list. Ask again once it's listed by `assigned`.
   | door_already_open(Size)
-  | already_deposited(Assignment)
+  | already_deposited(Assignment)  // It has the original deadline, even after an extension.
   | too_large  // It fits no compartment of this bank, even one that's occupied or out of service.
   | size_changed  // It was put on the overflow list with another size. Withdraw it first.
 
@@ -64,9 +64,34 @@ WrongCode is Shown {
   fn text(self) -> Text { "that code is wrong, used or expired" }
 }
 
+// If several apply, the first is given.
+pub type ExtendError = not_stored | extra_time_not_positive | over_limit
+
+ExtendError is Shown {
+  fn text(self) -> Text {
+    match self {
+      :not_stored => "that parcel isn't stored"
+      :extra_time_not_positive => "the extra time has to be longer than zero"
+      :over_limit => "a parcel's extensions may add up to one storage period at most"
+    }
+  }
+}
+
 // What has become of a confirmed deposit.
 type Fate = stored | collected | expired
-data Deposit { assignment: Assignment, fate: Fate }
+
+data Deposit {
+  // It's kept as it was confirmed, for a courier who retries.
+  assignment: Assignment,
+  fate: Fate,
+  // All the extra time that has been granted since.
+  extension: Duration = 0s,
+}
+
+fn Deposit.deadline(self) -> Moment { @assignment.deadline + @extension }
+
+// The assignment as it stands now, which is what everyone but that courier is told.
+fn Deposit.current(self) -> Assignment { Assignment { ..@assignment, deadline: @deadline() } }
 
 // It's unique because a copy would give out the same compartments a second time.
 pub unique type Bank {
@@ -129,7 +154,9 @@ pub unique type Bank {
   claim every pub method { @revives_no_code_of(old self) }
 
   claim every parcel, assignment in @to_return {
-    @deposits.get(parcel) == Deposit { assignment, fate: :expired }
+    @deposits.get(parcel) is some(deposit)
+      and deposit.fate is :expired
+      and deposit.current() == assignment
   }
 
   // A confirmed deposit is never forgotten or changed, and nor is a live code.
@@ -173,7 +200,7 @@ pub unique type Bank {
   }
 
 // A compartment's number is its position in `compartments`, from 0. A parcel's deadline is
-// `storage_period` after its deposit is confirmed.
+// `storage_period` after its deposit is confirmed, and `extend` can add as much again.
 pub fn Bank.new(compartments: [Dimensions], storage_period: Duration) -> Bank fails SetupError {
   claim succeeds == (storage_period > 0s and compartments.size <= 500_000)
   claim if succeeds { result.revision == 0 }
@@ -366,6 +393,22 @@ pub fn Bank.collect(edit self, typed: Str, now: Moment) -> Assignment fails Wron
   @assignment_of(parcel)
 }
 
+// Adds `extra` to a stored parcel's deadline, and returns the new one with its compartment. A
+// parcel's extensions may add up to one storage period. It isn't safe to repeat, since each call
+// adds more.
+pub fn Bank.extend(edit self, parcel: Text, extra: Duration, now: Moment) -> Assignment
+    fails ExtendError {
+  @expire(now)
+  if @status(parcel) is not some(:stored(_)) { fail :not_stored }
+  if extra <= 0s { fail :extra_time_not_positive }
+
+  // This subtracts, because a sum would be clamped to the longest Duration, and might then pass.
+  if extra > @storage_period - @deposits[parcel].extension { fail :over_limit }
+  @deposits[parcel].extension += extra
+  @revision += 1
+  @assignment_of(parcel)
+}
+
 // Flags each parcel whose deadline is before `now`, ends its code and frees its compartment.
 // Every call that's given the time does this first. Call it on a timer too, for when nobody comes.
 pub fn Bank.expire(edit self, now: Moment) {
@@ -518,10 +561,10 @@ pub fn Bank.status(self, parcel: Text) -> Status? {
 
   if @deposits.get(parcel) is some(deposit) {
     return match deposit.fate {
-      :stored => :stored(deposit.assignment)
-      :collected => :collected(deposit.assignment)
-      :expired if @to_return.has(parcel) => :flagged(deposit.assignment)
-      :expired => :returned(deposit.assignment)
+      :stored => :stored(deposit.current())
+      :collected => :collected(deposit.current())
+      :expired if @to_return.has(parcel) => :flagged(deposit.current())
+      :expired => :returned(deposit.current())
     }
   }
 
@@ -575,7 +618,7 @@ fn Bank.overdue(self, now: Moment) -> List<Text> {
     }
   }
 
-  late = @codes.holders().filter(parcel => @assignment_of(parcel).deadline < now)
+  late = @codes.holders().filter(parcel => @deposits[parcel].deadline() < now)
   late.sorted_by(parcel => @rack.rank_of(@assignment_of(parcel).compartment))
 }
 
@@ -610,9 +653,8 @@ fn Bank.end_stay(edit self, parcel: Text, fate: Fate) {
 
   claim @rack.passes_nobody_over_since(old @rack)
 
-  assignment = @assignment_of(parcel)
-  @deposits[parcel] = Deposit { assignment, fate }
-  if fate is :expired { @to_return[parcel] = assignment }
+  @deposits[parcel].fate = fate
+  if fate is :expired { @to_return[parcel] = @assignment_of(parcel) }
   @codes.retire(parcel)
   @rack.remove(parcel)
   @revision += 1
@@ -621,7 +663,7 @@ fn Bank.end_stay(edit self, parcel: Text, fate: Fate) {
 fn Bank.assignment_of(self, parcel: Text) -> Assignment {
   require @deposits.has(parcel)
 
-  @deposits[parcel].assignment
+  @deposits[parcel].current()
 }
 
 // This is false only for a reservation that came from another bank.

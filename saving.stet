@@ -102,7 +102,8 @@ fn Bank.from_saved(take saved: SavedBank) -> Bank? {
   if not saved.agrees_with_rack(restored_rack) { return none }
   if not saved.agrees_with_codes(restored_codes) { return none }
   for parcel, assignment in saved.to_return {
-    if saved.deposits.get(parcel) != (Deposit { assignment, fate: :expired }) { return none }
+    deposit = try saved.deposits.get(parcel)
+    if deposit.fate is not :expired or deposit.current() != assignment { return none }
   }
 
   SavedBank { storage_period, open_doors, deposits, to_return, revision, .. } = take saved
