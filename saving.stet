@@ -101,6 +101,10 @@ fn Bank.from_saved(take saved: SavedBank) -> Bank? {
   restored_codes = try CodeBook.restore(saved.codes)
   if not saved.agrees_with_rack(restored_rack) { return none }
   if not saved.agrees_with_codes(restored_codes) { return none }
+  for _, deposit in saved.deposits {
+    if not 0s <= deposit.extension <= saved.storage_period { return none }
+  }
+
   for parcel, assignment in saved.to_return {
     deposit = try saved.deposits.get(parcel)
     if deposit.fate is not :expired or deposit.current() != assignment { return none }

@@ -59,6 +59,9 @@ type Fault =
   | code_that_never_rested
   | flagged_but_collected
   | flagged_with_another_deadline
+  | flagged_without_its_extension
+  | negative_extension
+  | extension_over_the_limit
 
 fn SavedBank.unused_code(self) -> codes.SavedCode {
   var code = 1_000_000
@@ -96,6 +99,9 @@ fn SavedBank.spoil(edit self, fault: Fault) {
     }
     :flagged_but_collected => @to_return["collected"] = @deposits["collected"].assignment
     :flagged_with_another_deadline => @to_return["flagged"].deadline += 1h
+    :flagged_without_its_extension => @deposits["flagged"].extension = 1h
+    :negative_extension => @deposits["stored"].extension = -1us
+    :extension_over_the_limit => @deposits["stored"].extension = 72h + 1us
   }
 }
 

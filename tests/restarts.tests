@@ -117,6 +117,22 @@ test "flagged parcels with the same deadline and compartment keep their order" {
   expect bank.flagged() == before
 }
 
+test "a restart keeps a new deadline, and how much more time can be granted" {
+  var bank = new_bank()
+  digits = store(edit bank, "A")
+  extended = bank.extend("A", 48h, start + 1h)
+
+  restart(edit bank)
+  expect bank.status("A") == :stored(extended) and extended.deadline == start + 120h
+  expect bank.extend("A", 25h, start + 100h) fails :over_limit
+  expect bank.extend("A", 24h, start + 100h).deadline == start + 144h
+
+  restart(edit bank)
+  expect bank.extend("A", 1us, start + 100h) fails :over_limit
+  expect ask(edit bank, "A") == :already_deposited(stay("A", 0))
+  expect bank.collect(digits, start + 144h).deadline == start + 144h
+}
+
 test "each door that was open is handed back, lowest compartment first" {
   var before = new_bank()
   a = open(edit before, "A")
@@ -207,8 +223,9 @@ test "a bank with no compartments, or a storage period that never runs out, is r
   expect restore(save).save(key) == save
 }
 
-// Every later version has to restore this file, so never make it again. Add another beside it.
+// Every later version has to restore these files, so never make them again. Only add to them.
 const first_format: [u8] = embed "first_format.save"
+const second_format: [u8] = embed "second_format.save"  // This one has extensions.
 
 test "a save in the first format still restores" {
   var (bank, doors) = Bank.restore(first_format, key, 22)
@@ -229,4 +246,25 @@ test "a save in the first format still restores" {
   for dead in ["978629", "797771", "628607"] { expect bank.collect(dead, start) fails WrongCode {} }
   expect bank.collect("830727", start) == stay("stored", 0)
   expect bank.status("older") == :assigned(0)
+}
+
+test "a parcel in a save of the first format can be extended by a whole storage period" {
+  var (bank, doors) = Bank.restore(first_format, key, 22)
+  for door in take doors { bank.cancel(door) }
+  expect bank.extend("stored", 72h, start).deadline == start + 144h
+  expect bank.extend("stored", 1us, start) fails :over_limit
+}
+
+test "a save in the second format still restores" {
+  var bank = restore(second_format, 14)
+  expect bank.revision == 14
+  expect bank.flagged() == [Assignment { ..stay("flagged", 2), deadline: start + 73h }]
+  expect bank.status("collected")
+    == :collected(Assignment { ..stay("collected", 1), deadline: start + 144h })
+  expect ask(edit bank, "stored") == :already_deposited(stay("stored", 0))
+
+  expect bank.extend("stored", 24h + 1us, start) fails :over_limit
+  for dead in ["398436", "222630"] { expect bank.collect(dead, start) fails WrongCode {} }
+  expect bank.collect("714234", start + 120h)
+    == Assignment { ..stay("stored", 0), deadline: start + 120h }
 }
