@@ -30,9 +30,11 @@ fn restart(edit bank: Bank, name: Str) -> Duration {
 fn use_the_largest_bank() {
   var bank = Bank.new(List.filled(500_000, box), 72h)
   codes = List.filled_by(20, n => deposit(edit bank, "parcel {n}"))
+  for n in 10..20 { _ = bank.extend("parcel {n}", 72h, monday) }
   _ = restart(edit bank, "500,000 compartments")
   for n, digits in codes {
-    if bank.collect(digits, monday).compartment != n { panic("code {n} opened the wrong door") }
+    now = if n < 10 { monday } else { monday + 144h }
+    if bank.collect(digits, now).compartment != n { panic("code {n} opened the wrong door") }
   }
 }
 
@@ -68,6 +70,15 @@ fn use_the_codes_again() {
   if not 810_000 <= last_use.size <= 822_000 { panic("{last_use.size} codes were used") }
 }
 
+fn extend_in_the_smallest_steps() {
+  var bank = Bank.new([box], 1s)
+  digits = deposit(edit bank, "parcel")
+  for _ in 0..1_000_000 { _ = bank.extend("parcel", 1us, monday) }
+  is_granted = (bank.extend("parcel", 1us, monday).deadline > monday) catch :over_limit { false }
+  if is_granted { panic("the extensions went over the limit") }
+  if bank.collect(digits, monday + 2s).deadline != monday + 2s { panic("the deadline is wrong") }
+}
+
 fn restart_a_busy_bank() {
   var bank = Bank.new(List.filled(200, box), 72h), used = Set<Text>()
   for n in 0..200_000 {
@@ -88,5 +99,6 @@ fn main() {
   use_the_largest_bank()
   take_out_the_largest_bank()
   use_the_codes_again()
+  extend_in_the_smallest_steps()
   restart_a_busy_bank()
 }

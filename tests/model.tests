@@ -21,7 +21,13 @@ const shapes: List<Dimensions> = [
 type Row { parcel: Text, size: Dimensions, status: Status }
 
 // The rows are in order of arrival.
-type Model { compartments: List<Dimensions>, rows: List<Row> = [], out: Set<Int> = Set() }
+type Model {
+  compartments: List<Dimensions>,
+  rows: List<Row> = [],
+  out: Set<Int> = Set(),
+  // What each parcel's courier was told when it was confirmed.
+  originals: Map<Text, Assignment> = Map(),
+}
 
 fn fits(size: Dimensions, space: Dimensions) -> Bool {
   size.width <= space.width and size.height <= space.height and size.depth <= space.depth
@@ -102,7 +108,7 @@ fn Model.reserve(edit self, parcel: Text, size: Dimensions, now: Moment) -> Text
 
   edit row = @row(parcel) else panic("it was just added")
   match row.status {
-    :stored(stay) | :collected(stay) | :flagged(stay) | :returned(stay) => "deposited {stay}"
+    :stored(_) | :collected(_) | :flagged(_) | :returned(_) => "deposited {@originals[parcel]}"
     :door_open(number) => "already open {number}"
     :waiting | :assigned(_) if row.size != size => "size changed"
     :waiting => "waiting"
@@ -111,6 +117,17 @@ fn Model.reserve(edit self, parcel: Text, size: Dimensions, now: Moment) -> Text
       "reserved {number}"
     }
   }
+}
+
+// The package adds up a parcel's extensions. The model looks at how far its deadline has moved.
+fn Model.extend(edit self, parcel: Text, extra: Duration, now: Moment) -> Text {
+  @expire(now)
+  some(:stored(stay)) = @status(parcel) else return "not_stored"
+  if extra <= 0s { return "extra_time_not_positive" }
+  extended = Assignment { ..stay, deadline: stay.deadline + extra }
+  if extended.deadline > @originals[parcel].deadline + storage_period { return "over_limit" }
+  @set(parcel, :stored(extended))
+  "extended {extended}"
 }
 
 // The bank and its model, with every code that has been issued, by parcel.
@@ -156,6 +173,7 @@ fn Trial.confirm(edit self, take reservation: Reservation) {
   @codes[stay.parcel] = receipt.code.expose()
   @model.expire(@now)
   @model.set(stay.parcel, :stored(stay))
+  @model.originals[stay.parcel] = stay
 }
 
 fn Trial.cancel(edit self, take reservation: Reservation) {
@@ -180,6 +198,11 @@ fn Trial.collect(edit self, parcel: Text) {
   } else {
     expect opened is none
   }
+}
+
+fn Trial.extend(edit self, parcel: Text, extra: Duration) {
+  answer = ("extended {@bank.extend(parcel, extra, @now)}") catch e { e.name }
+  expect answer == @model.extend(parcel, extra, @now)
 }
 
 fn Trial.mark_returned(edit self, parcel: Text) {
@@ -231,6 +254,7 @@ fn Trial.compare(edit self, parcels: [Text]) {
   expect @bank.assigned() == rows.filter(row => row.status is :assigned(_)).map(row => row.parcel)
   flagged = rows.filter_map(row => if row.status is :flagged(stay) { stay } else { none })
   expect Set.of(@bank.flagged()) == Set.of(flagged) and @bank.flagged().size == flagged.size
+  expect @bank.flagged().map(stay => stay.deadline).is_sorted()
   expect @bank.out_of_service().map(number => Int(number)) == @model.out.keys().sorted()
 
   expect if @model == @last_model {
@@ -247,6 +271,7 @@ test "a bank agrees with the model" (seed: u64) {
   set_time_limit(120s)
   has_jams = each(false, true)
   has_restarts = each(false, true)
+  has_extensions = each(false, true)
   var rng = random.new(seed)
   compartments = List.filled_by(1 + rng.below(6), _ => shapes[rng.below(shapes.size)])
   bank = Bank.new(compartments, storage_period)
@@ -281,6 +306,12 @@ test "a bank agrees with the model" (seed: u64) {
     if has_jams and rng.below(2) == 0 {
       number = rng.below(compartments.size + 2) - 1
       if rng.below(3) == 0 { trial.take_out(number) } else { trial.put_back(number) }
+      trial.compare(parcels)
+    }
+
+    // The extra time is from -5h to 15h, in the clock's own steps, so it often lands on a limit.
+    if has_extensions and rng.below(3) == 0 {
+      trial.extend(parcels[step / 10 + rng.below(7)], (rng.below(5) - 1) * 5h)
       trial.compare(parcels)
     }
 

@@ -9,7 +9,17 @@ const monday = Moment.from_seconds(1_800_000_000)
 const key = "a key of thirty-two bytes, or so"
 
 // A port can't return a PickupCode, so a server would call `expose` inside its `confirm`.
-shared port Lockers = Desk { reserve, confirm, report_jam, withdraw, expire, status, save, recover }
+shared port Lockers = Desk {
+  reserve,
+  confirm,
+  report_jam,
+  withdraw,
+  extend,
+  expire,
+  status,
+  save,
+  recover,
+}
 
 type Desk { bank: Bank }
 
@@ -27,6 +37,11 @@ fn Desk.report_jam(edit self, take door: Reservation) {
 }
 
 fn Desk.withdraw(edit self, parcel: Text) -> Bool { @bank.withdraw(parcel) }
+
+// Returns the new deadline, if the time was granted.
+fn Desk.extend(edit self, parcel: Text, extra: Duration) -> Moment? {
+  some(@bank.extend(parcel, extra, monday).deadline) catch _ { none }
+}
 
 fn Desk.expire(edit self, now: Moment) { @bank.expire(now) }
 
@@ -90,6 +105,17 @@ test "a save that's made among couriers has each of their doors" with Lockers = 
   })
 
   for save in saves { expect Lockers.recover(save).sorted() == ["a", "b", "c"] }
+}
+
+test "requests for more time that come at once share one limit" with Lockers = Desk.new(2) {
+  expect deliver("a") == 0 and deliver("b") == 1
+  simulate(only: [], () => {
+    deadlines = tasks.map(["a", "a", "a"], parcel => Lockers.extend(parcel, 30h))
+    expect deadlines.filter_map(each => each).sorted() == [monday + 102h, monday + 132h]
+  })
+
+  expect Lockers.status("a") is some(:stored(stay)) and stay.deadline == monday + 132h
+  expect Lockers.status("b") is some(:stored(stay)) and stay.deadline == monday + 72h
 }
 
 // There's no time limit, and only a restart releases it, since the parcel may be inside.
