@@ -159,7 +159,15 @@ pub unique type Bank {
       and deposit.current() == assignment
   }
 
-  // A confirmed deposit is never forgotten or changed, and nor is a live code.
+  // A parcel's extensions add up to one storage period at most.
+  claim every _, deposit in @deposits { 0s <= deposit.extension <= @storage_period }
+
+  // No other call grants any time, or takes any back.
+  claim every pub method except [extend] {
+    every parcel: Text { @extension_of(parcel) == (old self).extension_of(parcel) }
+  }
+
+  // A confirmed deposit is never forgotten, and its original assignment and live code never change.
   claim every pub method {
     every parcel, deposit in old @deposits {
       @deposits.get(parcel)?.assignment == deposit.assignment
@@ -398,6 +406,39 @@ pub fn Bank.collect(edit self, typed: Str, now: Moment) -> Assignment fails Wron
 // adds more.
 pub fn Bank.extend(edit self, parcel: Text, extra: Duration, now: Moment) -> Assignment
     fails ExtendError {
+  spec before = as_of(now, (old self).status(parcel))
+  spec total = (old self).extension_of(parcel) + extra.micros()
+
+  claim if before is not some(:stored(_)) {
+    fails :not_stored
+  } else if extra <= 0s {
+    fails :extra_time_not_positive
+  } else if total > @storage_period.micros() {
+    fails :over_limit
+  } else {
+    succeeds
+  }
+
+  claim if succeeds {
+    before is some(:stored(stay))
+      and result == Assignment { ..stay, deadline: stay.deadline + extra }
+      and @status(parcel) == :stored(result)
+      and @extension_of(parcel) == total
+  }
+
+  // To every other parcel, and to this one if it's refused, it only does what `expire` would.
+  claim every other: Text {
+    (succeeds and other == parcel)
+      or (has_kept_its_place(as_of(now, (old self).status(other)), @status(other))
+        and @extension_of(other) == (old self).extension_of(other))
+  }
+
+  claim if fails and @revision != old @revision {
+    any other: Text {
+      (old self).status(other) is some(:stored(_)) and @status(other) is some(:flagged(_))
+    }
+  }
+
   @expire(now)
   if @status(parcel) is not some(:stored(_)) { fail :not_stored }
   if extra <= 0s { fail :extra_time_not_positive }
@@ -427,6 +468,7 @@ pub fn Bank.expire(edit self, now: Moment) {
   overdue = @overdue(now)
   for at, parcel in overdue {
     invariant @has_same_details(old self) and @revives_no_code_of(old self)
+    invariant every other: Text { @extension_of(other) == (old self).extension_of(other) }
     invariant @revision == old @revision + at and (at > 0 or identical(self, old self))
     invariant every other: Text {
       was = (old self).status(other)
@@ -633,6 +675,7 @@ fn Bank.end_stay(edit self, parcel: Text, fate: Fate) {
   }
 
   claim @has_same_details(old self) and @revives_no_code_of(old self)
+  claim every other: Text { @extension_of(other) == (old self).extension_of(other) }
   claim @codes.retired_count == old @codes.retired_count + 1 and @revision == old @revision + 1
 
   // Only the compartment that it frees changes hands.
@@ -653,8 +696,9 @@ fn Bank.end_stay(edit self, parcel: Text, fate: Fate) {
 
   claim @rack.passes_nobody_over_since(old @rack)
 
+  assignment = @assignment_of(parcel)
   @deposits[parcel].fate = fate
-  if fate is :expired { @to_return[parcel] = @assignment_of(parcel) }
+  if fate is :expired { @to_return[parcel] = assignment }
   @codes.retire(parcel)
   @rack.remove(parcel)
   @revision += 1
@@ -676,17 +720,26 @@ internal spec fn Bank.ended_stays(self) -> Int {
   @deposits.values().count(deposit => deposit.fate is not :stored)
 }
 
+// All the extra time that a parcel has been granted. It's in microseconds, so that sums are exact.
+internal spec fn Bank.extension_of(self, parcel: Text) -> Int {
+  if @deposits.get(parcel) is some(deposit) { deposit.extension.micros() } else { 0 }
+}
+
+internal spec fn Bank.period(self) -> Duration { @storage_period }
+
 // `typed` can't be this parcel's code until that many stays have ended.
 internal spec fn Bank.barred_until(self, parcel: Text, typed: Str) -> Int {
   @codes.barred_until(parcel, typed)
 }
 
-// Since `before`, no stay that had ended has begun again, and no code's rest has been cut short.
+// Since `before`, no stay that had ended has begun again or been extended, and no stay or code's
+// rest has been cut short.
 internal spec fn Bank.revives_no_code_of(self, before: Bank) -> Bool {
   @codes.keeps_bars_of(before.codes) and every parcel, deposit in before.deposits {
     @deposits.get(parcel) is some(now)
       and now.assignment == deposit.assignment
-      and (now.fate == deposit.fate or deposit.fate is :stored)
+      and now.extension >= deposit.extension
+      and (now == deposit or deposit.fate is :stored)
   }
 }
 
@@ -704,11 +757,14 @@ spec fn Bank.has_counted_changes_since(self, before: Bank) -> Bool {
   @revision > before.revision or identical(self, before)
 }
 
-// Some parcel has another status, or some compartment has gone in or out of service.
+// Some parcel has another status, or some compartment has gone in or out of service. Or a parcel
+// has been granted time, which its status doesn't show if its deadline was the last Moment already.
 spec fn Bank.looks_different_from(self, before: Bank) -> Bool {
-  (any parcel: Text { @status(parcel) != before.status(parcel) }) or any number: Size {
-    @rack.is_in_service(number) != before.rack.is_in_service(number)
-  }
+  (any parcel: Text { @status(parcel) != before.status(parcel) })
+    or (any number: Size {
+      @rack.is_in_service(number) != before.rack.is_in_service(number)
+    })
+    or any parcel: Text { @extension_of(parcel) > before.extension_of(parcel) }
 }
 
 // What a status becomes once the time is `now`.

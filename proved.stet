@@ -11,6 +11,13 @@ spec fn compartment_in(status: Status?) -> Size? {
   }
 }
 
+spec fn stay_in(status: Status?) -> Assignment? {
+  match try status {
+    :stored(stay) | :collected(stay) | :flagged(stay) | :returned(stay) => stay
+    :waiting | :assigned(_) | :door_open(_) => none
+  }
+}
+
 pub proof fn no_compartment_is_shared(bank: Bank, first: Text, second: Text) {
   require first != second
 
@@ -104,6 +111,7 @@ pub type Call =
   | cancel(Size)
   | withdraw(Text)
   | collect(Text, Moment)
+  | extend(Text, Duration, Moment)
   | expire(Moment)
   | mark_returned(Text)
   | take_out_of_service(Int)
@@ -114,9 +122,14 @@ pub type Call =
 spec fn Call.is_after(self, deadline: Moment) -> Bool {
   match self {
     :reserve(_, _, now) | :confirm(_, now) | :collect(_, now) | :expire(now) => now > deadline
+    :extend(_, _, now) => now > deadline
     :cancel(_) | :withdraw(_) | :mark_returned(_) => false
     :take_out_of_service(_) | :put_back_in_service(_) | :restart(_) => false
   }
+}
+
+spec fn Call.asks_time_for(self, parcel: Text) -> Bool {
+  self is :extend(extended, _, _) and extended == parcel
 }
 
 // The owner has been told the code `digits`. This makes any calls at all, then types those digits,
@@ -134,7 +147,10 @@ pub fn opened_later(
   // They don't open a stranger's door until the owner's stay and 500,000 others have ended.
   claim if result is some(opened) and not has_rested(old bank, bank) {
     opened.parcel == owner
-      and (old bank).status(owner) == :stored(opened)
+      and (old bank).status(owner) is some(:stored(stay))
+      and opened.compartment == stay.compartment
+      and stay.deadline <= opened.deadline <= stay.deadline + bank.period()
+      and (opened == stay or any call in calls { call.asks_time_for(owner) })
       and now <= opened.deadline
   }
 
@@ -190,17 +206,36 @@ spec fn has_heeded(call: Call, before: Bank, after: Bank) -> Bool {
   }
 }
 
+// Only a parcel that one of the calls asked time for has another compartment or deadline.
+spec fn moves_only_as_asked(calls: [Call], before: Bank, after: Bank) -> Bool {
+  every parcel: Text {
+    if stay_in(before.status(parcel)) is some(stay) and stay_in(after.status(parcel)) != stay {
+      any call in calls { call.asks_time_for(parcel) }
+    }
+  }
+}
+
+// Each parcel that's been stored all along has a deadline that none of the calls came after.
+spec fn has_heeded_all(calls: [Call], before: Bank, after: Bank) -> Bool {
+  every parcel: Text {
+    if before.status(parcel) is some(:stored(_)) and after.status(parcel) is some(:stored(stay)) {
+      every call in calls { not call.is_after(stay.deadline) }
+    }
+  }
+}
+
 fn is_code_of(bank: Bank, parcel: Text, digits: Text) -> Bool {
   bank.code_of(parcel) is some(code) and code.expose() == digits
 }
 
 fn make_all(edit bank: Bank, edit doors: List<Reservation>, calls: [Call]) {
-  claim bank.revives_no_code_of(old bank)
-  claim every call in calls { has_heeded(call, old bank, bank) }
+  claim bank.revives_no_code_of(old bank) and bank.period() == (old bank).period()
+  claim has_heeded_all(calls, old bank, bank) and moves_only_as_asked(calls, old bank, bank)
 
   for at, call in calls {
-    invariant bank.revives_no_code_of(old bank)
-    invariant every done in calls[..at] { has_heeded(done, old bank, bank) }
+    invariant bank.revives_no_code_of(old bank) and bank.period() == (old bank).period()
+    invariant has_heeded_all(calls[..at], old bank, bank)
+    invariant moves_only_as_asked(calls[..at], old bank, bank)
 
     make(edit bank, edit doors, call)
   }
@@ -208,6 +243,7 @@ fn make_all(edit bank: Bank, edit doors: List<Reservation>, calls: [Call]) {
 
 fn make(edit bank: Bank, edit doors: List<Reservation>, call: Call) {
   claim bank.revives_no_code_of(old bank) and has_heeded(call, old bank, bank)
+  claim bank.period() == (old bank).period() and moves_only_as_asked([call], old bank, bank)
 
   match call {
     :reserve(parcel, size, now) => match bank.reserve(parcel, size, now) {
@@ -218,6 +254,7 @@ fn make(edit bank: Bank, edit doors: List<Reservation>, call: Call) {
     :cancel(at) => bank.cancel(doors.remove(at))
     :withdraw(parcel) => _ = bank.withdraw(parcel)
     :collect(typed, now) => _ = bank.collect(typed, now) catch _ { return }
+    :extend(parcel, extra, now) => _ = bank.extend(parcel, extra, now) catch _ { return }
     :expire(now) => bank.expire(now)
     :mark_returned(parcel) => _ = bank.mark_returned(parcel)
     :take_out_of_service(number) => _ = bank.take_out_of_service(number)
