@@ -86,6 +86,15 @@ pub fn revives(edit bank: Bank, typed: Str, first: Moment, second: Moment) -> Bo
   false
 }
 
+// Asks for more time for one parcel, which mustn't move anybody else's deadline.
+pub fn ask_for_time(edit bank: Bank, parcel: Text, extra: Duration, now: Moment) {
+  claim every other: Text {
+    other == parcel or stay_in(bank.status(other)) == stay_in((old bank).status(other))
+  }
+
+  _ = bank.extend(parcel, extra, now) catch _ { return }
+}
+
 // Saves the bank and goes on with the restored one, which mustn't change what any parcel is told.
 pub fn restart(edit bank: Bank, edit doors: List<Reservation>, key: [u8]) {
   claim every parcel: Text { bank.status(parcel) == (old bank).status(parcel) }
@@ -130,6 +139,56 @@ spec fn Call.is_after(self, deadline: Moment) -> Bool {
 
 spec fn Call.asks_time_for(self, parcel: Text) -> Bool {
   self is :extend(extended, _, _) and extended == parcel
+}
+
+spec fn Call.types(self, digits: Text) -> Bool { self is :collect(typed, _) and typed == digits }
+
+// A recipient asks for `extra` time at `now`, and then any calls at all are made.
+pub data Request { extra: Duration, now: Moment, later: List<Call> }
+
+// Returns how many microseconds the owner is granted in all.
+pub fn time_granted(
+  edit bank: Bank,
+  edit doors: List<Reservation>,
+  owner: Text,
+  requests: [Request],
+) -> Int {
+  claim result <= (old bank).period().micros()
+
+  var total = 0
+  for request in requests {
+    invariant total <= bank.extension_of(owner) and bank.period() == (old bank).period()
+
+    granted = some(bank.extend(owner, request.extra, request.now)) catch _ { none }
+    if granted is not none { total += request.extra.micros() }
+    make_all(edit bank, edit doors, request.later)
+  }
+
+  total
+}
+
+// The owner has been told the code `digits`, asks for more time, and comes to type them at `now`.
+// Returns the new assignment and what the digits open, or none if the time was refused.
+pub fn opened_after_extension(
+  edit bank: Bank,
+  edit doors: List<Reservation>,
+  owner: Text,
+  digits: Text,
+  request: Request,
+  now: Moment,
+) -> (Assignment, Assignment?)? {
+  require is_code_of(bank, owner, digits)
+
+  claim if result is some((promised, opened))
+      and now <= promised.deadline
+      and leaves_alone(request.later, digits, promised.deadline) {
+    opened is some(stay) and stay.parcel == owner and stay.compartment == promised.compartment
+  }
+
+  promised = bank.extend(owner, request.extra, request.now) catch _ { return none }
+  make_all(edit bank, edit doors, request.later)
+  opened = some(bank.collect(digits, now)) catch _ { none }
+  (promised, opened)
 }
 
 // The owner has been told the code `digits`. This makes any calls at all, then types those digits,
@@ -224,6 +283,22 @@ spec fn has_heeded_all(calls: [Call], before: Bank, after: Bank) -> Bool {
   }
 }
 
+// None of the calls types these digits, or comes after the deadline.
+spec fn leaves_alone(calls: [Call], digits: Text, deadline: Moment) -> Bool {
+  every call in calls { not call.types(digits) and not call.is_after(deadline) }
+}
+
+// Each stored parcel that the calls left alone still has its code.
+spec fn ends_no_stay_early(calls: [Call], before: Bank, after: Bank) -> Bool {
+  every parcel: Text {
+    if before.status(parcel) is some(:stored(stay))
+        and before.code_of(parcel) is some(code)
+        and leaves_alone(calls, code.expose(), stay.deadline) {
+      identical(after.code_of(parcel), some(code))
+    }
+  }
+}
+
 fn is_code_of(bank: Bank, parcel: Text, digits: Text) -> Bool {
   bank.code_of(parcel) is some(code) and code.expose() == digits
 }
@@ -231,11 +306,13 @@ fn is_code_of(bank: Bank, parcel: Text, digits: Text) -> Bool {
 fn make_all(edit bank: Bank, edit doors: List<Reservation>, calls: [Call]) {
   claim bank.revives_no_code_of(old bank) and bank.period() == (old bank).period()
   claim has_heeded_all(calls, old bank, bank) and moves_only_as_asked(calls, old bank, bank)
+  claim ends_no_stay_early(calls, old bank, bank)
 
   for at, call in calls {
     invariant bank.revives_no_code_of(old bank) and bank.period() == (old bank).period()
     invariant has_heeded_all(calls[..at], old bank, bank)
     invariant moves_only_as_asked(calls[..at], old bank, bank)
+    invariant ends_no_stay_early(calls[..at], old bank, bank)
 
     make(edit bank, edit doors, call)
   }
@@ -244,6 +321,7 @@ fn make_all(edit bank: Bank, edit doors: List<Reservation>, calls: [Call]) {
 fn make(edit bank: Bank, edit doors: List<Reservation>, call: Call) {
   claim bank.revives_no_code_of(old bank) and has_heeded(call, old bank, bank)
   claim bank.period() == (old bank).period() and moves_only_as_asked([call], old bank, bank)
+  claim ends_no_stay_early([call], old bank, bank)
 
   match call {
     :reserve(parcel, size, now) => match bank.reserve(parcel, size, now) {

@@ -50,3 +50,43 @@ test "a used code stays dead through a restart, and a live one still works" {
   expect bank.status("owner") is some(:collected(_)) and bank.status("stranger") is some(:stored(_))
   for door in take doors { bank.cancel(door) }
 }
+
+test "an extended code opens its door after the old deadline, a restart and another's extension" {
+  var bank = Bank.new([small, small], 72h), doors = List<Reservation>()
+  digits = deposit_for_owner(edit bank)
+  key = copy "a key of thirty-two bytes, or so".bytes
+  later: List<Call> = [
+    :reserve("other", small, monday),
+    :confirm(0, monday),
+    :extend("other", 1h, monday),
+    :expire(monday + 96h),
+    :restart(key),
+  ]
+
+  request = Request { extra: 24h, now: monday, later }
+  outcome = opened_after_extension(edit bank, edit doors, "owner", digits, request, monday + 96h)
+  expect outcome is some((promised, opened)) and opened == promised
+  expect bank.status("other") is some(:flagged(stay)) and stay.deadline == monday + 73h
+  for door in take doors { bank.cancel(door) }
+}
+
+test "a restart between requests doesn't renew the time that can be granted" {
+  var bank = Bank.new([small], 72h), doors = List<Reservation>()
+  _ = deposit_for_owner(edit bank)
+  key = copy "a key of thirty-two bytes, or so".bytes
+  requests =
+    [48h, 25h, 24h, 1h].map(extra => { Request { extra, now: monday, later: [:restart(key)] } })
+
+  expect time_granted(edit bank, edit doors, "owner", requests) == 72h.micros()
+  for door in take doors { bank.cancel(door) }
+}
+
+test "asking for time for a stranger leaves the owner's deadline alone" {
+  var bank = Bank.new([small, small], 72h)
+  _ = deposit_for_owner(edit bank)
+  :reserved(door) = bank.reserve("stranger", small, monday) else panic("a door is free")
+  _ = bank.confirm(door, monday)
+  ask_for_time(edit bank, "stranger", 24h, monday)
+  expect bank.status("stranger") is some(:stored(stay)) and stay.deadline == monday + 96h
+  expect bank.status("owner") is some(:stored(stay)) and stay.deadline == monday + 72h
+}
