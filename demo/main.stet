@@ -111,6 +111,18 @@ fn Kiosk.type_at_keypad(edit self, digits: Str, door: Door, now: Moment) {
   Console.print("keypad: door {pickup.compartment} opens for {pickup.parcel}")
 }
 
+// A recipient asks for more time. The new deadline is stored before they're told of it.
+fn Kiosk.ask_for_time(edit self, parcel: Text, extra: Duration, now: Moment) {
+  stay = @bank.extend(parcel, extra, now) catch e {
+    @store()  // Even a refusal may have flagged a parcel.
+    Console.print("{parcel}: no more time, since {e}")
+    return
+  }
+
+  @store()
+  Console.print("{parcel}: stays in {stay.compartment} until {stay.deadline}")
+}
+
 // A technician's visit, once staff have emptied any compartment that jammed at a pickup.
 fn Kiosk.mend_doors(edit self) {
   for number in @bank.out_of_service() {
@@ -160,4 +172,10 @@ fn main() {
   [skates_code] = kiosk.restart(["skates"], sunday + 1h) else panic("one door was open")
   kiosk.type_at_keypad(sandals_code, :works, sunday + 2h)
   kiosk.type_at_keypad(skates_code, :works, sunday + 2h)
+
+  next_monday = monday + 168h
+  atlas_code = kiosk.deliver("atlas", book, :works, next_monday) else panic("a door is free")
+  kiosk.ask_for_time("atlas", 48h, next_monday + 24h)
+  kiosk.ask_for_time("atlas", 48h, next_monday + 96h)
+  kiosk.type_at_keypad(atlas_code, :works, next_monday + 110h)
 }

@@ -1,6 +1,6 @@
 import system { FakeLog, FakeStdout }
 
-test "the demo tells the story of four parcels, two jams and a power cut" {
+test "the demo tells the story of five parcels, two jams, a power cut and an extension" {
   var stdout = FakeStdout.new()
   code = with Console = edit stdout, Log = FakeLog.new() { main() }
   expect code == 0
@@ -32,5 +32,10 @@ test "the demo tells the story of four parcels, two jams and a power cut" {
     "skates: stored until 2027-03-10T10:00:00.000Z",
     "keypad: that code is wrong, used or expired",
     "keypad: door 0 opens for skates",
+    "atlas: door 1 opens",
+    "atlas: stored until 2027-03-11T09:00:00.000Z",
+    "atlas: stays in 1 until 2027-03-13T09:00:00.000Z",
+    "atlas: no more time, since a parcel's extensions may add up to one storage period at most",
+    "keypad: door 1 opens for atlas",
   ]
 }
