@@ -1,5 +1,5 @@
 # lockers
-A Stet package that runs a bank of parcel lockers. It gives each parcel the smallest free compartment that fits, issues six-digit pickup codes, recognizes a courier's retries, keeps an overflow list, flags overdue parcels for return, sends no parcel to a compartment that you take out of service, and restores a bank from an encrypted save. Your program works the doors, tells recipients their codes, stores the saves and passes in the time.
+A Stet package that runs a bank of parcel lockers. It gives each parcel the smallest free compartment that fits, issues six-digit pickup codes, recognizes a courier's retries, keeps an overflow list, extends deadlines, flags overdue parcels for return, sends no parcel to a compartment that you take out of service, and restores a bank from an encrypted save. Your program works the doors, tells recipients their codes, stores the saves and passes in the time.
 
 Add it to a project with `stet add PATH_TO_THIS_FOLDER parcels/lockers`. It draws its codes from the system's random numbers, so put an indented line `may use Random` below its entry in your package.stet. Saving and restoring need no other permission.
 
@@ -45,7 +45,7 @@ fn main() {
 }
 ```
 
-demo/main.stet is a longer program, with a jam at a deposit and at a pickup, a retry, the overflow list, a return and a restart with a door open. Build it with `stet build demo/main.stet -o tmp/demo`, and run `tmp/demo`.
+demo/main.stet is a longer program, with a jam at a deposit and at a pickup, a retry, the overflow list, a return, a restart with a door open and an extension. Build it with `stet build demo/main.stet -o tmp/demo`, and run `tmp/demo`.
 
 | Call | What it does |
 |-|-|
@@ -53,7 +53,8 @@ demo/main.stet is a longer program, with a jam at a deposit and at a pickup, a r
 | `confirm(reservation, now)` | Stores the parcel, and returns its assignment and its code. |
 | `cancel(reservation)` | Frees the compartment, and forgets the parcel. |
 | `collect(typed, now)` | Uses up a code, and says which compartment to open. Otherwise it fails with `WrongCode`. |
-| `expire(now)` | Flags overdue parcels, and hands their compartments on. `reserve`, `confirm` and `collect` do this first, but call it on a timer too. |
+| `extend(parcel, extra, now)` | Adds `extra` to a stored parcel's deadline, and returns the new one with its compartment. It fails with the first that applies of `not_stored`, `extra_time_not_positive` and `over_limit`. |
+| `expire(now)` | Flags overdue parcels, and hands their compartments on. `reserve`, `confirm`, `collect` and `extend` do this first, but call it on a timer too. |
 | `waiting()`, `assigned()` | List the parcels on the overflow list, and those that now have a compartment held for them. A courier deposits one of those by calling `reserve` again. |
 | `withdraw(parcel)` | Forgets a waiting or assigned parcel. |
 | `flagged()`, `mark_returned(parcel)` | List the parcels to send back, and record that one has been taken away. |
@@ -72,10 +73,10 @@ demo/main.stet is a longer program, with a jam at a deposit and at a pickup, a r
 - A port can't return a `PickupCode`. To share a bank between tasks, wrap it as tests/tasks.tests does.
 - The package doesn't limit wrong guesses, so have your keypad do that.
 - An old code may be issued again, once 500,000 other parcels have been collected or have expired.
-- A bank remembers every confirmed deposit, in about 150 bytes each. A call's time grows with the compartments and the waiting parcels, and is about 10 microseconds in a full bank of 200, and over a millisecond in one of 20,000. So filling the largest bank would take hours.
+- A bank remembers every confirmed deposit, in about 160 bytes each. A call's time grows with the compartments and the waiting parcels, and is about 10 microseconds in a full bank of 200, and over a millisecond in one of 20,000. So filling the largest bank would take hours.
 
 ## Saving and restarting
-Whenever the revision has changed, **store the save, then its revision, and only then open a door or send a code.** Run this program with the argument `install`, and it stops with a door open. Run it again with none, and it carries on. If your package.stet limits your own program, it needs `may edit bank.save, bank.revision` there.
+Whenever the revision has changed, **store the save, then its revision, and only then open a door, send a code or promise a new deadline.** Run this program with the argument `install`, and it stops with a door open. Run it again with none, and it carries on. If your package.stet limits your own program, it needs `may edit bank.save, bank.revision` there.
 
 ```stet
 import io
@@ -129,12 +130,13 @@ fn main() {
 - **The key** has to be at least 16 random bytes, and not a password, since anyone who has a save can try keys against it. Keep it apart from the saves. Without it, a save can't be restored.
 - **The revision** stops an old save from being restored, in which a used code would work again. So keep it where someone who could swap the save can't lower it.
 - **Time that's spent switched off counts.** The next call that's given the time flags what's overdue.
-- **A save's size** is about 14 bytes for each compartment, and for each deposit that the bank has ever had, about 35 bytes and twice the length of its id. A bank of 200 that has had 100,000 deposits with 12-byte ids takes 5.7 MB, and about 40 ms to save or to restore.
+- **A save's size** is about 14 bytes for each compartment, and for each deposit that the bank has ever had, about 38 bytes and twice the length of its id. A bank of 200 that has had 100,000 deposits with 12-byte ids takes 6.0 MB, and under 100 ms to save or to restore.
 - **If the power fails before a recipient's door opens,** the save already has the code as used and the compartment as free, while the parcel is still inside. So write down what `collect` returned before you store the save, and cross it out once the door has opened. If a restart finds it still written down and the parcel is `collected`, treat it as a jam at a pickup: take the compartment out of service before any courier is served, and have staff hand the parcel over. If it's still `stored`, nothing was lost.
 - **If the power fails before a code is sent,** get it again with `code_of`.
 
 Its limits:
 - Changes since the last save are lost.
+- A save from before `extend` was added still restores, but a version from before then refuses a newer save as `invalid`.
 - Only one bank may run from a save. Two would give out the same compartments and accept the same codes, and the package can't tell. After restoring, stop using the old bank and its reservations.
 - Whoever has the key can read the codes and the parcel ids, and can make a save that's accepted.
 - Without the key, someone can still see a save's size, which hints at the number of parcels and the length of their ids, and whether two saves are the same.
@@ -146,6 +148,40 @@ Its limits:
 - **Once the door is mended,** and staff have taken out any parcel that was stuck at a pickup, put the compartment back. If no parcel has it, it goes to the oldest waiting parcel that fits.
 
 After you take a compartment out or put it back, look at `waiting()` and `assigned()` again, since a parcel may have lost a hold or gained one. No courier will open a compartment that's out of service, so staff have to fetch a parcel that's flagged there.
+
+## Giving a recipient more time
+A stored parcel can be extended several times, up to the very moment of its deadline, as long as its extensions add up to one storage period at most. A request that would go over is refused whole. The parcel keeps its compartment and its code, even if that compartment is out of service.
+
+```stet
+import parcels/lockers { Bank, Dimensions }
+
+fn ask_for_time(edit bank: Bank, parcel: Text, extra: Duration) {
+  stay = bank.extend(parcel, extra, Clock.now()) catch e {
+    Console.print(match e {
+      :not_stored => "that parcel isn't waiting for you here"
+      :extra_time_not_positive => "say how much longer you need"
+      :over_limit => "we can't keep it that long"
+    })
+
+    return
+  }
+
+  Console.print("it's in {stay.compartment} until {stay.deadline}")
+}
+
+fn main() {
+  var bank = Bank.new([Dimensions { width: 400, height: 80, depth: 500 }], 72h)
+  book = Dimensions { width: 150, height: 40, depth: 220 }
+  :reserved(reservation) = bank.reserve("parcel-1", book, Clock.now()) else return
+  _ = bank.confirm(reservation, Clock.now())
+
+  ask_for_time(edit bank, "parcel-1", 48h)  // It's granted, so the parcel has five days in all.
+  ask_for_time(edit bank, "parcel-1", 48h)  // we can't keep it that long
+}
+```
+
+- `status`, `collect` and `flagged()` give the new deadline. A courier who repeats the deposit still gets the original assignment, with the original deadline.
+- Unlike `reserve`, `extend` isn't safe to repeat, since each call adds more time. If you lose its answer, look at `status` before you ask again.
 
 ## What's proved
 A compartment that's out of service doesn't count as free.
@@ -161,11 +197,14 @@ A compartment that's out of service doesn't count as free.
 - Once any call has been given a time that's past a stored parcel's deadline, that parcel can't be collected, even if the clock is set back.
 - A used or expired code opens no door, whatever calls follow and even if the clock is set back, until 500,000 other parcels have been collected or have expired.
 - A code is one whole random draw from all of the million. It's drawn again only if it's in use, or is one of those old codes.
-- Repeating a deposit takes no second compartment. Once it's confirmed, a repeat gets the original assignment, even after the parcel has left.
+- Repeating a deposit takes no second compartment. Once it's confirmed, a repeat gets the original assignment, even after the parcel has been extended or has left.
 - A stored parcel keeps its compartment and its code until it's collected or its deadline passes, and then an overdue one is flagged.
+- An extension is granted exactly when the parcel is stored and not overdue, and the extra time is above zero and within the limit. Otherwise it's refused for the first reason that applies, and no parcel is changed except as `expire` would change it. The new deadline is the current one plus the extra time, or the last moment that a clock can give if that's sooner.
+- After an extension, whatever calls and restarts follow, the same code opens the same compartment until it's typed or some call is given a time past the new deadline.
+- A parcel's extensions never add up to more than one storage period, whatever calls and restarts come between them. Extending one parcel changes no other's deadline, and no other call changes a deadline.
 - `waiting()` and `assigned()` list exactly the parcels that have that status, oldest first. `flagged()` has every flagged parcel once and no other, earliest deadline first.
-- A new bank's revision is 0, and it never falls. While it stays the same, nothing at all in the bank has changed. A call only raises it if it changes some parcel's status, or whether a compartment is in service.
-- If a bank is saved and then restored, it has the same compartments, in service and out, the same storage period and the same revision. Each parcel has the same status, compartment, code, deadline, size and place in line, and an old code stays dead for just as long.
+- A new bank's revision is 0, and it never falls. While it stays the same, nothing at all in the bank has changed. A call only raises it if it changes some parcel's status, grants an extension, or changes whether a compartment is in service.
+- If a bank is saved and then restored, it has the same compartments, in service and out, the same storage period and the same revision. Each parcel has the same status, compartment, code, deadline, total of extensions, size and place in line, and an old code stays dead for just as long.
 - Restoring hands back one reservation for each door that was open and for no other, lowest compartment first. It accepts no revision below the one that you give, and only calls a save too old if it's below that.
 - Any bank that `restore` returns keeps all of these rules, whatever was in the save. That's because it checks the contents on every call, and the proof is that those checks are enough.
 - Saving is refused exactly when the key has under 16 bytes. A save is only decrypted if it's byte for byte what that key makes of its contents.
@@ -187,12 +226,12 @@ test/misuse.sh checks that each of these mistakes is refused.
 
 ## What's only tested, or checked at run time
 - The codes are evenly spread, and don't follow from the parcel, the time or the code before (tests/guessing.tests).
-- A bank agrees with a plain model of the spec over long random runs, with several doors open at once, compartments going in and out of service, and restarts from a save that's only replaced when the revision changes (tests/model.tests).
+- A bank agrees with a plain model of the spec over long random runs, with several doors open at once, extensions, compartments going in and out of service, and restarts from a save that's only replaced when the revision changes (tests/model.tests).
 - A save with a wrong key, a changed bit or a missing end is refused, and no id or code shows in it (encryption.tests, tests/restarts.tests). Every code takes the same number of bytes, so a save's size doesn't hint at its digits (codes.tests).
 - A save with the right key is refused if it breaks a rule, and no changed bit in its contents causes a panic (saving.tests, rack.tests, codes.tests).
-- A save of the first format still restores (tests/first_format.save). saved/ records the saved types, and `stet check` compares each later version with them.
-- Couriers in several tasks, who repeat each other's deposits, take one compartment for each parcel, and only one of them is sent to a jammed door (tests/tasks.tests).
-- The largest bank can be set up and takes 20 parcels, and a million deposits in a row at a small one each find a code. All of the largest bank's compartments can be taken out and put back. Both banks are restarted along the way, and one of 200 with 100,000 deposits saves and restores in under a second each (test/load.sh).
+- Saves of the first and second formats still restore (tests/first_format.save, tests/second_format.save), and a parcel from the first can be extended. saved/ records the saved types, and `stet check` compares each later version with them.
+- Couriers in several tasks, who repeat each other's deposits, take one compartment for each parcel, and only one of them is sent to a jammed door. Requests for more time that come at once share one limit (tests/tasks.tests).
+- The largest bank can be set up and takes 20 parcels and 10 extensions, and a million deposits in a row at a small one each find a code. A parcel can be extended a million times. All of the largest bank's compartments can be taken out and put back. Both banks are restarted along the way, and one of 200 with 100,000 deposits saves and restores in under a second each (test/load.sh).
 - Enough codes are always out of their rest for every compartment of the largest bank to have one (codes.tests).
 - The examples above work in a project that adds the package (slow/importer.sh, which takes over a minute, so `stet test --scripts` leaves it out).
 

@@ -41,7 +41,7 @@ data SavedBank is Bytes {
 }
 
 // Returns the whole bank, even with doors open, encrypted with a key of at least 16 random bytes.
-// Store the save, then its revision, and only then open a door or send a code.
+// Store the save, then its revision, and only then open a door, send a code or promise a deadline.
 pub fn Bank.save(self, key: [u8]) -> List<u8> fails KeyTooShort {
   claim succeeds == (key.size >= 16)
   claim if succeeds {

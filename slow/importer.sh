@@ -33,6 +33,12 @@ test -z "$output"
 cp first.save bank.save
 tmp/kiosk 2>&1 | grep -q 'older than the lowest revision'
 
+# The third is granted one extension, and refused the next.
+example 3
+stet run >tmp/answers
+head -n 1 tmp/answers | grep -qx "it's in 0 until .*Z"
+test "$(tail -n +2 tmp/answers)" = "we can't keep it that long"
+
 # An importer can rule out the panic in `confirm` and `cancel` by the test that README.md gives.
 cat >src/doors.stet <<'END'
 must only panic explicitly
