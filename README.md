@@ -184,39 +184,51 @@ fn main() {
 - Unlike `reserve`, `extend` isn't safe to repeat, since each call adds more time. If you lose its answer, look at `status` before you ask again.
 
 ## What's proved
-A compartment that's out of service doesn't count as free.
-- A parcel gets the free compartment of least volume that it fits, and the lowest number among equals. That goes for a new parcel, for one that leaves the overflow list and for one that loses its hold. When several compartments expire together, older parcels choose first.
-- A new parcel waits only if no compartment that fits it is free, and is refused only if it fits none at all, in service or out. Every compartment that's in service is either free or some parcel's.
-- No parcel waits while a compartment that fits it is free, and no call gives a compartment to a parcel while an older one that fits it is left waiting. So whichever call frees a compartment or puts it back, it goes to the oldest waiting parcel that fits.
-- A parcel only comes to wait while a later one has a compartment that fits it if its own hold is lost to `take_out_of_service`. It takes nothing from another parcel.
+Here, a compartment is *free* if it's in service and no parcel has it. A parcel *has* a compartment that's held for it, open for its courier or storing it. A *restart* saves the bank and restores that same save.
+
+**Compartments and the overflow list**
+- A parcel gets the free compartment of least volume that it fits, and the lowest number among equals. That goes for a new parcel, for one that leaves the overflow list and for one that loses its hold. When several parcels are flagged at once, older waiting parcels choose first.
+- No two parcels have the same compartment. Every compartment that's in service is either free or some parcel's.
+- No parcel waits while a compartment that fits it is free. A new one is too large only if it fits no compartment at all, in service or out.
+- A compartment that comes free goes to the oldest waiting parcel that fits. A parcel is only left waiting while a later one has a compartment that fits it if it lost its own hold to `take_out_of_service`.
+- Repeating a deposit takes no second compartment. Once it's confirmed, a repeat gets the original assignment, even after the parcel has been extended or has left.
+- `waiting()` and `assigned()` list exactly the parcels that have that status, oldest first. `flagged()` has every flagged parcel once and no other, earliest deadline first.
+
+**Codes and deadlines**
+- A stored parcel keeps its compartment and its code until it's collected, or until a call is given a time past its deadline. That call flags it, and it can't be collected afterward, even if the clock is set back.
+- No two stored parcels have the same code. `code_of` has a code for each stored parcel, and for no other.
+- What's typed is accepted exactly when it's a stored parcel's six digits and that parcel's deadline hasn't passed. It opens that parcel's compartment.
+- A used or expired code opens no door, whatever calls and restarts follow, until 500,000 other parcels have been collected or have expired.
+- A code is drawn at random from all of the million. It's drawn again only if it's in use, or is one of those old codes.
+
+**Extensions**
+- An extension is granted exactly when the parcel is stored and not overdue, and the extra time is above zero and within the limit. A refusal gives the first reason that applies, and only changes what `expire` would.
+- The new deadline is the current one plus the extra time, or the last moment that a clock can give if that's sooner. No other parcel's deadline changes, and no other call changes one.
+- After an extension, whatever calls and restarts follow, the same code opens the same compartment until it's used or a call is given a time past the new deadline.
+- A parcel's extensions never add up to more than one storage period, even across restarts.
+
+**Compartments that are out of service**
 - While a compartment is out of service, it's never held for a parcel, and no new deposit starts in it.
 - Taking a compartment out or putting it back costs no parcel its place in line or its open door, and no stored parcel its compartment, code or deadline. It flags nothing, and is refused exactly when the bank has no such number.
-- A new bank's compartments are all in service, and only those two calls change that, for just the number that they're given. `out_of_service()` lists exactly those that are out, lowest first.
-- No two parcels have the same compartment, and no two stored parcels have the same code. `code_of` has a code for each stored parcel, and for no other.
-- A code is six digits. What's typed is accepted exactly when it's a stored parcel's six digits and that parcel's deadline hasn't passed. It opens that parcel's compartment.
-- Once any call has been given a time that's past a stored parcel's deadline, that parcel can't be collected, even if the clock is set back.
-- A used or expired code opens no door, whatever calls follow and even if the clock is set back, until 500,000 other parcels have been collected or have expired.
-- A code is one whole random draw from all of the million. It's drawn again only if it's in use, or is one of those old codes.
-- Repeating a deposit takes no second compartment. Once it's confirmed, a repeat gets the original assignment, even after the parcel has been extended or has left.
-- A stored parcel keeps its compartment and its code until it's collected or its deadline passes, and then an overdue one is flagged.
-- An extension is granted exactly when the parcel is stored and not overdue, and the extra time is above zero and within the limit. Otherwise it's refused for the first reason that applies, and no parcel is changed except as `expire` would change it. The new deadline is the current one plus the extra time, or the last moment that a clock can give if that's sooner.
-- After an extension, whatever calls and restarts follow, the same code opens the same compartment until it's typed or some call is given a time past the new deadline.
-- A parcel's extensions never add up to more than one storage period, whatever calls and restarts come between them. Extending one parcel changes no other's deadline, and no other call changes a deadline.
-- `waiting()` and `assigned()` list exactly the parcels that have that status, oldest first. `flagged()` has every flagged parcel once and no other, earliest deadline first.
-- A new bank's revision is 0, and it never falls. While it stays the same, nothing at all in the bank has changed. A call only raises it if it changes some parcel's status, grants an extension, or changes whether a compartment is in service.
-- If a bank is saved and then restored, it has the same compartments, in service and out, the same storage period and the same revision. Each parcel has the same status, compartment, code, deadline, total of extensions, size and place in line, and an old code stays dead for just as long.
-- Restoring hands back one reservation for each door that was open and for no other, lowest compartment first. It accepts no revision below the one that you give, and only calls a save too old if it's below that.
-- Any bank that `restore` returns keeps all of these rules, whatever was in the save. That's because it checks the contents on every call, and the proof is that those checks are enough.
-- Saving is refused exactly when the key has under 16 bytes. A save is only decrypted if it's byte for byte what that key makes of its contents.
-- No index or lookup in a bank's calls can panic.
+- A new bank's compartments are all in service. Only those two calls change that, for just the number that they're given. `out_of_service()` lists exactly those that are out, lowest first.
 
-Where the proofs stop:
+**Saves and revisions**
+- A bank's revision starts at 0, and no call lowers it. While it stays the same, nothing in that bank has changed. It only rises when a parcel's status changes, an extension is granted, or a compartment goes in or out of service.
+- A restart keeps the compartments, in service and out, the storage period and the revision. Each parcel keeps its status, compartment, code, deadline, extensions, size and place in line.
+- Restoring hands back one reservation for each door that was open and for no other, lowest compartment first.
+- Restoring accepts no revision below the one that you give, and only calls a save too old if it's below that.
+- Any bank that `restore` returns keeps all of these rules from then on, since `restore` checks each save's contents first.
+- Saving is refused exactly when the key has under 16 bytes.
+
+**Where the proofs stop**
+- They're about the bank's records, and not about what's behind the doors. A flagged or collected parcel no longer has its compartment, so another can be sent there while it's still inside.
+- They don't cover going back to an earlier save, which brings back the codes that were used since and forgets the extensions. `restore` only compares revision numbers, so it doesn't refuse every such save, or another bank's that has the same key. REVIEWS.md has examples.
+- It isn't proved that a save is secret or can't be forged, or even that a wrong key is refused. The encryption is only tested, and rests on HMAC-SHA-256.
+- It's only tested that `restore` accepts every save that a bank makes, and that flagged parcels with the same deadline and compartment keep their order.
 - After those 500,000 parcels, an old code may be issued again, and it then opens the new parcel's door.
 - `collect` hands on any overdue compartments before it frees the one that it opens. So a waiting parcel may get one of those, although the one that's opened is smaller.
-- They take it that the system's random numbers can't be predicted, that idmap and the rest of std work as documented, and that the time you pass in is right. If the clock is set back before any call has seen a deadline pass, the code still works.
-- It's only tested that `restore` accepts every save that a bank makes, and that flagged parcels with the same deadline and compartment keep their order.
-- That nobody can read or forge a save without the key rests on HMAC-SHA-256, and isn't proved.
-- They're about calls that return. `confirm` draws until it finds a code that it may use, and it isn't proved that it finds one.
+- They're about calls that return. It's proved that no index is out of range, but not that no call panics, or that `confirm` always finds a code that it may use. The checks that can panic are at the end of this page.
+- They assume that the system's random numbers can't be predicted, that idmap and the rest of std work as documented, and that the time you pass in is right. If the clock is set back before any call has seen a deadline pass, the code still works.
 
 ## What the compiler enforces
 test/misuse.sh checks that each of these mistakes is refused.
@@ -235,4 +247,4 @@ test/misuse.sh checks that each of these mistakes is refused.
 - Enough codes are always out of their rest for every compartment of the largest bank to have one (codes.tests).
 - The examples above work in a project that adds the package (slow/importer.sh, which takes over a minute, so `stet test --scripts` leaves it out).
 
-`confirm` and `cancel` check on every call that this bank has that door open for that parcel, and panic if it doesn't, as when a reservation came from another bank. The package also checks at run time that its counters don't overflow, and that a parcel that it adds isn't in the bank already.
+`confirm` and `cancel` check on every call that this bank has that door open for that parcel, and panic if it doesn't, as when a reservation came from another bank. The package also checks at run time that its counters don't overflow, that a parcel that it adds isn't in the bank already, and that one that loses its hold is.
