@@ -1,5 +1,38 @@
 # Reviews
 
+## 2027-01-07, second review, at e31859b
+One new bug, where README.md's advice on tasks meets its advice on saving. The code hasn't changed since the first review, so that review's bug, further down, is still open too.
+
+### Bug: two tasks that each keep the safe order can lose a pickup or a deposit
+**Input.** A program shares a bank as README.md says, through a port like the one in tests/tasks.tests. After each change, the task that made it keeps README.md's safe order: it gets the save and its revision in one call of the port, stores the save and then the revision with `io.save`, and only then opens the door or sends the code. The bank has two compartments. Nobody touches the files, and the power doesn't fail.
+1. Store A and B.
+2. In two tasks (`tasks.map`), collect A and B at once. Each task stores, and then opens its door.
+3. When both have ended, restore bank.save, accepting bank.revision and up, and type both codes again.
+
+**Right answer.** The bank is restored, and both codes are refused. Both pickups were stored before their doors opened, which is all that README.md asks, and SPEC.md says that a code opens its compartment only once.
+
+**What it did.** In 1,000 runs on a real disk, a used code opened its door again in 332. In another 169, the only save was refused as `too_old`, so the bank couldn't start. With two couriers depositing at once in place of the pickups, a code that had been sent was refused after the restart in 136 runs of 1,000, and the save was refused in 69.
+
+**How likely it is.** The two calls have to come very close together. With one task it never happened. With the tasks 1 ms apart, it happened in 2 runs of 300 on a busy disk, and in none of 1,000 on an idle one. I didn't see it at 5 ms apart, or with a save of 20,000 deposits. Storing only when the revision has changed, as the demo does, doesn't prevent it. I saw no wrong answer from the bank before the restart, and no test has tasks that store their saves.
+
+### For the owner to decide
+I saw each of these. They're numbered on from the first review's.
+
+12. **README.md's restart example wipes a bank that's in use if it's given any argument,** even `--help` or a second `install`. A stored parcel and its code were replaced by a new bank, with no warning, and the stored revision fell from 3 to 2. Callers copy that example. Should it refuse to install over a save?
+13. **Getting one lost reservation back puts the other open doors at risk.** README.md says to save and restore, and to stop using the old reservations, but a courier's task that still holds one has to pass it to some bank. After the restored door was canceled, as `recover` in tests/tasks.tests does, confirming the old reservation panicked. If the parcel had been entered again, the old reservation was accepted and canceled the new door, and another parcel was stored in that compartment. Should there be a way to release one door without a restart?
+14. **The same parcel takes a second compartment if its id is spelled differently.** `1Z9a`, `1Z9A`, and `1Z9A` with a scanner's newline got three. An empty id is accepted too, so after one blank scan, every later one is told that it's already deposited. README.md doesn't tell callers to tidy their ids.
+15. **Another parcel with an old id looks like a retry.** A parcel of another size, 1,000 days later, got `already_deposited` with the first one's compartment and deadline. If two carriers use the same number, the second parcel gets no door and no error.
+16. **A small parcel keeps a large hold.** It was given the large compartment, and then a small one came free before its courier was back. A large parcel went on waiting beside the empty small one.
+17. **A key is only checked for its length.** `passwordpassword` and 16 spaces are both accepted.
+
+### What else I tried
+- **Upgrading.** 2,000 random banks that were saved by the version before `extend` (37eeb8f) restored with the same statuses, codes, lists, open doors and revision. That version refused each of today's saves that had a deposit, as `invalid`.
+- **Being killed.** A program with one task that keeps the safe order was killed 1,000 times at random moments, over 1,270 parcels. It always restarted, no code changed, and no pickup's door opened twice.
+- **A long life.** One bank took 3,000,000 deposits, with restarts on either side of the 500,000th pickup and a last save of 141 MB. No code came back before its 500,000 parcels had passed.
+- **JavaScript and Wasm builds** gave the same deadlines and save bytes as the native one, with huge compartments, times 16,000 years either side of 1970, and odd ids.
+- **Over 30 ways to lose a reservation or get at a code** don't compile. They used tasks, queues, collections, generics, pattern guards, failures and a shared port.
+- **README.md's restart example** passes `stet release` in a new project. It stops with a message for a wrong or missing key, and for a revision file that's missing, empty or ends in a newline.
+
 ## 2027-01-07, at 69e6185
 One bug. It needs someone who can swap the save, and a power cut at the right moment. I found none in placing parcels, codes, deadlines or extensions.
 
