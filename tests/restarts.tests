@@ -226,6 +226,7 @@ test "a bank with no compartments, or a storage period that never runs out, is r
 // Every later version has to restore these files, so never make them again. Only add to them.
 const first_format: [u8] = embed "first_format.save"
 const second_format: [u8] = embed "second_format.save"  // This one has extensions.
+const open_door: [u8] = embed "open_door.save"  // It's in the second format too, at revision 6.
 
 test "a save in the first format still restores" {
   var (bank, doors) = Bank.restore(first_format, key, 22)
@@ -267,4 +268,15 @@ test "a save in the second format still restores" {
   for dead in ["398436", "222630"] { expect bank.collect(dead, start) fails WrongCode {} }
   expect bank.collect("714234", start + 120h)
     == Assignment { ..stay("stored", 0), deadline: start + 120h }
+}
+
+test "a save in the second format keeps an extension and an open door" {
+  var (bank, doors) = Bank.restore(open_door, key, 6)
+  door = doors.remove(0)
+  for _ in take doors { panic("only one was open") }
+  expect door.parcel == "B" and door.compartment == 1
+  bank.cancel(door)
+
+  extended = Assignment { ..stay("A", 0), deadline: start + 73h }
+  expect bank.status("A") == :stored(extended) and bank.collect("077412", start) == extended
 }
