@@ -1,6 +1,7 @@
 // README.md's steps for storing a bank, on a simulated disk.
 
 import lockers { WrongCode }
+import sim { FaultKind }
 import system { FakeDisk }
 import tasks
 
@@ -22,10 +23,14 @@ fn deposit(parcel: Text) -> Text {
   deliver(parcel, book, _ => {}) else panic("{parcel} got no door")
 }
 
+fn restore_from_disk() -> (Bank, List<Reservation>) {
+  lowest = io.read_text("bank.revision").to_int() else panic("the revision is damaged")
+  Bank.restore(io.read("bank.save"), key, lowest)
+}
+
 // Restores what's on the disk, where no door is open.
 fn restored() -> Bank {
-  lowest = io.read_text("bank.revision").to_int() else panic("the revision is damaged")
-  (bank, doors) = Bank.restore(io.read("bank.save"), key, lowest)
+  (bank, doors) = restore_from_disk()
   for _ in take doors { panic("a reservation was handed back") }
   bank
 }
@@ -49,4 +54,58 @@ test "two deposits at once both outlast a restart" with Lockers = new_desk() {
   expect opened.map(stay => stay.parcel) == ["A", "B"]
   expect opened.map(stay => stay.compartment).sorted() == [0, 1]
   for digits in codes { expect bank.collect(digits, Clock.now()) fails WrongCode {} }
+}
+
+// A and B are in the bank already. There's room for one more, until one of those is collected.
+type Newcomer = c | d
+type Visit = courier(Newcomer) | recipient_of_a | recipient_of_b
+type Visits = List<Visit> where 2 <= it.size <= 4
+
+// What people have seen and heard, which a power cut doesn't undo.
+type News = door(Text, Size) | code(Text, Text) | no_door(Text) | code_is_used(Text)
+
+shared port Street = Gossip { tell, all }
+
+type Gossip { news: List<News> = [] }
+
+fn Gossip.tell(edit self, news: News) { @news.push(news) }
+
+fn Gossip.all(self) -> List<News> { @news }
+
+fn make_visit(visit: Visit, codes: [Text]) {
+  if visit is :courier(newcomer) {
+    parcel = newcomer.name
+    code = deliver(parcel, book, number => Street.tell(:door(parcel, number)))
+    Street.tell(if code is some(digits) { :code(parcel, digits) } else { :no_door(parcel) })
+  } else {
+    _ = pick_up(codes[if visit is :recipient_of_a { 0 } else { 1 }])
+    Street.tell(:code_is_used(if visit is :recipient_of_a { "A" } else { "B" }))
+  }
+}
+
+test "a restart has all that anyone was told, however visits overlap and whenever the power fails" (
+  visits: Visits,
+) with Lockers = new_desk(), Street = Gossip {} {
+  set_time_limit(120s)
+  codes = ["A", "B"].map(parcel => deposit(parcel))
+  faults = each<List<FaultKind>>([], [:error])
+  simulate(only: faults, () => {
+    Disk.power_loss_after = Sim.below(30 * visits.size)
+    _ = tasks.map(visits, visit => make_visit(visit, codes) catch _ {})
+  })
+
+  Disk.restart(Sim.below(9))
+  var (bank, doors) = restore_from_disk()
+  for news in Street.all() {
+    expect match news {
+      :door(parcel, number) => bank.status(parcel) == :door_open(number)
+        or (bank.status(parcel) is some(:stored(stay)) and stay.compartment == number)
+      :code(parcel, digits) => bank.code_of(parcel).map(code => code.expose()) == digits
+      // After a disk error, the courier who had this parcel's door may have canceled it.
+      :no_door(parcel) => bank.status(parcel) is not none or not faults.is_empty()
+      :code_is_used(parcel) => bank.status(parcel) is some(:collected(_))
+    }
+  }
+
+  for door in take doors { bank.cancel(door) }
 }
