@@ -21,6 +21,7 @@ None.
 15. Once I've been given more time, my parcel stays and my code works until I collect it or the new deadline passes.
 16. My parcel's extensions never add up to more than one storage period, even across restarts.
 17. Giving me more time changes nobody else's deadline.
+18. If the caller keeps README.md's steps and nobody touches what's stored, the bank always restarts with all that anyone was told, however tasks overlap and whenever the power fails.
 
 ## Other rules
 - A code still works at the very moment of its deadline, which is the bank's storage period after the confirmation, plus any extensions. It can still be extended at that moment too.

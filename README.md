@@ -70,7 +70,7 @@ demo/main.stet is a longer program, with a jam at a deposit and at a pickup, a r
 - A reservation that's lost in a panic keeps its compartment and its parcel id with no time limit, since the parcel may be inside. To get it back, save the bank and restore it.
 - An overdue parcel's compartment is freed at once, while the parcel is still inside. When a door opens for a courier, look for its number in `flagged()`, as the example does.
 - Under `must only panic explicitly`, test that `bank.status(reservation.parcel)` is `:door_open(reservation.compartment)` before `confirm` or `cancel`. Your proofs won't get that from `reserve`.
-- A port can't return a `PickupCode`. To share a bank between tasks, wrap it as tests/tasks.tests does.
+- A port can't return a `PickupCode`. To share a bank between tasks, wrap it as [shown below](#sharing-a-bank-between-tasks).
 - The package doesn't limit wrong guesses, so have your keypad do that.
 - An old code may be issued again, once 500,000 other parcels have been collected or have expired.
 - A bank remembers every confirmed deposit, in about 160 bytes each. A call's time grows with the compartments and the waiting parcels, and is about 10 microseconds in a full bank of 200, and over a millisecond in one of 20,000. So filling the largest bank would take hours.
@@ -141,6 +141,87 @@ Its limits:
 - Whoever has the key can read the codes and the parcel ids, and can make a save that's accepted.
 - Without the key, someone can still see a save's size, which hints at the number of parcels and the length of their ids, and whether two saves are the same.
 - The encryption is the standard SIV construction, written here on std's HMAC-SHA-256 (encryption.stet). No cryptographer has reviewed either.
+
+## Sharing a bank between tasks
+Tasks have to **take turns to store**, or an older save can land on top of a newer one. After each call:
+1. Wait for the turn, which only one task has at a time.
+2. Only then get the save and its revision, in one call of the port. If those have been stored already, skip step 3.
+3. Store the save, and then its revision.
+4. Give up the turn, and only then open a door or tell anyone anything.
+
+Do that even after a call that changed nothing, since its answer may rest on another task's change that isn't stored yet.
+
+```stet
+import io
+import parcels/lockers { Answer, Assignment, Bank, Dimensions, Reservation }
+import semaphore { Semaphore }
+
+// Run your tasks inside `with Lockers = Desk { bank, key }, Turn = Semaphore.new(1) { … }`.
+pub shared port Lockers = Desk { reserve, confirm, cancel, collect, unstored, mark_stored }
+pub shared port Turn = Semaphore
+
+pub unique type Desk { pub bank: Bank, pub key: List<u8>, pub stored: Size? = none }
+
+fn Desk.reserve(edit self, parcel: Text, size: Dimensions) -> Answer {
+  @bank.reserve(parcel, size, Clock.now())
+}
+
+// A port can't return a PickupCode, so this returns its digits.
+fn Desk.confirm(edit self, take door: Reservation) -> Text {
+  @bank.confirm(door, Clock.now()).code.expose()
+}
+
+fn Desk.cancel(edit self, take door: Reservation) { @bank.cancel(door) }
+
+fn Desk.collect(edit self, typed: Text) -> Assignment? {
+  some(@bank.collect(typed, Clock.now())) catch _ { none }
+}
+
+// Returns the save and its revision, or none if those have been stored.
+fn Desk.unstored(self) -> (List<u8>, Size)? {
+  if @stored == @bank.revision { return none }
+  save = @bank.save(@key) catch e { panic("{e}") }
+  (save, @bank.revision)
+}
+
+fn Desk.mark_stored(edit self, revision: Size) { @stored = revision }
+
+// If this fails, no door may open.
+pub fn store() {
+  semaphore.with_permit(Turn, () => {
+    // The save is taken during the turn, or it could be older than the one that it replaces.
+    (save, revision) = Lockers.unstored() else return
+    io.save("bank.save", save)
+    io.save("bank.revision", "{revision}")
+    Lockers.mark_stored(revision)
+  })
+}
+
+// Returns the code to send, or none if the parcel got no door.
+pub fn deliver(parcel: Text, size: Dimensions, open_door: fn(Size)) -> Text? {
+  :reserved(door) = Lockers.reserve(parcel, size) else {
+    store()  // The answer may rest on another task's change.
+    return none
+  }
+
+  store() catch e {
+    Lockers.cancel(door)
+    fail e
+  }
+
+  open_door(door.compartment)
+  digits = Lockers.confirm(door)
+  store()
+  digits
+}
+
+// Returns the door to open, or none if the code is refused.
+pub fn pick_up(typed: Text) -> Assignment? {
+  pickup = Lockers.collect(typed)
+  store()
+  pickup
+}
+```
 
 ## When a door jams
 - **At a deposit,** take the compartment out of service, cancel, and enter the parcel again. It gets another compartment or waits. As after any cancellation, it's a new parcel, at the back of the line.
@@ -243,6 +324,7 @@ test/misuse.sh checks that each of these mistakes is refused.
 - A save with the right key is refused if it breaks a rule, and no changed bit in its contents causes a panic (saving.tests, rack.tests, codes.tests).
 - Saves of the first and second formats still restore (tests/first_format.save, tests/second_format.save), and a parcel from the first can be extended. saved/ records the saved types, and `stet check` compares each later version with them.
 - Couriers in several tasks, who repeat each other's deposits, take one compartment for each parcel, and only one of them is sent to a jammed door. Requests for more time that come at once share one limit (tests/tasks.tests).
+- When tasks store as shown above, a restart succeeds and has all that anyone was told, however they overlap, and whenever the power, the disk or a task fails (examples/shared_bank.tests).
 - The largest bank can be set up and takes 20 parcels and 10 extensions, and a million deposits in a row at a small one each find a code. A parcel can be extended a million times. All of the largest bank's compartments can be taken out and put back. Both banks are restarted along the way, and one of 200 with 100,000 deposits saves and restores in under a second each (test/load.sh).
 - Enough codes are always out of their rest for every compartment of the largest bank to have one (codes.tests).
 - The examples above work in a project that adds the package (slow/importer.sh, which takes over a minute, so `stet test --scripts` leaves it out).

@@ -1,10 +1,12 @@
 import io
 import lockers { Answer, Assignment, Bank, Dimensions, Reservation }
+import semaphore { Semaphore }
 
-// Provide it around your tasks: `with Lockers = Desk { bank, key }`.
-pub shared port Lockers = Desk { reserve, confirm, cancel, collect, snapshot }
+// Run your tasks inside `with Lockers = Desk { bank, key }, Turn = Semaphore.new(1) { … }`.
+pub shared port Lockers = Desk { reserve, confirm, cancel, collect, unstored, mark_stored }
+pub shared port Turn = Semaphore
 
-pub unique type Desk { pub bank: Bank, pub key: List<u8> }
+pub unique type Desk { pub bank: Bank, pub key: List<u8>, pub stored: Size? = none }
 
 fn Desk.reserve(edit self, parcel: Text, size: Dimensions) -> Answer {
   @bank.reserve(parcel, size, Clock.now())
@@ -21,22 +23,30 @@ fn Desk.collect(edit self, typed: Text) -> Assignment? {
   some(@bank.collect(typed, Clock.now())) catch _ { none }
 }
 
-fn Desk.snapshot(self) -> (List<u8>, Size) {
+// Returns the save and its revision, or none if those have been stored.
+fn Desk.unstored(self) -> (List<u8>, Size)? {
+  if @stored == @bank.revision { return none }
   save = @bank.save(@key) catch e { panic("{e}") }
   (save, @bank.revision)
 }
 
+fn Desk.mark_stored(edit self, revision: Size) { @stored = revision }
+
 // If this fails, no door may open.
 pub fn store() {
-  (save, revision) = Lockers.snapshot()
-  io.save("bank.save", save)
-  io.save("bank.revision", "{revision}")
+  semaphore.with_permit(Turn, () => {
+    // The save is taken during the turn, or it could be older than the one that it replaces.
+    (save, revision) = Lockers.unstored() else return
+    io.save("bank.save", save)
+    io.save("bank.revision", "{revision}")
+    Lockers.mark_stored(revision)
+  })
 }
 
 // Returns the code to send, or none if the parcel got no door.
 pub fn deliver(parcel: Text, size: Dimensions, open_door: fn(Size)) -> Text? {
   :reserved(door) = Lockers.reserve(parcel, size) else {
-    store()
+    store()  // The answer may rest on another task's change.
     return none
   }
 

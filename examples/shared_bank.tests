@@ -10,7 +10,7 @@ const tall = Dimensions { width: 400, height: 300, depth: 500 }
 const book = Dimensions { width: 150, height: 40, depth: 220 }
 const key = "a key of thirty-two bytes, or so"
 
-with Fs, Disk, FileInfo, FileControl = FakeDisk.new()
+with Fs, Disk, FileInfo, FileControl = FakeDisk.new(), Turn = Semaphore.new(1)
 
 fn desk_of(take bank: Bank) -> Desk { Desk { bank, key: copy key.bytes } }
 
@@ -88,10 +88,10 @@ test "a restart has all that anyone was told, however visits overlap and wheneve
 ) with Lockers = new_desk(), Street = Gossip {} {
   set_time_limit(120s)
   codes = ["A", "B"].map(parcel => deposit(parcel))
-  faults = each<List<FaultKind>>([], [:error])
+  faults = each<List<FaultKind>>([], [:error, :slow, :cancel, :task_panic])
   simulate(only: faults, () => {
     Disk.power_loss_after = Sim.below(30 * visits.size)
-    _ = tasks.map(visits, visit => make_visit(visit, codes) catch _ {})
+    _ = tasks.map(visits, visit => tasks.isolated(() => make_visit(visit, codes)) catch _ {})
   })
 
   Disk.restart(Sim.below(9))
@@ -101,11 +101,18 @@ test "a restart has all that anyone was told, however visits overlap and wheneve
       :door(parcel, number) => bank.status(parcel) == :door_open(number)
         or (bank.status(parcel) is some(:stored(stay)) and stay.compartment == number)
       :code(parcel, digits) => bank.code_of(parcel).map(code => code.expose()) == digits
-      // After a disk error, the courier who had this parcel's door may have canceled it.
+      // After a fault, the courier who had this parcel's door may have canceled it.
       :no_door(parcel) => bank.status(parcel) is not none or not faults.is_empty()
       :code_is_used(parcel) => bank.status(parcel) is some(:collected(_))
     }
   }
 
   for door in take doors { bank.cancel(door) }
+}
+
+const readme: [u8] = embed "../README.md"
+const source: [u8] = embed "shared_bank.stet"
+
+test "README.md shows this very code" {
+  expect readme.contains(source.replace("import lockers", "import parcels/lockers"))
 }

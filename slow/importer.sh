@@ -33,8 +33,12 @@ test -z "$output"
 cp first.save bank.save
 tmp/kiosk 2>&1 | grep -q 'older than the lowest revision'
 
-# The third is granted one extension, and refused the next.
+# The third is a module for tasks to share, which examples/shared_bank.tests runs.
 example 3
+mv src/main.stet src/shared_bank.stet
+
+# The fourth is granted one extension, and refused the next.
+example 4
 stet run >tmp/answers
 head -n 1 tmp/answers | grep -qx "it's in 0 until .*Z"
 test "$(tail -n +2 tmp/answers)" = "we can't keep it that long"
