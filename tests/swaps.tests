@@ -1,0 +1,103 @@
+// A caller keeps README.md's steps, while the power fails and someone without the key copies and
+// replaces the save.
+
+import lockers { Bank, Dimensions, RestoreError }
+
+const low = Dimensions { width: 400, height: 80, depth: 500 }
+const tall = Dimensions { width: 400, height: 300, depth: 500 }
+const book = Dimensions { width: 150, height: 40, depth: 220 }
+const start = Moment.from_seconds(1_800_000_000)
+const key = "a key of thirty-two bytes, or so"
+
+// `save` and `revision` are what's stored. Only the save can be swapped.
+unique type Kiosk { bank: Bank, save: List<u8> = [], revision: Text = "" }
+
+// The last step of a store that's done before the power fails.
+type Step = nothing | save | revision
+
+fn Kiosk.new() -> Kiosk {
+  var kiosk = Kiosk { bank: Bank.new([low, low, tall], 72h) catch e { panic("{e}") } }
+  kiosk.store()
+  kiosk
+}
+
+fn Kiosk.store(edit self, until: Step = :revision) {
+  if until is :nothing { return }
+  @save = @bank.save(key) catch e { panic("{e}") }
+  if until is :revision { @revision = "{@bank.revision}" }
+}
+
+// Returns the bank that this save would give, once its open doors had been canceled.
+fn Kiosk.restore(self, save: [u8]) -> Bank {
+  var (bank, doors) = Bank.restore(save, key, @revision.to_int() else panic("it's damaged"))
+  for door in take doors { bank.cancel(door) }
+  bank
+}
+
+fn Kiosk.restart(edit self, save: [u8], until: Step = :revision) {
+  @save = copy save
+  @bank = @restore(save)
+  @store(until)
+}
+
+// Returns the parcel's code.
+fn Kiosk.deposit(edit self, parcel: Text, until: Step = :revision) -> Text {
+  :reserved(door) = @bank.reserve(parcel, book, start) else panic("{parcel} got no door")
+  @store()
+  digits = @bank.confirm(door, start).code.expose()
+  @store(until)
+  digits
+}
+
+// Returns the door that opens.
+fn Kiosk.pick_up(edit self, digits: Text, until: Step = :revision) -> Size? {
+  door = some(@bank.collect(digits, start).compartment) catch _ { none }
+  @store(until)
+  if until is :revision { door } else { none }
+}
+
+// Stores A, and extends it as the power fails. Returns its code, and the saves before and after.
+fn Kiosk.lose_an_extension(edit self) -> (Text, List<u8>, List<u8>) {
+  digits = @deposit("A")
+  x = @save
+  _ = @bank.extend("A", 1h, start)
+  @store(:save)
+  (digits, x, @save)
+}
+
+test "a save that a restart left behind is refused once the bank has moved on" {
+  var kiosk = Kiosk.new()
+  (digits, x, y) = kiosk.lose_an_extension()
+  kiosk.restart(x)
+  expect kiosk.pick_up(digits) == 0
+  expect kiosk.restart(y) fails RestoreError(_)
+  expect kiosk.restart(x) fails :too_old
+}
+
+test "so is a save that was written by a restart which the power cut short" {
+  var kiosk = Kiosk.new()
+  (digits, x, y) = kiosk.lose_an_extension()
+  until = each(Step.all)
+  kiosk.restart(y, until)
+  rewritten = kiosk.save
+
+  if until is :revision {
+    expect kiosk.restart(x) fails :too_old
+  } else {
+    kiosk.restart(x)
+    expect kiosk.pick_up(digits) == 0
+    for save in [x, y, rewritten] { expect kiosk.restart(save) fails RestoreError(_) }
+  }
+}
+
+test "a bank restarts after the power fails in a pickup, and again in the restart" {
+  var kiosk = Kiosk.new()
+  a = kiosk.deposit("A")
+  b = kiosk.deposit("B")
+  _ = kiosk.pick_up(a, each(Step.all))
+  kiosk.restart(kiosk.save, each(Step.all))
+
+  kiosk.restart(kiosk.save)
+  expect kiosk.bank.status("A") is some(:stored(_) | :collected(_))
+  expect kiosk.pick_up(b) == 1
+}
