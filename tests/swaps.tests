@@ -101,3 +101,14 @@ test "a bank restarts after the power fails in a pickup, and again in the restar
   expect kiosk.bank.status("A") is some(:stored(_) | :collected(_))
   expect kiosk.pick_up(b) == 1
 }
+
+test "another bank's save is refused, though it has the same key and a higher revision" {
+  var first = Kiosk.new(), second = Kiosk.new()
+  digits = first.deposit("A")
+  for parcel in ["B", "C"] { _ = second.deposit(parcel) }
+  own = first.save
+
+  expect first.restart(second.save) fails RestoreError(_)
+  first.restart(own)
+  expect first.pick_up(digits) == 0
+}
