@@ -2,6 +2,7 @@
 // replaces the save.
 
 import lockers { Bank, Dimensions, RestoreError }
+import random
 
 const low = Dimensions { width: 400, height: 80, depth: 500 }
 const tall = Dimensions { width: 400, height: 300, depth: 500 }
@@ -111,4 +112,70 @@ test "another bank's save is refused, though it has the same key and a higher re
   expect first.restart(second.save) fails RestoreError(_)
   first.restart(own)
   expect first.pick_up(digits) == 0
+}
+
+// The parcel has been sent this code, and `is_used` once the code has opened its door.
+data Promise { parcel: Text, digits: Text, is_used: Bool = false }
+
+fn Promise.is_kept_by(self, bank: Bank) -> Bool {
+  if @is_used { return bank.status(@parcel) is some(:collected(_)) }
+
+  // A pickup may have been saved as the power failed, before its door opened.
+  bank.code_of(@parcel).map(code => code.expose()) == @digits
+    or bank.status(@parcel) is some(:collected(_))
+}
+
+test "whichever save is swapped in, it's refused or has all that anyone was told" (seed: u64) {
+  set_time_limit(120s)
+  has_neighbor = each(false, true)
+  var rng = random.new(seed)
+  var kiosk = Kiosk.new(), neighbor = Kiosk.new(), promises = List<Promise>()
+  var copies: List<List<u8>> = [kiosk.save, neighbor.save]
+
+  for step in 0..20 {
+    until = if rng.below(2) == 0 { :revision } else { Step.all[rng.below(3)] }
+    inside = List.filled_by(step, n => "parcel {n}").filter_map(parcel => {
+      Promise { parcel, digits: (try kiosk.bank.code_of(parcel)).expose() }
+    })
+
+    if rng.below(3) >= inside.size {
+      digits = kiosk.deposit("parcel {step}", until)
+      if until is :revision { promises.push(Promise { parcel: "parcel {step}", digits }) }
+    } else {
+      chosen = inside[rng.below(inside.size)]
+      if rng.below(2) == 0 {
+        _ = kiosk.bank.extend(chosen.parcel, 1h, start)
+        kiosk.store(until)
+      } else if kiosk.pick_up(chosen.digits, until) is not none {
+        promises.push(Promise { ..chosen, is_used: true })
+      }
+    }
+
+    // The neighbor has the same key, and is either idle or busier.
+    if has_neighbor {
+      _ = neighbor.pick_up(neighbor.deposit("the neighbor's {step}"))
+    }
+
+    for save in [kiosk.save, neighbor.save] { copies.push_unique(save) }
+
+    var accepted = List<List<u8>>()
+    for save in copies {
+      bank = kiosk.restore(save) catch RestoreError(_) { continue }
+      expect promises.all(promise => promise.is_kept_by(bank))
+      expect bank.status("the neighbor's 0") is none
+      accepted.push(save)
+    }
+
+    expect accepted.has(kiosk.save)  // So it always restarts if nobody touches it.
+
+    // The power may fail in a restart too, any number of times.
+    var needs_restart = until is not :revision or rng.below(4) == 0
+    while needs_restart {
+      ending = Step.all[rng.below(3)]
+      swapped = accepted[rng.below(accepted.size)]
+      kiosk.restart(if rng.below(2) == 0 { swapped } else { kiosk.save }, ending)
+      copies.push_unique(kiosk.save)
+      needs_restart = ending is not :revision
+    }
+  }
 }
