@@ -22,6 +22,7 @@ None.
 16. My parcel's extensions never add up to more than one storage period, even across restarts.
 17. Giving me more time changes nobody else's deadline.
 18. If the caller keeps README.md's steps and nobody touches what's stored, the bank always restarts with all that anyone was told, however tasks overlap and whenever the power fails.
+19. If the caller keeps README.md's steps, a restart never revives a code that has opened its door, whatever save someone without the key swaps in, and never accepts another bank's save. A bank that an earlier version stored is only guarded by its revision until it's next stored.
 
 ## Other rules
 - A code still works at the very moment of its deadline, which is the bank's storage period after the confirmation, plus any extensions. It can still be extended at that moment too.
@@ -41,6 +42,6 @@ None.
 - A flagged parcel stays flagged, and its code stays dead, if the clock is set back.
 - A bank has at most 500,000 compartments, since half of the six-digit codes may be resting. Its storage period is longer than zero, and a side is from 1 to 2^32 - 1 millimeters.
 - The revision is 0 in a new bank. A call that changes anything raises it, sometimes by more than one, and no other call does. A refused call changes something if it flags a parcel.
-- Saving changes nothing. Restoring keeps the revision and flags nothing, so the next call that's given the time flags what became overdue meanwhile.
+- Saving changes nothing. Restoring keeps the revision, and the stamp too unless the save is from before stamps. It flags nothing, so the next call that's given the time flags what became overdue meanwhile.
 - A key has at least 16 bytes. A shorter one is refused for restoring as well as for saving.
-- A save is only refused as too old if nothing else is wrong with it.
+- A save that's readable and valid is refused as too old whenever its revision is below the stamp's, even if it's another bank's.

@@ -1,7 +1,7 @@
 # lockers
 A Stet package that runs a bank of parcel lockers. It gives each parcel the smallest free compartment that fits, issues six-digit pickup codes, recognizes a courier's retries, keeps an overflow list, extends deadlines, flags overdue parcels for return, sends no parcel to a compartment that you take out of service, and restores a bank from an encrypted save. Your program works the doors, tells recipients their codes, stores the saves and passes in the time.
 
-Add it to a project with `stet add PATH_TO_THIS_FOLDER parcels/lockers`. It draws its codes from the system's random numbers, so put an indented line `may use Random` below its entry in your package.stet. Saving and restoring need no other permission.
+Add it to a project with `stet add PATH_TO_THIS_FOLDER parcels/lockers`. It draws its codes and ids from the system's random numbers, so put an indented line `may use Random` below its entry in your package.stet. Saving and restoring need no other permission.
 
 This first example keeps its bank in memory only. To survive a restart, add the steps under [Saving and restarting](#saving-and-restarting).
 
@@ -62,7 +62,8 @@ demo/main.stet is a longer program, with a jam at a deposit and at a pickup, a r
 | `out_of_service()` | Lists the compartments that are out of service, lowest first. |
 | `status(parcel)`, `code_of(parcel)` | Say where a parcel is, and get a stored parcel's code again. |
 | `save(key)` | Returns the whole bank as encrypted bytes, even with doors open, and changes nothing. It fails with `KeyTooShort` for a key of under 16 bytes. |
-| `Bank.restore(save, key, lowest_revision)` | Returns the bank, and a reservation for each door that was open, lowest compartment first. It flags nothing. It fails with `unreadable` for a wrong key or a damaged save, `invalid` for contents that break the bank's rules, and otherwise `too_old` for a lower revision. |
+| `stamp()` | Returns a `Stamp`, which names this bank as it is now. Store its text, and read that back with `Stamp.parse`. |
+| `Bank.restore(save, key, stamp)` | Returns the bank, and a reservation for each door that was open, lowest compartment first. It flags nothing. It fails with the first that applies of `unreadable` for a wrong key or a damaged save, `invalid` for contents that break the bank's rules, `too_old` for a revision below the stamp's, and `other_history` for another bank's save or one that a restart left behind. |
 | `revision` | A field that's 0 in a new bank, and rises when a call changes anything, even a call that's refused but flags a parcel. |
 
 - A parcel isn't turned, so enter it the way it will go in. The smallest compartment is the one with the least volume.
@@ -76,18 +77,22 @@ demo/main.stet is a longer program, with a jam at a deposit and at a pickup, a r
 - A bank remembers every confirmed deposit, in about 160 bytes each. A call's time grows with the compartments and the waiting parcels, and is about 10 microseconds in a full bank of 200, and over a millisecond in one of 20,000. So filling the largest bank would take hours.
 
 ## Saving and restarting
-Whenever the revision has changed, **store the save, then its revision, and only then open a door, send a code or promise a new deadline.** Run this program with the argument `install`, and it stops with a door open. Run it again with none, and it carries on. If your package.stet limits your own program, it needs `may edit bank.save, bank.revision` there.
+You store two things: the save, and its stamp.
+- **To store,** whenever the revision has changed: **store the save, then its stamp, and only then open a door, send a code or promise a new deadline.** If tasks share the bank, they have to [take turns](#sharing-a-bank-between-tasks).
+- **To restart,** restore the stored save with the stored stamp, and store the bank before you do anything else.
+
+Run this program with the argument `install`, and it stops with a door open. Run it again with none, and it carries on. If your package.stet limits your own program, it needs `may edit bank.save, bank.revision` there.
 
 ```stet
 import io
-import parcels/lockers { Bank, Dimensions }
+import parcels/lockers { Bank, Dimensions, Stamp }
 import settings
 
 // If this can't be done, no door may open. `io.save` returns once the file is safely on disk.
 fn store(bank: Bank, key: [u8]) {
   save = bank.save(key) catch e { panic("{e}") }
   io.save("bank.save", save) catch e { panic("{e}") }
-  io.save("bank.revision", "{bank.revision}") catch e { panic("{e}") }
+  io.save("bank.revision", "{bank.stamp()}") catch e { panic("{e}") }
 }
 
 // This stands in for staff, who look behind a door for that very parcel.
@@ -104,9 +109,9 @@ fn install(key: [u8]) {
 
 fn restart(key: [u8]) {
   // If this fails, call staff. A new bank would count full compartments as free.
-  lowest = io.read_text("bank.revision").to_int() else panic("the revision is damaged")
-  var (bank, doors) = Bank.restore(io.read("bank.save"), key, lowest)
-  store(bank, key)  // The power may have failed between the save and its revision.
+  stamp = Stamp.parse(io.read_text("bank.revision")) else panic("the stamp is damaged")
+  var (bank, doors) = Bank.restore(io.read("bank.save"), key, stamp)
+  store(bank, key)  // The power may have failed between the save and its stamp.
 
   for door in take doors {
     if is_inside(door.parcel, door.compartment) {
@@ -128,15 +133,17 @@ fn main() {
 ```
 
 - **The key** has to be at least 16 random bytes, and not a password, since anyone who has a save can try keys against it. Keep it apart from the saves. Without it, a save can't be restored.
-- **The revision** stops an old save from being restored, in which a used code would work again. So keep it where someone who could swap the save can't lower it.
+- **The stamp** is a line of under 70 bytes, and isn't secret. `restore` only accepts the save that it was taken with, or a later one that has all the same changes. That rules out a save in which a used code would work again, and another bank's, even with the same key. So keep the stamp where someone who could swap the save can't change it.
+- **If an earlier version stored your bank,** it stored a bare revision where the stamp now goes. `Stamp.parse` reads that too, so the same steps restart it. **Until the bank is next stored, it's less well guarded:** a bare revision accepts any save with that revision or above, even another bank's with the same key, or one in which a used code works again. Storing it at the restart ends that. Never go on storing a bare revision.
 - **Time that's spent switched off counts.** The next call that's given the time flags what's overdue.
-- **A save's size** is about 14 bytes for each compartment, and for each deposit that the bank has ever had, about 38 bytes and twice the length of its id. A bank of 200 that has had 100,000 deposits with 12-byte ids takes 6.0 MB, and under 100 ms to save or to restore.
+- **A save's size** is about 14 bytes for each compartment, 25 for each restart that was followed by a change, and for each deposit that the bank has ever had, about 38 bytes and twice the length of its id. A bank of 200 that has had 100,000 deposits with 12-byte ids takes 6.0 MB, and under 100 ms to save or to restore.
 - **If the power fails before a recipient's door opens,** the save already has the code as used and the compartment as free, while the parcel is still inside. So write down what `collect` returned before you store the save, and cross it out once the door has opened. If a restart finds it still written down and the parcel is `collected`, treat it as a jam at a pickup: take the compartment out of service before any courier is served, and have staff hand the parcel over. If it's still `stored`, nothing was lost.
 - **If the power fails before a code is sent,** get it again with `code_of`.
 
 Its limits:
 - Changes since the last save are lost.
-- A save from before `extend` was added still restores, but a version from before then refuses a newer save as `invalid`.
+- Every earlier version's saves still restore, but an earlier version can't read a stamp, and refuses a newer save as `invalid`.
+- Someone who can swap the save can still stop the bank from restarting, or undo a change whose stamp was never stored. Nobody has been told of such a change.
 - Only one bank may run from a save. Two would give out the same compartments and accept the same codes, and the package can't tell. After restoring, stop using the old bank and its reservations.
 - Whoever has the key can read the codes and the parcel ids, and can make a save that's accepted.
 - Without the key, someone can still see a save's size, which hints at the number of parcels and the length of their ids, and whether two saves are the same.
@@ -145,22 +152,22 @@ Its limits:
 ## Sharing a bank between tasks
 Tasks have to **take turns to store**, or an older save can land on top of a newer one. After each call:
 1. Wait for the turn, which only one task has at a time.
-2. Only then get the save and its revision, in one call of the port. If those have been stored already, skip step 3.
-3. Store the save, and then its revision.
+2. Only then get the save and its stamp, in one call of the port. If those have been stored already, skip step 3.
+3. Store the save, and then its stamp.
 4. Give up the turn, and only then open a door or tell anyone anything.
 
 Do that even after a call that changed nothing, since its answer may rest on another task's change that isn't stored yet.
 
 ```stet
 import io
-import parcels/lockers { Answer, Assignment, Bank, Dimensions, Reservation }
+import parcels/lockers { Answer, Assignment, Bank, Dimensions, Reservation, Stamp }
 import semaphore { Semaphore }
 
 // Run your tasks inside `with Lockers = Desk { bank, key }, Turn = Semaphore.new(1) { … }`.
 pub shared port Lockers = Desk { reserve, confirm, cancel, collect, unstored, mark_stored }
 pub shared port Turn = Semaphore
 
-pub unique type Desk { pub bank: Bank, pub key: List<u8>, pub stored: Size? = none }
+pub unique type Desk { pub bank: Bank, pub key: List<u8>, pub stored: Stamp? = none }
 
 fn Desk.reserve(edit self, parcel: Text, size: Dimensions) -> Answer {
   @bank.reserve(parcel, size, Clock.now())
@@ -177,23 +184,23 @@ fn Desk.collect(edit self, typed: Text) -> Assignment? {
   some(@bank.collect(typed, Clock.now())) catch _ { none }
 }
 
-// Returns the save and its revision, or none if those have been stored.
-fn Desk.unstored(self) -> (List<u8>, Size)? {
-  if @stored == @bank.revision { return none }
+// Returns the save and its stamp, or none if those have been stored.
+fn Desk.unstored(self) -> (List<u8>, Stamp)? {
+  if @stored == @bank.stamp() { return none }
   save = @bank.save(@key) catch e { panic("{e}") }
-  (save, @bank.revision)
+  (save, @bank.stamp())
 }
 
-fn Desk.mark_stored(edit self, revision: Size) { @stored = revision }
+fn Desk.mark_stored(edit self, stamp: Stamp) { @stored = stamp }
 
 // If this fails, no door may open.
 pub fn store() {
   semaphore.with_permit(Turn, () => {
     // The save is taken during the turn, or it could be older than the one that it replaces.
-    (save, revision) = Lockers.unstored() else return
+    (save, stamp) = Lockers.unstored() else return
     io.save("bank.save", save)
-    io.save("bank.revision", "{revision}")
-    Lockers.mark_stored(revision)
+    io.save("bank.revision", "{stamp}")
+    Lockers.mark_stored(stamp)
   })
 }
 
@@ -297,13 +304,13 @@ Here, a compartment is *free* if it's in service and no parcel has it. A parcel 
 - A bank's revision starts at 0, and no call lowers it. While it stays the same, nothing in that bank has changed. It only rises when a parcel's status changes, an extension is granted, or a compartment goes in or out of service.
 - A restart keeps the compartments, in service and out, the storage period and the revision. Each parcel keeps its status, compartment, code, deadline, extensions, size and place in line.
 - Restoring hands back one reservation for each door that was open and for no other, lowest compartment first.
-- Restoring accepts no revision below the one that you give, and only calls a save too old if it's below that.
+- Restoring accepts no revision below the stamp's, and only calls a save too old if it's below that.
 - Any bank that `restore` returns keeps all of these rules from then on, since `restore` checks each save's contents first.
 - Saving is refused exactly when the key has under 16 bytes.
 
 **Where the proofs stop**
 - They're about the bank's records, and not about what's behind the doors. A flagged or collected parcel no longer has its compartment, so another can be sent there while it's still inside.
-- They don't cover going back to an earlier save, which brings back the codes that were used since and forgets the extensions. `restore` only compares revision numbers, so it doesn't refuse every such save, or another bank's that has the same key. REVIEWS.md has examples.
+- They don't cover going back to an earlier save, which would bring back the codes that were used since and forget the extensions. It's only tested that the stamp refuses every such save, and another bank's.
 - It isn't proved that a save is secret or can't be forged, or even that a wrong key is refused. The encryption is only tested, and rests on HMAC-SHA-256.
 - It's only tested that `restore` accepts every save that a bank makes, and that flagged parcels with the same deadline and compartment keep their order.
 - After those 500,000 parcels, an old code may be issued again, and it then opens the new parcel's door.
@@ -321,8 +328,9 @@ test/misuse.sh checks that each of these mistakes is refused.
 - The codes are evenly spread, and don't follow from the parcel, the time or the code before (tests/guessing.tests).
 - A bank agrees with a plain model of the spec over long random runs, with several doors open at once, extensions, compartments going in and out of service, and restarts from a save that's only replaced when the revision changes (tests/model.tests).
 - A save with a wrong key, a changed bit or a missing end is refused, and no id or code shows in it (encryption.tests, tests/restarts.tests). Every code takes the same number of bytes, so a save's size doesn't hint at its digits (codes.tests).
+- Whichever of its own or a neighbor's saves is swapped in, and whenever the power fails, a restart is refused or has all that anyone was told (tests/swaps.tests).
 - A save with the right key is refused if it breaks a rule, and no changed bit in its contents causes a panic (saving.tests, rack.tests, codes.tests).
-- Saves of the first and second formats still restore (tests/first_format.save, tests/second_format.save), and a parcel from the first can be extended. saved/ records the saved types, and `stet check` compares each later version with them.
+- Saves of the first and second formats still restore (tests/*.save), with a bare revision too, and a parcel from the first can be extended. saved/ records the saved types, and `stet check` compares each later version with them.
 - Couriers in several tasks, who repeat each other's deposits, take one compartment for each parcel, and only one of them is sent to a jammed door. Requests for more time that come at once share one limit (tests/tasks.tests).
 - When tasks store as shown above, a restart succeeds and has all that anyone was told, however they overlap, and whenever the power, the disk or a task fails (examples/shared_bank.tests).
 - The largest bank can be set up and takes 20 parcels and 10 extensions, and a million deposits in a row at a small one each find a code. A parcel can be extended a million times. All of the largest bank's compartments can be taken out and put back. Both banks are restarted along the way, and one of 200 with 100,000 deposits saves and restores in under a second each (test/load.sh).

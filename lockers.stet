@@ -9,11 +9,13 @@ must only panic explicitly
 
 import ./codes { CodeBook, max_live_codes }
 import ./dimensions
+import ./history { History }
 import ./rack { Rack }
 
 pub type Millimeters = dimensions.Millimeters
 pub type Dimensions = dimensions.Dimensions
 pub type PickupCode = codes.PickupCode
+pub type Stamp = history.Stamp
 
 // Where a confirmed parcel was put, and the last moment at which it can be collected.
 pub data Assignment { parcel: Text, compartment: Size, deadline: Moment }
@@ -103,6 +105,7 @@ pub unique type Bank {
   // The expired parcels that haven't been taken away yet.
   to_return: Map<Text, Assignment> = Map(),
   codes: CodeBook,
+  history: History,
   // It rises with every call that changes anything, so it tells the caller when to save.
   pub readonly revision: Size = 0,
 }
@@ -209,7 +212,8 @@ pub unique type Bank {
 
 // A compartment's number is its position in `compartments`, from 0. A parcel's deadline is
 // `storage_period` after its deposit is confirmed, and `extend` can add as much again.
-pub fn Bank.new(compartments: [Dimensions], storage_period: Duration) -> Bank fails SetupError {
+pub fn Bank.new(compartments: [Dimensions], storage_period: Duration) -> Bank fails SetupError
+    uses Random {
   claim succeeds == (storage_period > 0s and compartments.size <= 500_000)
   claim if succeeds { result.revision == 0 }
   claim if succeeds {
@@ -226,7 +230,12 @@ pub fn Bank.new(compartments: [Dimensions], storage_period: Duration) -> Bank fa
 
   if storage_period <= 0s { fail :storage_period_not_positive }
   if compartments.size > max_live_codes { fail :too_many_compartments }
-  Bank { rack: Rack.new(compartments), storage_period, codes: CodeBook.new() }
+  Bank {
+    rack: Rack.new(compartments),
+    storage_period,
+    codes: CodeBook.new(),
+    history: History.new([]),
+  }
 }
 
 // Starts a deposit, in the smallest free compartment that fits or in the one that's held for this

@@ -107,7 +107,7 @@ pub fn restart(edit bank: Bank, edit doors: List<Reservation>, key: [u8]) {
   claim bank.revives_no_code_of(old bank) and (old bank).revives_no_code_of(bank)
 
   save = bank.save(key)
-  (restored, handed_back) = Bank.restore(save, key, bank.revision)
+  (restored, handed_back) = Bank.restore(save, key, bank.stamp())
   proof lockers.one_save_has_one_bank(restored, bank, save, key)
   bank = restored
   for door in take handed_back { doors.push(door) }

@@ -5,6 +5,7 @@ part of lockers
 import bytes { Bytes }
 import ./codes { SavedCodes }
 import ./encryption { decrypt, encrypt, min_key_size }
+import ./history { Mark }
 import ./rack { SavedRack }
 
 pub data KeyTooShort {}
@@ -13,10 +14,12 @@ KeyTooShort is Shown {
   fn text(self) -> Text { "a key has to have at least {min_key_size} bytes" }
 }
 
+// If several apply, the first is given.
 pub type RestoreError =
-  | unreadable  // The key is wrong, or the save has been altered or cut short.
-  | invalid     // The key is right, but the contents aren't those of any bank.
-  | too_old     // Nothing else is wrong with it.
+  | unreadable     // The key is wrong, or the save has been altered or cut short.
+  | invalid        // The key is right, but the contents aren't those of any bank.
+  | too_old        // Its revision is below the stamp's.
+  | other_history  // It's another bank's, or it has changes that a restart left behind.
 
 RestoreError is Shown {
   fn text(self) -> Text {
@@ -24,6 +27,7 @@ RestoreError is Shown {
       :unreadable => "the key is wrong, or the save is damaged"
       :invalid => "the save's contents break the bank's rules"
       :too_old => "the save is older than the lowest revision to accept"
+      :other_history => "the save is another bank's, or was left behind by a restart"
     }
   }
 }
@@ -38,10 +42,12 @@ data SavedBank is Bytes {
   to_return: Map<Text, Assignment>,
   codes: SavedCodes,
   revision: Size,
+  // It's empty in a save from before there were stamps.
+  marks: List<Mark> = [],
 }
 
 // Returns the whole bank, even with doors open, encrypted with a key of at least 16 random bytes.
-// Store the save, then its revision, and only then open a door, send a code or promise a deadline.
+// Store the save, then its stamp, and only then open a door, send a code or promise a deadline.
 pub fn Bank.save(self, key: [u8]) -> List<u8> fails KeyTooShort {
   claim succeeds == (key.size >= 16)
   claim if succeeds {
@@ -54,26 +60,32 @@ pub fn Bank.save(self, key: [u8]) -> List<u8> fails KeyTooShort {
   encrypt(plain, key) else fail KeyTooShort {}
 }
 
+// Names the bank as it is now, so that `restore` can accept only this state and those that come
+// from it. It's no secret, but keep it where someone who could swap the save can't change it.
+pub fn Bank.stamp(self) -> Stamp { @history.stamp(@revision) }
+
 // Returns the bank as it was saved, and a reservation for each door that was open, lowest
-// compartment first. Pass the revision that you stored last as `lowest_revision`, because a code
-// that has been used since an older save would work again.
-pub fn Bank.restore(save: [u8], key: [u8], lowest_revision: Int) -> (Bank, List<Reservation>)
-    fails RestoreError {
+// compartment first. Pass the stamp that you stored last. A save is refused unless it has every
+// change up to that stamp, because a code that has been used would work again.
+pub fn Bank.restore(save: [u8], key: [u8], stamp: Stamp) -> (Bank, List<Reservation>)
+    fails RestoreError uses Random {
   claim if succeeds {
     contents_of(save, key) is some(saved) and result.0.is_saved_as(saved)
   }
 
-  claim if succeeds { result.0.revision >= lowest_revision }
+  claim if succeeds { result.0.revision >= stamp.revision }
   claim if fails :too_old {
-    contents_of(save, key) is some(saved) and saved.revision < lowest_revision
+    contents_of(save, key) is some(saved) and saved.revision < stamp.revision
   }
 
   claim if succeeds { result.0.has_open_doors(result.1) }
 
   plain = decrypt(save, key) else fail :unreadable
   saved = bytes.try_decode<SavedBank>(plain) else fail :invalid
+  marks = saved.marks
   bank = Bank.from_saved(saved) else fail :invalid
-  if bank.revision < lowest_revision { fail :too_old }
+  if bank.revision < stamp.revision { fail :too_old }
+  if not stamp.is_among(marks) { fail :other_history }
   reservations = bank.reservations()
   (bank, reservations)
 }
@@ -89,6 +101,7 @@ fn Bank.saved(self) -> SavedBank {
     to_return: @to_return,
     codes: @codes.saved(),
     revision: @revision,
+    marks: @history.marks(@revision),
   }
 }
 
@@ -97,6 +110,7 @@ fn Bank.from_saved(take saved: SavedBank) -> Bank? {
   claim if result is some(bank) { bank.is_saved_as(old saved) }
 
   if saved.storage_period <= 0s or saved.rack.compartments.size > max_live_codes { return none }
+  if saved.marks.last() is some(mark) and mark.revision != saved.revision { return none }
   restored_rack = try Rack.restore(saved.rack)
   restored_codes = try CodeBook.restore(saved.codes)
   if not saved.agrees_with_rack(restored_rack) { return none }
@@ -110,7 +124,7 @@ fn Bank.from_saved(take saved: SavedBank) -> Bank? {
     if deposit.fate is not :expired or deposit.current() != assignment { return none }
   }
 
-  SavedBank { storage_period, open_doors, deposits, to_return, revision, .. } = take saved
+  SavedBank { storage_period, open_doors, deposits, to_return, revision, marks, .. } = take saved
   Bank {
     rack: restored_rack,
     storage_period,
@@ -118,6 +132,7 @@ fn Bank.from_saved(take saved: SavedBank) -> Bank? {
     deposits,
     to_return,
     codes: restored_codes,
+    history: History.new(marks),
     revision,
   }
 }

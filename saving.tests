@@ -24,10 +24,12 @@ fn busy_bank() -> SavedBank {
   bank.saved()
 }
 
+fn any_revision() -> Stamp { Stamp.parse("0") else panic("it's a number") }
+
 // Returns the parcels whose doors were open.
 fn restore_plain(plain: [u8]) -> List<Text> {
   save = encrypt(plain, key) else panic("the key is long enough")
-  var (bank, doors) = Bank.restore(save, key, 0)
+  var (bank, doors) = Bank.restore(save, key, any_revision())
   var parcels = List<Text>()
   for door in take doors {
     parcels.push(door.parcel)
@@ -62,6 +64,7 @@ type Fault =
   | flagged_without_its_extension
   | negative_extension
   | extension_over_the_limit
+  | marks_end_at_another_revision
 
 fn SavedBank.unused_code(self) -> codes.SavedCode {
   var code = 1_000_000
@@ -102,6 +105,7 @@ fn SavedBank.spoil(edit self, fault: Fault) {
     :flagged_without_its_extension => @deposits["flagged"].extension = 1h
     :negative_extension => @deposits["stored"].extension = -1us
     :extension_over_the_limit => @deposits["stored"].extension = 72h + 1us
+    :marks_end_at_another_revision => @revision += 1
   }
 }
 
@@ -141,7 +145,7 @@ const first_format: [u8] = embed "tests/first_format.save"
 
 // tests/restarts.tests checks the rest of this save, which a user can see.
 test "the old codes in a save of the first format are still resting" {
-  var (bank, doors) = Bank.restore(first_format, key, 0)
+  var (bank, doors) = Bank.restore(first_format, key, any_revision())
   for door in take doors { bank.cancel(door) }
   saved = bank.saved().codes
   expect saved.retired_count == 3

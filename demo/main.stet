@@ -1,7 +1,7 @@
 // A few days at a bank of three lockers. A real program would read the clock, work real doors, and
 // store its saves in files, as README.md shows.
 
-import lockers { Bank, Dimensions, Receipt, Reservation }
+import lockers { Bank, Dimensions, Receipt, Reservation, Stamp }
 
 const shoebox = Dimensions { width: 200, height: 120, depth: 330 }
 const book = Dimensions { width: 150, height: 40, depth: 220 }
@@ -11,15 +11,16 @@ const key = "a key that's only for this demo"
 
 type Door = works | jams
 
-// `save` and `revision` stand for what's on disk, which is all that survives a power cut.
-unique type Kiosk { bank: Bank, save: List<u8> = [], revision: Size = 0 }
+// `save` and `stamp` stand for what's on disk, which is all that survives a power cut.
+unique type Kiosk { bank: Bank, save: List<u8> = [], stamp: Text = "" }
 
-// This comes before any door opens or any code is sent. The save is stored before its revision, or
-// a power cut between the two would leave only a save that's too old.
+// This comes before any door opens or any code is sent. The save is stored before its stamp, or a
+// power cut between the two would leave only a save that's too old.
 fn Kiosk.store(edit self) {
-  if not @save.is_empty() and @revision == @bank.revision { return }
+  stamp = "{@bank.stamp()}"
+  if @stamp == stamp { return }
   @save = @bank.save(key) catch e { panic("{e}") }
-  @revision = @bank.revision
+  @stamp = stamp
 }
 
 // A courier's visit. It returns the digits that were sent to the recipient, if any were.
@@ -72,7 +73,8 @@ fn Kiosk.deliver_in_a_power_cut(edit self, parcel: Text, size: Dimensions, now: 
 
 // Staff look behind each door that was open. Returns the digits for each parcel that they found.
 fn Kiosk.restart(edit self, found: [Text], now: Moment) -> List<Text> {
-  (bank, doors) = Bank.restore(@save, key, @revision) catch e { panic("{e}") }
+  stamp = Stamp.parse(@stamp) else panic("the stamp is damaged")
+  (bank, doors) = Bank.restore(@save, key, stamp) catch e { panic("{e}") }
   @bank = bank
   var codes = List<Text>()
   for door in take doors {

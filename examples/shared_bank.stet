@@ -1,12 +1,12 @@
 import io
-import lockers { Answer, Assignment, Bank, Dimensions, Reservation }
+import lockers { Answer, Assignment, Bank, Dimensions, Reservation, Stamp }
 import semaphore { Semaphore }
 
 // Run your tasks inside `with Lockers = Desk { bank, key }, Turn = Semaphore.new(1) { … }`.
 pub shared port Lockers = Desk { reserve, confirm, cancel, collect, unstored, mark_stored }
 pub shared port Turn = Semaphore
 
-pub unique type Desk { pub bank: Bank, pub key: List<u8>, pub stored: Size? = none }
+pub unique type Desk { pub bank: Bank, pub key: List<u8>, pub stored: Stamp? = none }
 
 fn Desk.reserve(edit self, parcel: Text, size: Dimensions) -> Answer {
   @bank.reserve(parcel, size, Clock.now())
@@ -23,23 +23,23 @@ fn Desk.collect(edit self, typed: Text) -> Assignment? {
   some(@bank.collect(typed, Clock.now())) catch _ { none }
 }
 
-// Returns the save and its revision, or none if those have been stored.
-fn Desk.unstored(self) -> (List<u8>, Size)? {
-  if @stored == @bank.revision { return none }
+// Returns the save and its stamp, or none if those have been stored.
+fn Desk.unstored(self) -> (List<u8>, Stamp)? {
+  if @stored == @bank.stamp() { return none }
   save = @bank.save(@key) catch e { panic("{e}") }
-  (save, @bank.revision)
+  (save, @bank.stamp())
 }
 
-fn Desk.mark_stored(edit self, revision: Size) { @stored = revision }
+fn Desk.mark_stored(edit self, stamp: Stamp) { @stored = stamp }
 
 // If this fails, no door may open.
 pub fn store() {
   semaphore.with_permit(Turn, () => {
     // The save is taken during the turn, or it could be older than the one that it replaces.
-    (save, revision) = Lockers.unstored() else return
+    (save, stamp) = Lockers.unstored() else return
     io.save("bank.save", save)
-    io.save("bank.revision", "{revision}")
-    Lockers.mark_stored(revision)
+    io.save("bank.revision", "{stamp}")
+    Lockers.mark_stored(stamp)
   })
 }
 

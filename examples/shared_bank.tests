@@ -24,8 +24,8 @@ fn deposit(parcel: Text) -> Text {
 }
 
 fn restore_from_disk() -> (Bank, List<Reservation>) {
-  lowest = io.read_text("bank.revision").to_int() else panic("the revision is damaged")
-  Bank.restore(io.read("bank.save"), key, lowest)
+  stamp = Stamp.parse(io.read_text("bank.revision")) else panic("the stamp is damaged")
+  Bank.restore(io.read("bank.save"), key, stamp)
 }
 
 // Restores what's on the disk, where no door is open.

@@ -18,7 +18,7 @@ fn restart(edit bank: Bank, name: Str) -> Duration {
   began = Clock.monotonic()
   save = bank.save(key)
   saved = Clock.monotonic()
-  (restored, doors) = Bank.restore(save, key, bank.revision)
+  (restored, doors) = Bank.restore(save, key, bank.stamp())
   for _ in take doors { panic("no door was open") }
   saving = saved - began
   restoring = Clock.monotonic() - saved

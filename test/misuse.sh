@@ -60,11 +60,11 @@ refused 'changing its parcel' private-field "$open_var" 'mine.parcel = "b"' 'ban
 refused 'forging one' private-field 'bank.cancel(Reservation { parcel: "a", compartment: 0 })'
 
 # Nor can the reservations that a restart hands back be dropped.
-restore='var (again, doors) = Bank.restore("save", "key", 0)'
+restore='var (again, doors) = Bank.restore("save", "key", bank.stamp())'
 check "$restore" 'for door in take doors { again.cancel(door) }' \
   || complain 'Expected a fair restart to compile:'
 refused 'dropping the restored doors' not-finished "$restore" 'again.expire(now)'
-refused 'ignoring them' not-finished '(again, _) = Bank.restore("save", "key", 0)' 'bank = again'
+refused 'ignoring them' not-finished '(again, _) = Bank.restore("save", "key", bank.stamp())' 'bank = again'
 refused 'finishing only one' not-finished "$restore" \
   'if doors.pop() is some(door) { again.cancel(door) }'
 refused 'clearing them' 'unmet-trait: .* must be finished' "$restore" 'doors.clear()' \
@@ -74,6 +74,7 @@ refused 'asking for them again' not-public \
 
 # A caller can't set the revision, or get a save's contents unencrypted.
 refused 'setting the revision' private-field 'bank.revision = 0'
+refused "setting a stamp's revision" private-field 'var stamp = bank.stamp()' 'stamp.revision = 0'
 refused 'reading the contents' not-public '_ = bank.saved()'
 
 # A copy of a bank would give out the same compartments, and accept the same codes, again. Its

@@ -2,7 +2,7 @@
 // of its code. Several couriers have doors open at once, and the clock sometimes runs backward.
 // The bank is sometimes restarted, which the model knows nothing of.
 
-import lockers { Assignment, Bank, Dimensions, Reservation, Status, WrongCode }
+import lockers { Assignment, Bank, Dimensions, Reservation, Stamp, Status, WrongCode }
 import random
 
 const storage_period = 10h
@@ -141,7 +141,7 @@ unique type Trial {
   last_revision: Size = 0,
   // It's only replaced when the revision has changed, as a caller would do.
   save: List<u8>,
-  saved_revision: Size = 0,
+  stamp: Stamp,
 }
 
 fn Trial.reserve(edit self, parcel: Text, size: Dimensions, edit doors: List<Reservation>) {
@@ -219,14 +219,14 @@ fn Trial.put_back(edit self, number: Int) {
 }
 
 fn Trial.restart(edit self, edit doors: List<Reservation>) {
-  if @bank.revision != @saved_revision {
+  if @bank.revision != @stamp.revision {
     @save = @bank.save(key)
-    @saved_revision = @bank.revision
+    @stamp = @bank.stamp()
   }
 
   // The old bank is thrown away, with its reservations.
   while doors.pop() is some(door) { @bank.cancel(door) }
-  (bank, restored) = Bank.restore(@save, key, @saved_revision)
+  (bank, restored) = Bank.restore(@save, key, @stamp)
   @bank = bank
   var handed_back = List<(Size, Text)>()
   for door in take restored {
@@ -277,7 +277,8 @@ test "a bank agrees with the model" (seed: u64) {
   bank = Bank.new(compartments, storage_period)
   model = Model { compartments }
   save = bank.save(key)
-  var trial = Trial { bank, model, now: Moment.epoch(), last_model: model, save }
+  stamp = bank.stamp()
+  var trial = Trial { bank, model, now: Moment.epoch(), last_model: model, save, stamp }
   var doors = List<Reservation>()
   parcels = List.filled_by(30, n => "parcel {n}")
 

@@ -1,6 +1,6 @@
 // Revisions, saves and restarts, as a user of the package sees them.
 
-import lockers { Assignment, Bank, Dimensions, KeyTooShort, Reservation, WrongCode }
+import lockers { Assignment, Bank, Dimensions, KeyTooShort, Reservation, Stamp, WrongCode }
 
 const low = Dimensions { width: 400, height: 80, depth: 500 }
 const tall = Dimensions { width: 400, height: 300, depth: 500 }
@@ -46,14 +46,17 @@ fn stay(parcel: Text, compartment: Size) -> Assignment {
   Assignment { parcel, compartment, deadline: start + 72h }
 }
 
+// What callers stored before there were stamps. It accepts any save with that revision or above.
+fn bare(revision: Int) -> Stamp { Stamp.parse("{revision}") else panic("it's a number") }
+
 // Restores a save in which no door was open.
-fn restore(save: [u8], lowest_revision: Int = 0, with_key: [u8] = key) -> Bank {
-  (bank, doors) = Bank.restore(save, with_key, lowest_revision)
+fn restore(save: [u8], stamp: Stamp, with_key: [u8] = key) -> Bank {
+  (bank, doors) = Bank.restore(save, with_key, stamp)
   for _ in take doors { panic("a reservation was handed back") }
   bank
 }
 
-fn restart(edit bank: Bank) { bank = restore(bank.save(key)) }
+fn restart(edit bank: Bank) { bank = restore(bank.save(key), bank.stamp()) }
 
 // Stores A, B and C in 0, 1 and 2, and returns their codes. The other parcels wait.
 fn fill(edit bank: Bank, waiting: [Text]) -> List<Text> {
@@ -141,9 +144,10 @@ test "each door that was open is handed back, lowest compartment first" {
   c = open(edit before, "C")
   expect before.take_out_of_service(1)
   save = before.save(key) catch _ { panic("the key is long enough") }
+  stamp = before.stamp()
   for door in take [b, c] { before.cancel(door) }
 
-  var (bank, doors) = Bank.restore(save, key, 0)
+  var (bank, doors) = Bank.restore(save, key, stamp)
   first = doors.remove(0)
   second = doors.remove(0)
   for _ in take doors { panic("only two were open") }
@@ -189,12 +193,13 @@ test "a save below the lowest revision to accept is too old" {
   second = bank.save(key)
   revision = bank.revision
 
-  expect restore(first, revision) fails :too_old
-  bank = restore(second, revision)
+  stamp = each(bank.stamp(), bare(revision))
+  expect restore(first, stamp) fails :too_old
+  bank = restore(second, stamp)
   expect bank.revision == revision
   expect bank.collect(a, start + 1h) fails WrongCode {}
   expect bank.collect(b, start + 1h).compartment == 0
-  expect restore(second, revision + 1) fails :too_old
+  expect restore(second, bare(revision + 1)) fails :too_old
 }
 
 test "a save shows no id and no code, and only restores whole and with its key" {
@@ -205,22 +210,23 @@ test "a save shows no id and no code, and only restores whole and with its key" 
 
   var altered = copy save
   altered[save.size / 2] ^= 1
-  lowest = each(0, bank.revision + 1)
+  lowest = each(bare(0), bank.stamp(), bare(bank.revision + 1))
   expect restore(save, lowest, "another key of thirty-two bytes.") fails :unreadable
   expect restore(save, lowest, "four") fails :unreadable
   expect restore(altered, lowest) fails :unreadable
   expect restore(save[..save.size / 2], lowest) fails :unreadable
   expect restore([], lowest) fails :unreadable
 
-  bank = restore(save)
+  bank = restore(save, bank.stamp())
   expect bank.collect(digits, start + 1h).compartment == 0
   expect bank.save("four") fails KeyTooShort {}
 }
 
 test "a bank with no compartments, or a storage period that never runs out, is restored" {
   compartments = each<List<Dimensions>>([], [low])
-  save = Bank.new(compartments, each(1us, Duration.from_ms(Int.max_value()))).save(key)
-  expect restore(save).save(key) == save
+  bank = Bank.new(compartments, each(1us, Duration.from_ms(Int.max_value())))
+  save = bank.save(key)
+  expect restore(save, bank.stamp()).save(key) == save
 }
 
 // Every later version has to restore these files, so never make them again. Only add to them.
@@ -229,7 +235,7 @@ const second_format: [u8] = embed "second_format.save"  // This one has extensio
 const open_door: [u8] = embed "open_door.save"  // It's in the second format too, at revision 6.
 
 test "a save in the first format still restores" {
-  var (bank, doors) = Bank.restore(first_format, key, 22)
+  var (bank, doors) = Bank.restore(first_format, key, bare(22))
   door = doors.remove(0)
   for _ in take doors { panic("only one was open") }
   expect bank.revision == 22 and door.parcel == "open"
@@ -250,14 +256,14 @@ test "a save in the first format still restores" {
 }
 
 test "a parcel in a save of the first format can be extended by a whole storage period" {
-  var (bank, doors) = Bank.restore(first_format, key, 22)
+  var (bank, doors) = Bank.restore(first_format, key, bare(22))
   for door in take doors { bank.cancel(door) }
   expect bank.extend("stored", 72h, start).deadline == start + 144h
   expect bank.extend("stored", 1us, start) fails :over_limit
 }
 
 test "a save in the second format still restores" {
-  var bank = restore(second_format, 14)
+  var bank = restore(second_format, bare(14))
   expect bank.revision == 14
   expect bank.flagged() == [Assignment { ..stay("flagged", 2), deadline: start + 73h }]
   expect bank.status("collected")
@@ -271,7 +277,7 @@ test "a save in the second format still restores" {
 }
 
 test "a save in the second format keeps an extension and an open door" {
-  var (bank, doors) = Bank.restore(open_door, key, 6)
+  var (bank, doors) = Bank.restore(open_door, key, bare(6))
   door = doors.remove(0)
   for _ in take doors { panic("only one was open") }
   expect door.parcel == "B" and door.compartment == 1

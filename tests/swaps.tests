@@ -1,7 +1,7 @@
 // A caller keeps README.md's steps, while the power fails and someone without the key copies and
 // replaces the save.
 
-import lockers { Bank, Dimensions, RestoreError }
+import lockers { Bank, Dimensions, RestoreError, Stamp }
 import random
 
 const low = Dimensions { width: 400, height: 80, depth: 500 }
@@ -10,11 +10,11 @@ const book = Dimensions { width: 150, height: 40, depth: 220 }
 const start = Moment.from_seconds(1_800_000_000)
 const key = "a key of thirty-two bytes, or so"
 
-// `save` and `revision` are what's stored. Only the save can be swapped.
-unique type Kiosk { bank: Bank, save: List<u8> = [], revision: Text = "" }
+// `save` and `stamp` are what's stored. Only the save can be swapped.
+unique type Kiosk { bank: Bank, save: List<u8> = [], stamp: Text = "" }
 
 // The last step of a store that's done before the power fails.
-type Step = nothing | save | revision
+type Step = nothing | save | stamp
 
 fn Kiosk.new() -> Kiosk {
   var kiosk = Kiosk { bank: Bank.new([low, low, tall], 72h) catch e { panic("{e}") } }
@@ -22,27 +22,27 @@ fn Kiosk.new() -> Kiosk {
   kiosk
 }
 
-fn Kiosk.store(edit self, until: Step = :revision) {
+fn Kiosk.store(edit self, until: Step = :stamp) {
   if until is :nothing { return }
   @save = @bank.save(key) catch e { panic("{e}") }
-  if until is :revision { @revision = "{@bank.revision}" }
+  if until is :stamp { @stamp = "{@bank.stamp()}" }
 }
 
 // Returns the bank that this save would give, once its open doors had been canceled.
 fn Kiosk.restore(self, save: [u8]) -> Bank {
-  var (bank, doors) = Bank.restore(save, key, @revision.to_int() else panic("it's damaged"))
+  var (bank, doors) = Bank.restore(save, key, Stamp.parse(@stamp) else panic("it's damaged"))
   for door in take doors { bank.cancel(door) }
   bank
 }
 
-fn Kiosk.restart(edit self, save: [u8], until: Step = :revision) {
+fn Kiosk.restart(edit self, save: [u8], until: Step = :stamp) {
   @save = copy save
   @bank = @restore(save)
   @store(until)
 }
 
 // Returns the parcel's code.
-fn Kiosk.deposit(edit self, parcel: Text, until: Step = :revision) -> Text {
+fn Kiosk.deposit(edit self, parcel: Text, until: Step = :stamp) -> Text {
   :reserved(door) = @bank.reserve(parcel, book, start) else panic("{parcel} got no door")
   @store()
   digits = @bank.confirm(door, start).code.expose()
@@ -51,10 +51,10 @@ fn Kiosk.deposit(edit self, parcel: Text, until: Step = :revision) -> Text {
 }
 
 // Returns the door that opens.
-fn Kiosk.pick_up(edit self, digits: Text, until: Step = :revision) -> Size? {
+fn Kiosk.pick_up(edit self, digits: Text, until: Step = :stamp) -> Size? {
   door = some(@bank.collect(digits, start).compartment) catch _ { none }
   @store(until)
-  if until is :revision { door } else { none }
+  if until is :stamp { door } else { none }
 }
 
 // Stores A, and extends it as the power fails. Returns its code, and the saves before and after.
@@ -71,7 +71,7 @@ test "a save that a restart left behind is refused once the bank has moved on" {
   (digits, x, y) = kiosk.lose_an_extension()
   kiosk.restart(x)
   expect kiosk.pick_up(digits) == 0
-  expect kiosk.restart(y) fails RestoreError(_)
+  expect kiosk.restart(y) fails :other_history
   expect kiosk.restart(x) fails :too_old
 }
 
@@ -82,12 +82,13 @@ test "so is a save that was written by a restart which the power cut short" {
   kiosk.restart(y, until)
   rewritten = kiosk.save
 
-  if until is :revision {
+  if until is :stamp {
     expect kiosk.restart(x) fails :too_old
   } else {
     kiosk.restart(x)
     expect kiosk.pick_up(digits) == 0
-    for save in [x, y, rewritten] { expect kiosk.restart(save) fails RestoreError(_) }
+    expect kiosk.restart(x) fails :too_old
+    for save in [y, rewritten] { expect kiosk.restart(save) fails :other_history }
   }
 }
 
@@ -109,9 +110,30 @@ test "another bank's save is refused, though it has the same key and a higher re
   for parcel in ["B", "C"] { _ = second.deposit(parcel) }
   own = first.save
 
-  expect first.restart(second.save) fails RestoreError(_)
+  expect first.restart(second.save) fails :other_history
   first.restart(own)
   expect first.pick_up(digits) == 0
+}
+
+const first_format: [u8] = embed "first_format.save"  // This one is at revision 22.
+const second_format: [u8] = embed "second_format.save"
+const old_save: [u8] = embed "open_door.save"
+
+test "a save and a bare revision from before stamps restore, and are guarded once they're stored" {
+  var kiosk = Kiosk.new()
+  kiosk.stamp = "6"
+  kiosk.restart(old_save, each(Step.all))
+  kiosk.restart(kiosk.save)
+  expect kiosk.pick_up("077412") == 0
+  expect kiosk.restart(old_save) fails :too_old
+}
+
+test "once it's been stored, an old bank refuses saves from before stamps, even if nothing changed" {
+  (bank, doors) = Bank.restore(second_format, key, Stamp.parse("14") else panic("it's a number"))
+  for _ in take doors { panic("no door was open") }
+  var kiosk = Kiosk { bank }
+  kiosk.store()
+  expect kiosk.restart(each(first_format, second_format)) fails :other_history
 }
 
 // The parcel has been sent this code, and `is_used` once the code has opened its door.
@@ -133,14 +155,14 @@ test "whichever save is swapped in, it's refused or has all that anyone was told
   var copies: List<List<u8>> = [kiosk.save, neighbor.save]
 
   for step in 0..20 {
-    until = if rng.below(2) == 0 { :revision } else { Step.all[rng.below(3)] }
+    until = if rng.below(2) == 0 { :stamp } else { Step.all[rng.below(3)] }
     inside = List.filled_by(step, n => "parcel {n}").filter_map(parcel => {
       Promise { parcel, digits: (try kiosk.bank.code_of(parcel)).expose() }
     })
 
     if rng.below(3) >= inside.size {
       digits = kiosk.deposit("parcel {step}", until)
-      if until is :revision { promises.push(Promise { parcel: "parcel {step}", digits }) }
+      if until is :stamp { promises.push(Promise { parcel: "parcel {step}", digits }) }
     } else {
       chosen = inside[rng.below(inside.size)]
       if rng.below(2) == 0 {
@@ -169,13 +191,13 @@ test "whichever save is swapped in, it's refused or has all that anyone was told
     expect accepted.has(kiosk.save)  // So it always restarts if nobody touches it.
 
     // The power may fail in a restart too, any number of times.
-    var needs_restart = until is not :revision or rng.below(4) == 0
+    var needs_restart = until is not :stamp or rng.below(4) == 0
     while needs_restart {
       ending = Step.all[rng.below(3)]
       swapped = accepted[rng.below(accepted.size)]
       kiosk.restart(if rng.below(2) == 0 { swapped } else { kiosk.save }, ending)
       copies.push_unique(kiosk.save)
-      needs_restart = ending is not :revision
+      needs_restart = ending is not :stamp
     }
   }
 }

@@ -1,6 +1,6 @@
 // Couriers who share a bank through a port, as they would in a server.
 
-import lockers { Answer, Assignment, Bank, Dimensions, Reservation, Status }
+import lockers { Answer, Assignment, Bank, Dimensions, Reservation, Stamp, Status }
 import sim
 import tasks
 
@@ -47,13 +47,15 @@ fn Desk.expire(edit self, now: Moment) { @bank.expire(now) }
 
 fn Desk.status(self, parcel: Text) -> Status? { @bank.status(parcel) }
 
-fn Desk.save(self) -> List<u8> {
-  @bank.save(key) catch e { panic("{e}") }
+data Snapshot { save: List<u8>, stamp: Stamp }
+
+fn Desk.save(self) -> Snapshot {
+  Snapshot { save: @bank.save(key) catch e { panic("{e}") }, stamp: @bank.stamp() }
 }
 
 // Restarts from a save, cancels each deposit whose door was open, and returns those parcels.
-fn Desk.recover(edit self, save: List<u8>) -> List<Text> {
-  (bank, doors) = Bank.restore(save, key, 0) catch e { panic("{e}") }
+fn Desk.recover(edit self, from: Snapshot) -> List<Text> {
+  (bank, doors) = Bank.restore(from.save, key, from.stamp) catch e { panic("{e}") }
   @bank = bank
   var parcels = List<Text>()
   for door in take doors {
