@@ -104,7 +104,7 @@ fn install(key: [u8]) {
   :reserved(reservation) = bank.reserve("parcel-1", book, Clock.now()) else return
   store(bank, key)
   Console.print("door {reservation.compartment} opens")
-  panic("the power fails")
+  bank.cancel(reservation)  // This is never stored. It stands for a power cut.
 }
 
 fn restart(key: [u8]) {
