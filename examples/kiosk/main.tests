@@ -1,6 +1,9 @@
 // Runs README.md's restart example on a simulated machine.
 
-import server/scenarios { CommandResult, read_file_bytes, remove_file, run_command }
+import lockers { Reservation }
+import server/scenarios {
+  CommandResult, read_file, read_file_bytes, remove_file, run_command, write_file,
+}
 
 with scenarios
 
@@ -12,6 +15,12 @@ const key = "3f9a1c0e7b5d42688e01aa97c4f2d65b"
 
 fn stored() -> List<List<u8>?> {
   ["bank.save", "bank.revision"].map(name => read_file_bytes(name))
+}
+
+fn restore_stored() -> (Bank, List<Reservation>) {
+  save = read_file_bytes("bank.save") else panic("there's no save")
+  stamp = Stamp.parse(read_file("bank.revision") else "") else panic("there's no stamp")
+  Bank.restore(save, key, stamp) catch e { panic("{e}") }
 }
 
 fn expect_refusal(arguments: Str) {
@@ -32,6 +41,72 @@ test "only `install` installs, and only where nothing of a bank is stored" {
 
     remove_file("bank.save")
     expect_refusal("install")
+  })
+}
+
+type Condition = intact | missing | empty
+
+fn Condition.apply_to(self, name: Str) {
+  match self {
+    :intact => {}
+    :missing => remove_file(name)
+    :empty => write_file(name, "")
+  }
+}
+
+table Word   | text: Str {
+  install    | "install"
+  help       | "--help"
+  misspelled | "Install"
+  blank      | "''"
+}
+
+type Words = List<Word> where it.size <= 2
+
+test "a command only changes what's stored if it restarts a whole bank, or installs over nothing" (
+  words: Words,
+  save: Condition,
+  stamp: Condition,
+  is_confirmed: Bool,
+) {
+  with_kiosk(() => {
+    _ = run_command("install")
+    if is_confirmed { _ = run_command("") }
+    save.apply_to("bank.save")
+    stamp.apply_to("bank.revision")
+
+    arguments = words.map(word => word.text).join(" ")
+    may_restart = words.is_empty() and save is :intact and stamp is :intact
+    may_install = words == [:install] and save is :missing and stamp is :missing
+    if may_restart or may_install {
+      expect run_command(arguments).exit_code == 0
+    } else {
+      expect_refusal(arguments)
+    }
+  })
+}
+
+test "whenever the power fails in an install or a restart, the kiosk starts again" {
+  set_time_limit(120s)
+  with_kiosk(() => {
+    (installed, restarted) =
+      simulate(only: [:crash, :power_loss], () => { (run_command("install"), run_command("")) })
+
+    if stored().all(file => file is none) {
+      expect installed.stdout == "" and run_command("install").exit_code == 0
+    }
+
+    last = run_command("")
+    expect last.exit_code == 0
+    expect_refusal("install")
+
+    // Once the door has opened its parcel is known, and no second code is sent for it.
+    (bank, doors) = restore_stored()
+    for _ in take doors { panic("a door is still open") }
+    if installed.stdout != "" { expect bank.status("parcel-1") is some(:stored(_)) }
+    if restarted.stdout != "" {
+      expect bank.code_of("parcel-1") is some(code) and restarted.stdout.contains(code.expose())
+    }
   })
 }
 
