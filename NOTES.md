@@ -43,5 +43,6 @@ None.
 - A bank has at most 500,000 compartments, since half of the six-digit codes may be resting. Its storage period is longer than zero, and a side is from 1 to 2^32 - 1 millimeters.
 - The revision is 0 in a new bank. A call that changes anything raises it, sometimes by more than one, and no other call does. A refused call changes something if it flags a parcel.
 - Saving changes nothing. Restoring keeps the revision, and the stamp too unless the save is from before stamps. It flags nothing, so the next call that's given the time flags what became overdue meanwhile.
+- README.md's restart example only installs when it's given just `install` and neither file is there. If the power cuts an install short, the next restart finishes it.
 - A key has at least 16 bytes. A shorter one is refused for restoring as well as for saving.
 - A save that's readable and valid is refused as too old whenever its revision is below the stamp's, even if it's another bank's.

@@ -80,10 +80,12 @@ demo/main.stet is a longer program, with a jam at a deposit and at a pickup, a r
 You store two things: the save, and its stamp.
 - **To store,** whenever the revision has changed: **store the save, then its stamp, and only then open a door, send a code or promise a new deadline.** If tasks share the bank, they have to [take turns](#sharing-a-bank-between-tasks).
 - **To restart,** restore the stored save with the stored stamp, and store the bank before you do anything else.
+- **To install,** check that neither is stored yet. Then store the new bank before any other call, and this once, store its stamp first. If a restart finds a stamp of revision 0 and no save, the power failed between the two, so store a new bank in that way again.
 
-Run this program with the argument `install`, and it stops with a door open. Run it again with none, and it carries on. If your package.stet limits your own program, it needs `may edit bank.save, bank.revision` there.
+Run this program with the argument `install`, and it stops with a door open. Run it again with none, and it carries on. It refuses any other argument, and a second `install`. If your package.stet limits your own program, it needs `may edit bank.save, bank.revision` there.
 
 ```stet
+import error
 import io
 import parcels/lockers { Bank, Dimensions, Stamp }
 import settings
@@ -98,8 +100,21 @@ fn store(bank: Bank, key: [u8]) {
 // This stands in for staff, who look behind a door for that very parcel.
 fn is_inside(_parcel: Text, _compartment: Size) -> Bool { true }
 
+// Only here does the stamp come first, so that a restart can tell that the bank was never used.
+fn set_up(key: [u8]) -> Bank {
+  bank = Bank.new([Dimensions { width: 400, height: 80, depth: 500 }], 72h)
+  save = bank.save(key)
+  io.save("bank.revision", "{bank.stamp()}")
+  io.save("bank.save", save)
+  bank
+}
+
 fn install(key: [u8]) {
-  var bank = Bank.new([Dimensions { width: 400, height: 80, depth: 500 }], 72h)
+  if io.exists("bank.save") or io.exists("bank.revision") {
+    fail error.other("a bank is stored here already")
+  }
+
+  var bank = set_up(key)
   book = Dimensions { width: 150, height: 40, depth: 220 }
   :reserved(reservation) = bank.reserve("parcel-1", book, Clock.now()) else return
   store(bank, key)
@@ -109,7 +124,12 @@ fn install(key: [u8]) {
 
 fn restart(key: [u8]) {
   // If this fails, call staff. A new bank would count full compartments as free.
-  stamp = Stamp.parse(io.read_text("bank.revision")) else panic("the stamp is damaged")
+  stamp = Stamp.parse(io.read_text("bank.revision")) else fail error.other("damaged stamp")
+  if stamp.revision == 0 and not io.exists("bank.save") {
+    _ = set_up(key)  // The power failed in an install, so this finishes it.
+    return
+  }
+
   var (bank, doors) = Bank.restore(io.read("bank.save"), key, stamp)
   store(bank, key)  // The power may have failed between the save and its stamp.
 
@@ -128,7 +148,11 @@ fn restart(key: [u8]) {
 fn main() {
   secret = settings.secret("LOCKER_KEY") else panic("set LOCKER_KEY to 32 random hex digits")
   key = "{secret.expose()}"
-  if Env.args().is_empty() { restart(key) } else { install(key) }
+  match Env.args() {
+    [] => restart(key)
+    ["install"] => install(key)
+    else => fail error.other("give the argument `install`, or none to restart")
+  }
 }
 ```
 
@@ -333,6 +357,7 @@ test/misuse.sh checks that each of these mistakes is refused.
 - Saves of the first and second formats still restore (tests/*.save), with a bare revision too, and a parcel from the first can be extended. saved/ records the saved types, and `stet check` compares each later version with them.
 - Couriers in several tasks, who repeat each other's deposits, take one compartment for each parcel, and only one of them is sent to a jammed door. Requests for more time that come at once share one limit (tests/tasks.tests).
 - When tasks store as shown above, a restart succeeds and has all that anyone was told, however they overlap, and whenever the power, the disk or a task fails (examples/shared_bank.tests).
+- The restart example only installs where nothing is stored, changes nothing when it refuses a command, and starts again whenever the power fails (examples/kiosk/main.tests).
 - The largest bank can be set up and takes 20 parcels and 10 extensions, and a million deposits in a row at a small one each find a code. A parcel can be extended a million times. All of the largest bank's compartments can be taken out and put back. Both banks are restarted along the way, and one of 200 with 100,000 deposits saves and restores in under a second each (test/load.sh).
 - Enough codes are always out of their rest for every compartment of the largest bank to have one (codes.tests).
 - The examples above work in a project that adds the package (slow/importer.sh, which takes over a minute, so `stet test --scripts` leaves it out).

@@ -25,11 +25,12 @@ example 2
 sed -i 's/^  may run nothing$/&\n  may edit bank.save, bank.revision/' package.stet
 stet build --dev -o tmp/kiosk >/dev/null
 export LOCKER_KEY=3f9a1c0e7b5d42688e01aa97c4f2d65b
-test "$(tmp/kiosk install 2>/dev/null)" = 'door 0 opens'
+test "$(tmp/kiosk install)" = 'door 0 opens'
 cp bank.save first.save
 tmp/kiosk | grep -qx 'send [0-9]\{6\} to the recipient of parcel-1'
 output=$(tmp/kiosk)
 test -z "$output"
+tmp/kiosk install 2>&1 | grep -q 'stored here already'
 cp first.save bank.save
 tmp/kiosk 2>&1 | grep -q 'older than the lowest revision'
 

@@ -1,3 +1,4 @@
+import error
 import io
 import lockers { Bank, Dimensions, Stamp }
 import settings
@@ -12,8 +13,21 @@ fn store(bank: Bank, key: [u8]) {
 // This stands in for staff, who look behind a door for that very parcel.
 fn is_inside(_parcel: Text, _compartment: Size) -> Bool { true }
 
+// Only here does the stamp come first, so that a restart can tell that the bank was never used.
+fn set_up(key: [u8]) -> Bank {
+  bank = Bank.new([Dimensions { width: 400, height: 80, depth: 500 }], 72h)
+  save = bank.save(key)
+  io.save("bank.revision", "{bank.stamp()}")
+  io.save("bank.save", save)
+  bank
+}
+
 fn install(key: [u8]) {
-  var bank = Bank.new([Dimensions { width: 400, height: 80, depth: 500 }], 72h)
+  if io.exists("bank.save") or io.exists("bank.revision") {
+    fail error.other("a bank is stored here already")
+  }
+
+  var bank = set_up(key)
   book = Dimensions { width: 150, height: 40, depth: 220 }
   :reserved(reservation) = bank.reserve("parcel-1", book, Clock.now()) else return
   store(bank, key)
@@ -23,7 +37,12 @@ fn install(key: [u8]) {
 
 fn restart(key: [u8]) {
   // If this fails, call staff. A new bank would count full compartments as free.
-  stamp = Stamp.parse(io.read_text("bank.revision")) else panic("the stamp is damaged")
+  stamp = Stamp.parse(io.read_text("bank.revision")) else fail error.other("damaged stamp")
+  if stamp.revision == 0 and not io.exists("bank.save") {
+    _ = set_up(key)  // The power failed in an install, so this finishes it.
+    return
+  }
+
   var (bank, doors) = Bank.restore(io.read("bank.save"), key, stamp)
   store(bank, key)  // The power may have failed between the save and its stamp.
 
@@ -42,5 +61,9 @@ fn restart(key: [u8]) {
 fn main() {
   secret = settings.secret("LOCKER_KEY") else panic("set LOCKER_KEY to 32 random hex digits")
   key = "{secret.expose()}"
-  if Env.args().is_empty() { restart(key) } else { install(key) }
+  match Env.args() {
+    [] => restart(key)
+    ["install"] => install(key)
+    else => fail error.other("give the argument `install`, or none to restart")
+  }
 }
