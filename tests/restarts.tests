@@ -164,6 +164,41 @@ test "each door that was open is handed back, lowest compartment first" {
   bank.cancel(d)
 }
 
+// Saves and restores a bank that has one door open, and returns the reservation that's handed back.
+fn recover(edit bank: Bank) -> Reservation {
+  save = bank.save(key) catch e { panic("{e}") }
+  var (restored, doors) = Bank.restore(save, key, bank.stamp()) catch e { panic("{e}") }
+  bank = restored
+  door = doors.remove(0)
+  for _ in take doors { panic("only one was open") }
+  door
+}
+
+test "a reservation from before a restore doesn't confirm the door that was handed back" {
+  var bank = new_bank()
+  earlier = open(edit bank, "A")
+  handed_back = recover(edit bank)
+  _ = bank.confirm(earlier, start)
+  expect bank.status("A") == :door_open(0)
+  expect bank.confirm(handed_back, start).assignment == stay("A", 0)
+}
+
+test "nor does it cancel a later opening of that door, for the same parcel" {
+  var bank = new_bank()
+  earlier = open(edit bank, "A")
+  handed_back = recover(edit bank)
+  bank.cancel(handed_back)
+  again = open(edit bank, "A")
+  revision = bank.revision
+  bank.cancel(earlier)
+  expect again.compartment == 0 and bank.revision == revision
+
+  b = open(edit bank, "B")
+  expect b.compartment == 1
+  bank.cancel(b)
+  expect bank.confirm(again, start).assignment == stay("A", 0)
+}
+
 test "the revision only rises when something changes" {
   var bank = new_bank()
   expect bank.revision == 0
