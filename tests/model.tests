@@ -1,6 +1,7 @@
 // Compares the package with a slow model that's written from SPEC.md and NOTES.md, and calls none
 // of its code. Several couriers have doors open at once, and the clock sometimes runs backward.
-// The bank is sometimes restarted, which the model knows nothing of.
+// The bank is sometimes restarted, which the model knows nothing of. Couriers then go on holding
+// their old reservations, and others bring them from another bank.
 
 import lockers { Assignment, Bank, Dimensions, Reservation, Stamp, Status, WrongCode }
 import random
@@ -181,6 +182,16 @@ fn Trial.cancel(edit self, take reservation: Reservation) {
   @bank.cancel(reservation)
 }
 
+// The reservation wasn't given for any door that this bank has open.
+fn Trial.refuse(edit self, take reservation: Reservation, is_confirmed: Bool) {
+  if is_confirmed {
+    _ = @bank.confirm(reservation, @now)
+    @model.expire(@now)
+  } else {
+    @bank.cancel(reservation)
+  }
+}
+
 fn Trial.withdraw(edit self, parcel: Text) {
   is_allowed = @model.status(parcel) is some(:waiting | :assigned(_))
   expect @bank.withdraw(parcel) == is_allowed
@@ -218,14 +229,13 @@ fn Trial.put_back(edit self, number: Int) {
   expect @bank.put_back_in_service(number) == @model.put_back(number)
 }
 
-fn Trial.restart(edit self, edit doors: List<Reservation>) {
+fn Trial.restart(edit self, edit doors: List<Reservation>, edit strays: List<Reservation>) {
   if @bank.revision != @stamp.revision {
     @save = @bank.save(key)
     @stamp = @bank.stamp()
   }
 
-  // The old bank is thrown away, with its reservations.
-  while doors.pop() is some(door) { @bank.cancel(door) }
+  while doors.pop() is some(door) { strays.push(door) }
   (bank, restored) = Bank.restore(@save, key, @stamp)
   @bank = bank
   var handed_back = List<(Size, Text)>()
@@ -279,7 +289,7 @@ test "a bank agrees with the model" (seed: u64) {
   save = bank.save(key)
   stamp = bank.stamp()
   var trial = Trial { bank, model, now: Moment.epoch(), last_model: model, save, stamp }
-  var doors = List<Reservation>()
+  var doors = List<Reservation>(), strays = List<Reservation>()
   parcels = List.filled_by(30, n => "parcel {n}")
 
   for step in 0..240 {
@@ -317,11 +327,23 @@ test "a bank agrees with the model" (seed: u64) {
     }
 
     if has_restarts and rng.below(4) == 0 {
-      trial.restart(edit doors) catch e { panic("{e}") }
+      trial.restart(edit doors, edit strays) catch e { panic("{e}") }
+      trial.compare(parcels)
+    }
+
+    // The other bank has the same compartments, so it often gives this parcel the same door.
+    if has_restarts and rng.below(8) == 0 {
+      var other = Bank.new(compartments, storage_period) catch e { panic("{e}") }
+      if other.reserve(parcel, size, trial.now) is :reserved(door) { strays.push(door) }
+    }
+
+    if not strays.is_empty() and rng.below(3) == 0 {
+      trial.refuse(strays.remove(rng.below(strays.size)), rng.below(2) == 0)
       trial.compare(parcels)
     }
   }
 
+  for reservation in take strays { trial.refuse(reservation, false) }
   for reservation in take doors { trial.cancel(reservation) }
   trial.compare(parcels)
 }
