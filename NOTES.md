@@ -10,7 +10,7 @@ None.
 4. However often the courier repeats my deposit, it takes one compartment, and a confirmed one gets its original assignment.
 5. My parcel never waits while a compartment that fits it is free and in service, and a freed compartment goes to the oldest waiting parcel that fits.
 6. My parcel stays in its compartment until I collect it or my deadline passes, and then it's flagged for return.
-7. A door that was opened for a courier ends in a confirmed or a canceled deposit, unless the program stops or panics first. Restoring a save hands back each door that was open in it, to be ended in the same way.
+7. A door that was opened for a courier ends in a confirmed or a canceled deposit, unless the program stops or panics first, or gives its reservation to another bank. Restoring a save hands back each door that was open in it, to be ended in the same way.
 8. Nobody can work out my code from my parcel or from other codes, and a program only sees it by calling `expose`, or by decrypting a save with its key.
 9. While a compartment is out of service, it's never held for a parcel, and no new deposit starts in it.
 10. Taking a compartment out of service or putting it back never costs my parcel its place in line, nor a stored parcel its compartment, code or deadline.
@@ -23,6 +23,7 @@ None.
 17. Giving me more time changes nobody else's deadline.
 18. If the caller keeps README.md's steps and nobody touches what's stored, the bank always restarts with all that anyone was told, however tasks overlap and whenever the power fails.
 19. If the caller keeps README.md's steps, a restart never revives a code that has opened its door, whatever save someone without the key swaps in, and never accepts another bank's save. A bank that an earlier version stored is only guarded by its revision until it's next stored.
+20. A reservation only ever ends the door opening that it was given for.
 
 ## Other rules
 - A code still works at the very moment of its deadline, which is the bank's storage period after the confirmation, plus any extensions. It can still be extended at that moment too.

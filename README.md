@@ -20,7 +20,7 @@ fn main() {
   while bank.reserve("parcel-1", book, Clock.now()) is :reserved(reservation) {
     if not open_door(reservation.compartment) {
       _ = bank.take_out_of_service(reservation.compartment)
-      bank.cancel(reservation)
+      _ = bank.cancel(reservation)
       continue  // Enter the parcel again.
     }
 
@@ -50,8 +50,8 @@ demo/main.stet is a longer program, with a jam at a deposit and at a pickup, a r
 | Call | What it does |
 |-|-|
 | `reserve(parcel, size, now)` | Starts a deposit, and is safe to repeat. It answers `reserved`, `waiting`, `door_already_open`, `already_deposited`, `too_large` or `size_changed`. |
-| `confirm(reservation, now)` | Stores the parcel, and returns its assignment and its code. |
-| `cancel(reservation)` | Frees the compartment, and forgets the parcel. |
+| `confirm(reservation, now)` | Stores the parcel, and returns its assignment and its code. It fails with `WrongReservation` for a reservation from before a restore or from another bank, and then only flags what's overdue. |
+| `cancel(reservation)` | Frees the compartment, and forgets the parcel. It returns false, and changes nothing, for such a reservation. |
 | `collect(typed, now)` | Uses up a code, and says which compartment to open. Otherwise it fails with `WrongCode`. |
 | `extend(parcel, extra, now)` | Adds `extra` to a stored parcel's deadline, and returns the new one with its compartment. It fails with the first that applies of `not_stored`, `extra_time_not_positive` and `over_limit`. |
 | `expire(now)` | Flags overdue parcels, and hands their compartments on. `reserve`, `confirm`, `collect` and `extend` do this first, but call it on a timer too. |
@@ -68,9 +68,9 @@ demo/main.stet is a longer program, with a jam at a deposit and at a pickup, a r
 
 - A parcel isn't turned, so enter it the way it will go in. The smallest compartment is the one with the least volume.
 - A compartment is held for a parcel until its courier comes or you withdraw it, unless the compartment goes out of service.
-- A reservation that's lost in a panic keeps its compartment and its parcel id with no time limit, since the parcel may be inside. To get it back, save the bank and restore it.
+- A reservation that's lost in a panic keeps its compartment and its parcel id with no time limit, since the parcel may be inside. To get it back, save the bank and restore it with its own `stamp()`, with no call in between. That hands back a new reservation for *every* open door, and the old ones are refused from then on.
+- A reservation that's refused is used up, and ends no door. Its courier may have put the parcel in, so look at `status`: unless it's `stored` or `door_open` in that compartment, have them take it out and enter it again.
 - An overdue parcel's compartment is freed at once, while the parcel is still inside. When a door opens for a courier, look for its number in `flagged()`, as the example does.
-- Under `must only panic explicitly`, test that `bank.status(reservation.parcel)` is `:door_open(reservation.compartment)` before `confirm` or `cancel`. Your proofs won't get that from `reserve`.
 - A port can't return a `PickupCode`. To share a bank between tasks, wrap it as [shown below](#sharing-a-bank-between-tasks).
 - The package doesn't limit wrong guesses, so have your keypad do that.
 - An old code may be issued again, once 500,000 other parcels have been collected or have expired.
@@ -119,7 +119,7 @@ fn install(key: [u8]) {
   :reserved(reservation) = bank.reserve("parcel-1", book, Clock.now()) else return
   store(bank, key)
   Console.print("door {reservation.compartment} opens")
-  bank.cancel(reservation)  // This is never stored. It stands for a power cut.
+  _ = bank.cancel(reservation)  // This is never stored. It stands for a power cut.
 }
 
 fn restart(key: [u8]) {
@@ -135,11 +135,11 @@ fn restart(key: [u8]) {
 
   for door in take doors {
     if is_inside(door.parcel, door.compartment) {
-      receipt = bank.confirm(door, Clock.now())
+      receipt = bank.confirm(door, Clock.now()) catch e { panic("{e}") }
       store(bank, key)
       Console.print("send {receipt.code.expose()} to the recipient of {receipt.assignment.parcel}")
     } else {
-      bank.cancel(door)
+      _ = bank.cancel(door)
       store(bank, key)
     }
   }
@@ -168,7 +168,7 @@ Its limits:
 - Changes since the last save are lost.
 - Every earlier version's saves still restore, but an earlier version can't read a stamp, and refuses a newer save as `invalid`.
 - Someone who can swap the save can still stop the bank from restarting, or undo a change whose stamp was never stored. Nobody has been told of such a change.
-- Only one bank may run from a save. Two would give out the same compartments and accept the same codes, and the package can't tell. After restoring, stop using the old bank and its reservations.
+- Only one bank may run from a save. Two would give out the same compartments and accept the same codes, and the package can't tell. After restoring, stop using the old bank.
 - Whoever has the key can read the codes and the parcel ids, and can make a save that's accepted.
 - Without the key, someone can still see a save's size, which hints at the number of parcels and the length of their ids, and whether two saves are the same.
 - The encryption is the standard SIV construction, written here on std's HMAC-SHA-256 (encryption.stet). No cryptographer has reviewed either.
@@ -188,7 +188,7 @@ import parcels/lockers { Answer, Assignment, Bank, Dimensions, Reservation, Stam
 import semaphore { Semaphore }
 
 // Run your tasks inside `with Lockers = Desk { bank, key }, Turn = Semaphore.new(1) { … }`.
-pub shared port Lockers = Desk { reserve, confirm, cancel, collect, unstored, mark_stored }
+pub shared port Lockers = Desk { reserve, confirm, cancel, collect, recover, unstored, mark_stored }
 pub shared port Turn = Semaphore
 
 pub unique type Desk { pub bank: Bank, pub key: List<u8>, pub stored: Stamp? = none }
@@ -197,15 +197,23 @@ fn Desk.reserve(edit self, parcel: Text, size: Dimensions) -> Answer {
   @bank.reserve(parcel, size, Clock.now())
 }
 
-// A port can't return a PickupCode, so this returns its digits.
-fn Desk.confirm(edit self, take door: Reservation) -> Text {
-  @bank.confirm(door, Clock.now()).code.expose()
+// A port can't return a PickupCode, so this returns its digits, or none if it's refused.
+fn Desk.confirm(edit self, take door: Reservation) -> Text? {
+  some(@bank.confirm(door, Clock.now()).code.expose()) catch _ { none }
 }
 
-fn Desk.cancel(edit self, take door: Reservation) { @bank.cancel(door) }
+fn Desk.cancel(edit self, take door: Reservation) -> Bool { @bank.cancel(door) }
 
 fn Desk.collect(edit self, typed: Text) -> Assignment? {
   some(@bank.collect(typed, Clock.now())) catch _ { none }
+}
+
+// Gets a new reservation for every open door. It's one call, so that no change comes in between.
+fn Desk.recover(edit self) -> List<Reservation> {
+  save = @bank.save(@key) catch e { panic("{e}") }
+  (bank, doors) = Bank.restore(save, @key, @bank.stamp()) catch e { panic("{e}") }
+  @bank = bank
+  doors
 }
 
 // Returns the save and its stamp, or none if those have been stored.
@@ -228,7 +236,7 @@ pub fn store() {
   })
 }
 
-// Returns the code to send, or none if the parcel got no door.
+// Returns the code to send, or none if this visit stored no parcel.
 pub fn deliver(parcel: Text, size: Dimensions, open_door: fn(Size)) -> Text? {
   :reserved(door) = Lockers.reserve(parcel, size) else {
     store()  // The answer may rest on another task's change.
@@ -236,7 +244,7 @@ pub fn deliver(parcel: Text, size: Dimensions, open_door: fn(Size)) -> Text? {
   }
 
   store() catch e {
-    Lockers.cancel(door)
+    _ = Lockers.cancel(door)
     fail e
   }
 
@@ -344,13 +352,13 @@ Here, a compartment is *free* if it's in service and no parcel has it. A parcel 
 
 ## What the compiler enforces
 test/misuse.sh checks that each of these mistakes is refused.
-- A program doesn't compile if it drops a reservation without confirming or canceling it, even one that `restore` handed back. A panic can still lose one, and its compartment then stays reserved until a restart.
+- A program doesn't compile if it drops a reservation without confirming or canceling it, even one that `restore` handed back. A panic can still lose one, as can giving it to another bank, and its compartment then stays reserved until a restart.
 - A reservation can't be forged, changed or used twice, and a bank can't be copied, except by restoring a save. Its revision can't be set.
 - A code can't be printed, compared or encoded, except through `expose`, or encrypted in a save.
 
 ## What's only tested, or checked at run time
 - The codes are evenly spread, and don't follow from the parcel, the time or the code before (tests/guessing.tests).
-- A bank agrees with a plain model of the spec over long random runs, with several doors open at once, extensions, compartments going in and out of service, and restarts from a save that's only replaced when the revision changes (tests/model.tests).
+- A bank agrees with a plain model of the spec over long random runs, with several doors open at once, extensions, compartments going in and out of service, restarts from a save that's only replaced when the revision changes, and reservations from before a restart or from another bank (tests/model.tests).
 - A save with a wrong key, a changed bit or a missing end is refused, and no id or code shows in it (encryption.tests, tests/restarts.tests). Every code takes the same number of bytes, so a save's size doesn't hint at its digits (codes.tests).
 - Whichever of its own or a neighbor's saves is swapped in, and whenever the power fails, a restart is refused or has all that anyone was told (tests/swaps.tests).
 - A save with the right key is refused if it breaks a rule, and no changed bit in its contents causes a panic (saving.tests, rack.tests, codes.tests).
@@ -362,4 +370,4 @@ test/misuse.sh checks that each of these mistakes is refused.
 - Enough codes are always out of their rest for every compartment of the largest bank to have one (codes.tests).
 - The examples above work in a project that adds the package (slow/importer.sh, which takes over a minute, so `stet test --scripts` leaves it out).
 
-`confirm` and `cancel` check on every call that this bank has that door open for that parcel, and panic if it doesn't, as when a reservation came from another bank. The package also checks at run time that its counters don't overflow, that a parcel that it adds isn't in the bank already, and that one that loses its hold is.
+The package checks at run time that its counters don't overflow, that a parcel that it adds isn't in the bank already, and that one that loses its hold is.

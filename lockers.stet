@@ -7,6 +7,7 @@ part saving
 // A crash would lose track of every parcel in the bank.
 must only panic explicitly
 
+import uuid { Uuid }
 import ./codes { CodeBook, max_live_codes }
 import ./dimensions
 import ./history { History }
@@ -27,7 +28,18 @@ pub data Receipt { assignment: Assignment, code: PickupCode }
 pub unique type Reservation {
   pub readonly parcel: Text,
   pub readonly compartment: Size,
+  // The run of the bank that gave it out. A restored bank is a new run.
+  run: Uuid,
 } must finish
+
+// The reservation is from before a restore, or from another bank.
+pub data WrongReservation {}
+
+WrongReservation is Shown {
+  fn text(self) -> Text {
+    "that reservation is from before a restore, or from another bank"
+  }
+}
 
 // What a courier is told. Only `reserved` means that a door should be opened.
 pub unique type Answer =
@@ -261,6 +273,7 @@ pub fn Bank.reserve(edit self, parcel: Text, size: Dimensions, now: Moment) -> A
 
   claim if result is :reserved(reservation) {
     reservation.parcel == parcel
+      and @is_reserved(reservation.parcel, reservation.compartment, reservation.run)
       and @status(parcel) == :door_open(reservation.compartment)
       and size.fits_in(@rack.size_of(reservation.compartment))
       and @rack.is_in_service(reservation.compartment)
@@ -319,25 +332,45 @@ pub fn Bank.reserve(edit self, parcel: Text, size: Dimensions, now: Moment) -> A
   compartment = @rack.compartment_of(parcel) else return :waiting
   @open_doors.add(parcel)
   @revision += 1
-  :reserved(Reservation { parcel, compartment })
+  :reserved(Reservation { parcel, compartment, run: @history.run })
 }
 
-// Records that the parcel is in its compartment, and that the door is shut.
-pub fn Bank.confirm(edit self, take reservation: Reservation, now: Moment) -> Receipt uses Random {
-  require @is_reserved(reservation.parcel, reservation.compartment)
+// Records that the parcel is in its compartment, and that the door is shut. A reservation that's
+// refused is used up too.
+pub fn Bank.confirm(edit self, take reservation: Reservation, now: Moment) -> Receipt
+    fails WrongReservation uses Random {
+  claim succeeds
+    == (old reservation.run == @history.run
+      and (old self).status(old reservation.parcel) == :door_open(old reservation.compartment))
 
-  spec stay = result.assignment
+  claim if succeeds {
+    stay = result.assignment
+    stay.parcel == old reservation.parcel
+      and stay.compartment == old reservation.compartment
+      and stay.deadline == now + @storage_period
+      and @status(stay.parcel) == :stored(stay)
+      and identical(@code_of(stay.parcel), some(result.code))
+  }
 
-  claim stay.parcel == old reservation.parcel and stay.compartment == old reservation.compartment
-  claim stay.deadline == now + @storage_period and @status(stay.parcel) == :stored(stay)
-  claim identical(@code_of(stay.parcel), some(result.code))
-  claim last CodeBook.issue returned drawn and identical(result.code, drawn)
+  claim if succeeds {
+    last CodeBook.issue returned drawn and identical(result.code, drawn)
+  }
+
+  // To every other parcel, and to this one if it's refused, it only does what `expire` would.
   claim every other: Text {
-    other == stay.parcel or has_kept_its_place(as_of(now, (old self).status(other)), @status(other))
+    (succeeds and other == old reservation.parcel)
+      or has_kept_its_place(as_of(now, (old self).status(other)), @status(other))
+  }
+
+  claim if fails and @revision != old @revision {
+    any other: Text {
+      (old self).status(other) is some(:stored(_)) and @status(other) is some(:flagged(_))
+    }
   }
 
   @expire(now)
-  Reservation { parcel, compartment } = take reservation
+  Reservation { parcel, compartment, run } = take reservation
+  if not @is_reserved(parcel, compartment, run) { fail WrongReservation {} }
   assignment = Assignment { parcel, compartment, deadline: now + @storage_period }
   _ = @open_doors.swap_remove(parcel)
   @deposits[parcel] = Deposit { assignment, fate: :stored }
@@ -345,19 +378,24 @@ pub fn Bank.confirm(edit self, take reservation: Reservation, now: Moment) -> Re
   Receipt { assignment, code: @codes.issue(parcel) }
 }
 
-// Frees the compartment and forgets the parcel, which may be entered again.
-pub fn Bank.cancel(edit self, take reservation: Reservation) {
-  require @is_reserved(reservation.parcel, reservation.compartment)
+// Frees the compartment and forgets the parcel, which may be entered again. Returns false, and
+// changes nothing, for a reservation from before a restore or from another bank.
+pub fn Bank.cancel(edit self, take reservation: Reservation) -> Bool {
+  claim result
+    == (old reservation.run == @history.run
+      and (old self).status(old reservation.parcel) == :door_open(old reservation.compartment))
 
-  claim @status(old reservation.parcel) is none
+  claim if result { @status(old reservation.parcel) is none } else { identical(self, old self) }
   claim every other: Text {
     other == old reservation.parcel or has_kept_its_place((old self).status(other), @status(other))
   }
 
-  Reservation { parcel, .. } = take reservation
+  Reservation { parcel, compartment, run } = take reservation
+  if not @is_reserved(parcel, compartment, run) { return false }
   _ = @open_doors.swap_remove(parcel)
   @rack.remove(parcel)
   @revision += 1
+  true
 }
 
 // Forgets a parcel that's waiting or assigned. Returns false, and changes nothing, for any other.
@@ -719,9 +757,9 @@ fn Bank.assignment_of(self, parcel: Text) -> Assignment {
   @deposits[parcel].current()
 }
 
-// This is false only for a reservation that came from another bank.
-fn Bank.is_reserved(self, parcel: Text, compartment: Size) -> Bool {
-  @open_doors.has(parcel) and @rack.compartment_of(parcel) == compartment
+// Within a run, only its own reservation ends a door opening, so the run tells one from the next.
+fn Bank.is_reserved(self, parcel: Text, compartment: Size, run: Uuid) -> Bool {
+  run == @history.run and @open_doors.has(parcel) and @rack.compartment_of(parcel) == compartment
 }
 
 // How many parcels have been collected or have expired.

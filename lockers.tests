@@ -1,5 +1,3 @@
-import sim
-import tasks
 import ./helpers { large, medium, small }
 
 const monday = Moment.from_seconds(1_800_000_000)
@@ -13,7 +11,7 @@ fn Bank.open(edit self, parcel: Text, size: Dimensions, now: Moment = monday) ->
 
 fn Bank.deposit(edit self, parcel: Text, size: Dimensions, now: Moment = monday) -> Assignment {
   reservation = @open(parcel, size, now)
-  @confirm(reservation, now).assignment
+  @confirm(reservation, now).assignment catch e { panic("{e}") }
 }
 
 fn Bank.digits(self, parcel: Text) -> Text {
@@ -53,14 +51,15 @@ test "a compartment isn't offered to another courier while its door is open" {
   second = bank.open("b", small)
   expect bank.status("a") == :door_open(0) and bank.status("b") == :door_open(1)
   expect bank.ask("c", small) == :waiting
-  expect bank.confirm(second, monday).assignment.compartment == 1
+  receipt = bank.confirm(second, monday) catch e { panic("{e}") }
+  expect receipt.assignment.compartment == 1
   expect bank.confirm(first, monday).assignment.compartment == 0
 }
 
 test "a canceled deposit frees its compartment, and can be tried again in another size" {
   var bank = bank_of([small, medium])
   reservation = bank.open("a", small)
-  bank.cancel(reservation)
+  expect bank.cancel(reservation)
   expect bank.status("a") is none
   expect bank.deposit("a", medium).compartment == 1
   expect bank.deposit("b", small).compartment == 0
@@ -78,7 +77,7 @@ test "a retry while the door is open gets no second door" {
   reservation = bank.open("a", small)
   expect bank.ask("a", small) == :door_already_open(0)
   expect bank.deposit("b", small).compartment == 1
-  bank.cancel(reservation)
+  expect bank.cancel(reservation)
 }
 
 test "a parcel that could never fit is refused" {
@@ -160,7 +159,7 @@ test "a canceled or withdrawn parcel's compartment goes to the next in line" {
   _ = bank.collect(bank.digits("a"), monday)
   if each(true, false) {
     reservation = bank.open("older", small)
-    bank.cancel(reservation)
+    expect bank.cancel(reservation)
   } else {
     expect bank.withdraw("older")
   }
@@ -183,7 +182,7 @@ test "a parcel that's stored, or whose door is open, can't be withdrawn" {
   reservation = bank.open("b", small)
   expect not bank.withdraw(each("a", "b", "unknown"))
   expect bank.status("a") == :stored(assignment) and bank.status("b") == :door_open(1)
-  bank.cancel(reservation)
+  expect bank.cancel(reservation)
 }
 
 const too_late = monday + 72h + 1us
@@ -267,22 +266,26 @@ test "a storage period that reaches past the end of time never runs out" {
   expect bank.collect(bank.digits("a"), monday + 24h * 365 * 10_000) == assignment
 }
 
-test "a reservation from another bank panics, and doesn't store the parcel over someone else's" {
-  sim.allow_panics(1)
-  expect tasks.isolated(() => {
-    var here = bank_of([small]), there = bank_of([small])
-    _ = there.deposit("a", small)
-    reservation = here.open("b", small)
-    there.confirm(reservation, monday).assignment
-  }) fails tasks.StopReport { .. }
+test "a reservation from another bank is refused, and doesn't store the parcel over someone else's" {
+  var here = bank_of([small]), there = bank_of([small])
+  assignment = there.deposit("a", small)
+  revision = there.revision
+  expect there.confirm(here.open("b", small), monday) fails WrongReservation {}
+  expect there.status("a") == :stored(assignment) and there.status("b") is none
+  expect there.revision == revision and here.status("b") == :door_open(0)
 }
 
-test "canceling another bank's reservation panics, and doesn't free a stored parcel's compartment" {
-  sim.allow_panics(1)
-  expect tasks.isolated(() => {
-    var here = bank_of([small]), there = bank_of([small])
-    _ = there.deposit("a", small)
-    reservation = here.open("a", small)
-    there.cancel(reservation)
-  }) fails tasks.StopReport { .. }
+test "canceling another bank's reservation is refused, and frees no stored parcel's compartment" {
+  var here = bank_of([small]), there = bank_of([small])
+  assignment = there.deposit("a", small)
+  revision = there.revision
+  expect not there.cancel(here.open("a", small))
+  expect there.status("a") == :stored(assignment) and there.revision == revision
+}
+
+test "a refused confirmation still flags what's overdue" {
+  var here = bank_of([small]), there = bank_of([small])
+  overdue = there.deposit("a", small)
+  expect there.confirm(here.open("b", small), too_late) fails WrongReservation {}
+  expect there.flagged() == [overdue] and there.status("b") is none
 }

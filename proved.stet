@@ -43,7 +43,7 @@ pub fn opens_out_of_service(edit bank: Bank, parcel: Text, size: Dimensions, now
   listed = bank.out_of_service()
   :reserved(door) = bank.reserve(parcel, size, now) else return false
   is_listed = listed.has(door.compartment)
-  bank.cancel(door)
+  _ = bank.cancel(door)
   is_listed
 }
 
@@ -328,8 +328,8 @@ fn make(edit bank: Bank, edit doors: List<Reservation>, call: Call) {
       :reserved(door) => doors.push(door)
       :waiting | :door_already_open(_) | :already_deposited(_) | :too_large | :size_changed => {}
     }
-    :confirm(at, now) => _ = bank.confirm(doors.remove(at), now)
-    :cancel(at) => bank.cancel(doors.remove(at))
+    :confirm(at, now) => _ = bank.confirm(doors.remove(at), now) catch _ { return }
+    :cancel(at) => _ = bank.cancel(doors.remove(at))
     :withdraw(parcel) => _ = bank.withdraw(parcel)
     :collect(typed, now) => _ = bank.collect(typed, now) catch _ { return }
     :extend(parcel, extra, now) => _ = bank.extend(parcel, extra, now) catch _ { return }

@@ -6,7 +6,7 @@ const monday = Moment.from_seconds(1_800_000_000)
 
 fn deposit_for_owner(edit bank: Bank) -> Text {
   :reserved(door) = bank.reserve("owner", small, monday) else panic("the bank is empty")
-  bank.confirm(door, monday).code.expose()
+  bank.confirm(door, monday).code.expose() catch e { panic("{e}") }
 }
 
 test "a code still opens its own door after another parcel has come and gone" {
@@ -15,7 +15,7 @@ test "a code still opens its own door after another parcel has come and gone" {
   calls: List<Call> = [:reserve("other", small, monday), :confirm(0, monday - 73h), :expire(monday)]
   expect opened_later(edit bank, edit doors, "owner", digits, calls, monday)?.parcel == "owner"
   expect bank.status("other") is some(:flagged(_))
-  for door in take doors { bank.cancel(door) }
+  for door in take doors { _ = bank.cancel(door) }
 }
 
 test "a used or expired code doesn't open the door of the stranger who has its compartment now" {
@@ -25,7 +25,7 @@ test "a used or expired code doesn't open the door of the stranger who has its c
   later: List<Call> = [:reserve("stranger", small, monday), :confirm(0, monday)]
   expect not old_code_opens(edit bank, edit doors, "owner", digits, [ending], later, monday)
   expect bank.status("stranger") is some(:stored(_))
-  for door in take doors { bank.cancel(door) }
+  for door in take doors { _ = bank.cancel(door) }
 }
 
 test "a parcel is sent past a compartment that's out of service, and to it once it's back" {
@@ -48,7 +48,7 @@ test "a used code stays dead through a restart, and a live one still works" {
   earlier: List<Call> = [:collect(digits, monday), :restart(key)]
   expect not old_code_opens(edit bank, edit doors, "owner", digits, earlier, later, monday)
   expect bank.status("owner") is some(:collected(_)) and bank.status("stranger") is some(:stored(_))
-  for door in take doors { bank.cancel(door) }
+  for door in take doors { _ = bank.cancel(door) }
 }
 
 test "an extended code opens its door after the old deadline, a restart and another's extension" {
@@ -67,7 +67,7 @@ test "an extended code opens its door after the old deadline, a restart and anot
   outcome = opened_after_extension(edit bank, edit doors, "owner", digits, request, monday + 96h)
   expect outcome is some((promised, opened)) and opened == promised
   expect bank.status("other") is some(:flagged(stay)) and stay.deadline == monday + 73h
-  for door in take doors { bank.cancel(door) }
+  for door in take doors { _ = bank.cancel(door) }
 }
 
 test "a restart between requests doesn't renew the time that can be granted" {
@@ -78,7 +78,7 @@ test "a restart between requests doesn't renew the time that can be granted" {
     [48h, 25h, 24h, 1h].map(extra => { Request { extra, now: monday, later: [:restart(key)] } })
 
   expect time_granted(edit bank, edit doors, "owner", requests) == 72h.micros()
-  for door in take doors { bank.cancel(door) }
+  for door in take doors { _ = bank.cancel(door) }
 }
 
 test "asking for time for a stranger leaves the owner's deadline alone" {

@@ -210,7 +210,7 @@ fn Bank.reservations(self) -> List<Reservation> {
     }
 
     if @rack.parcel_in(compartment) is some(parcel) and @open_doors.has(parcel) {
-      doors.push(Reservation { parcel, compartment })
+      doors.push(Reservation { parcel, compartment, run: @history.run })
     }
   }
 

@@ -33,7 +33,7 @@ fn restore_plain(plain: [u8]) -> List<Text> {
   var parcels = List<Text>()
   for door in take doors {
     parcels.push(door.parcel)
-    bank.cancel(door)
+    expect bank.cancel(door)
   }
 
   // Whatever was accepted has to work as a bank.
@@ -146,7 +146,7 @@ const first_format: [u8] = embed "tests/first_format.save"
 // tests/restarts.tests checks the rest of this save, which a user can see.
 test "the old codes in a save of the first format are still resting" {
   var (bank, doors) = Bank.restore(first_format, key, any_revision())
-  for door in take doors { bank.cancel(door) }
+  for door in take doors { expect bank.cancel(door) }
   saved = bank.saved().codes
   expect saved.retired_count == 3
   expect saved.retired == Map.of_pairs([(1_978_629, 1), (1_797_771, 2), (1_628_607, 3)])

@@ -33,7 +33,7 @@ fn Kiosk.deliver(edit self, parcel: Text, size: Dimensions, door: Door, now: Mom
       if door is :jams {
         // It's taken out first, or canceling would hand it to a waiting parcel.
         _ = @bank.take_out_of_service(reservation.compartment)
-        @bank.cancel(reservation)
+        _ = @bank.cancel(reservation)
         @store()
         Console.print(
           "{parcel}: the door jammed, so it's out of service and the deposit is canceled"
@@ -57,7 +57,7 @@ fn Kiosk.deliver(edit self, parcel: Text, size: Dimensions, door: Door, now: Mom
 // Returns the digits to send to the recipient.
 fn Kiosk.confirm(edit self, take reservation: Reservation, now: Moment) -> Text {
   @take_out_flagged(reservation.compartment)
-  Receipt { assignment, code } = @bank.confirm(reservation, now)
+  Receipt { assignment, code } = @bank.confirm(reservation, now) catch e { panic("{e}") }
   @store()
   Console.print("{assignment.parcel}: stored until {assignment.deadline}")
   code.expose()
@@ -68,7 +68,7 @@ fn Kiosk.deliver_in_a_power_cut(edit self, parcel: Text, size: Dimensions, now: 
   :reserved(reservation) = @bank.reserve(parcel, size, now) else panic("a door is held")
   @store()
   Console.print("{parcel}: door {reservation.compartment} opens, and the power fails")
-  @bank.cancel(reservation)  // This is never stored. It stands for losing what's in memory.
+  _ = @bank.cancel(reservation)  // This is never stored. It stands for losing what's in memory.
 }
 
 // Staff look behind each door that was open. Returns the digits for each parcel that they found.
@@ -79,7 +79,7 @@ fn Kiosk.restart(edit self, found: [Text], now: Moment) -> List<Text> {
   var codes = List<Text>()
   for door in take doors {
     Console.print("restart: door {door.compartment} was open for {door.parcel}")
-    if found.has(door.parcel) { codes.push(@confirm(door, now)) } else { @bank.cancel(door) }
+    if found.has(door.parcel) { codes.push(@confirm(door, now)) } else { _ = @bank.cancel(door) }
   }
 
   @store()

@@ -3,7 +3,7 @@ import lockers { Answer, Assignment, Bank, Dimensions, Reservation, Stamp }
 import semaphore { Semaphore }
 
 // Run your tasks inside `with Lockers = Desk { bank, key }, Turn = Semaphore.new(1) { … }`.
-pub shared port Lockers = Desk { reserve, confirm, cancel, collect, unstored, mark_stored }
+pub shared port Lockers = Desk { reserve, confirm, cancel, collect, recover, unstored, mark_stored }
 pub shared port Turn = Semaphore
 
 pub unique type Desk { pub bank: Bank, pub key: List<u8>, pub stored: Stamp? = none }
@@ -12,15 +12,23 @@ fn Desk.reserve(edit self, parcel: Text, size: Dimensions) -> Answer {
   @bank.reserve(parcel, size, Clock.now())
 }
 
-// A port can't return a PickupCode, so this returns its digits.
-fn Desk.confirm(edit self, take door: Reservation) -> Text {
-  @bank.confirm(door, Clock.now()).code.expose()
+// A port can't return a PickupCode, so this returns its digits, or none if it's refused.
+fn Desk.confirm(edit self, take door: Reservation) -> Text? {
+  some(@bank.confirm(door, Clock.now()).code.expose()) catch _ { none }
 }
 
-fn Desk.cancel(edit self, take door: Reservation) { @bank.cancel(door) }
+fn Desk.cancel(edit self, take door: Reservation) -> Bool { @bank.cancel(door) }
 
 fn Desk.collect(edit self, typed: Text) -> Assignment? {
   some(@bank.collect(typed, Clock.now())) catch _ { none }
+}
+
+// Gets a new reservation for every open door. It's one call, so that no change comes in between.
+fn Desk.recover(edit self) -> List<Reservation> {
+  save = @bank.save(@key) catch e { panic("{e}") }
+  (bank, doors) = Bank.restore(save, @key, @bank.stamp()) catch e { panic("{e}") }
+  @bank = bank
+  doors
 }
 
 // Returns the save and its stamp, or none if those have been stored.
@@ -43,7 +51,7 @@ pub fn store() {
   })
 }
 
-// Returns the code to send, or none if the parcel got no door.
+// Returns the code to send, or none if this visit stored no parcel.
 pub fn deliver(parcel: Text, size: Dimensions, open_door: fn(Size)) -> Text? {
   :reserved(door) = Lockers.reserve(parcel, size) else {
     store()  // The answer may rest on another task's change.
@@ -51,7 +59,7 @@ pub fn deliver(parcel: Text, size: Dimensions, open_door: fn(Size)) -> Text? {
   }
 
   store() catch e {
-    Lockers.cancel(door)
+    _ = Lockers.cancel(door)
     fail e
   }
 

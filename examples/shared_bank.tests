@@ -58,7 +58,7 @@ test "two deposits at once both outlast a restart" with Lockers = new_desk() {
 
 // A and B are in the bank already. There's room for one more, until one of those is collected.
 type Newcomer = c | d
-type Visit = courier(Newcomer) | recipient_of_a | recipient_of_b
+type Visit = courier(Newcomer) | recipient_of_a | recipient_of_b | staff
 type Visits = List<Visit> where 2 <= it.size <= 4
 
 // What people have seen and heard, which a power cut doesn't undo.
@@ -77,6 +77,16 @@ fn make_visit(visit: Visit, codes: [Text]) {
     parcel = newcomer.name
     code = deliver(parcel, book, number => Street.tell(:door(parcel, number)))
     Street.tell(if code is some(digits) { :code(parcel, digits) } else { :no_door(parcel) })
+  } else if visit is :staff {
+    // They get every reservation back, even while its courier holds the old one, and confirm it.
+    var sent = List<News>()
+    for door in take Lockers.recover() {
+      parcel = door.parcel
+      sent.push(:code(parcel, Lockers.confirm(door) else panic("it was refused")))
+    }
+
+    store()
+    for news in sent { Street.tell(news) }
   } else {
     _ = pick_up(codes[if visit is :recipient_of_a { 0 } else { 1 }])
     Street.tell(:code_is_used(if visit is :recipient_of_a { "A" } else { "B" }))
@@ -107,7 +117,7 @@ test "a restart has all that anyone was told, however visits overlap and wheneve
     }
   }
 
-  for door in take doors { bank.cancel(door) }
+  for door in take doors { expect bank.cancel(door) }
 }
 
 const readme: [u8] = embed "../README.md"

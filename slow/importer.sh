@@ -44,15 +44,14 @@ stet run >tmp/answers
 head -n 1 tmp/answers | grep -qx "it's in 0 until .*Z"
 test "$(tail -n +2 tmp/answers)" = "we can't keep it that long"
 
-# An importer can rule out the panic in `confirm` and `cancel` by the test that README.md gives.
+# An importer has nothing to prove about a reservation before it calls `confirm` or `cancel`.
 cat >src/doors.stet <<'END'
 must only panic explicitly
 
 import parcels/lockers { Bank, Reservation }
 
 pub fn finish(edit bank: Bank, take door: Reservation, is_shut: Bool, now: Moment) {
-  if bank.status(door.parcel) != :door_open(door.compartment) { panic("it's another bank's") }
-  if is_shut { _ = bank.confirm(door, now) } else { bank.cancel(door) }
+  if is_shut { _ = bank.confirm(door, now) } else { _ = bank.cancel(door) }
 }
 END
 

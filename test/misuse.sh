@@ -40,37 +40,37 @@ open_var="$open; var mine = door"
 
 # If fair use were refused too, the rest would show nothing.
 check "$open_var" \
-  'if mine.compartment == 0 { bank.cancel(mine) } else { _ = bank.confirm(mine, now) }' \
+  'if mine.compartment == 0 { _ = bank.cancel(mine) } else { _ = bank.confirm(mine, now) }' \
   'Console.print("{receipt.assignment} {receipt.code.expose()}")' \
   || complain 'Expected fair use to compile:'
 
 # An open door ends in one confirmed or canceled deposit, of that parcel in that compartment.
 refused 'dropping a reservation' not-finished "$open" 'Console.print("{door.compartment}")'
 refused 'dropping it on one path' not-finished "$open" \
-  'if door.compartment == 0 { bank.cancel(door) }'
+  'if door.compartment == 0 { _ = bank.cancel(door) }'
 refused 'dropping it by a failure' not-finished "$open" \
-  '_ = bank.collect("000000", now)' 'bank.cancel(door)'
+  '_ = bank.collect("000000", now)' '_ = bank.cancel(door)'
 refused 'ignoring the answer' not-finished '_ = bank.reserve("a", size, now)'
 refused 'taking it apart' not-yours "$open" 'Reservation { .. } = take door'
 refused 'finishing it twice' use-after-move "$open" \
-  '_ = bank.confirm(door, now)' 'bank.cancel(door)'
+  '_ = bank.confirm(door, now) catch _ { return }' '_ = bank.cancel(door)'
 refused 'changing its compartment' private-field "$open_var" \
-  'mine.compartment = 1' 'bank.cancel(mine)'
-refused 'changing its parcel' private-field "$open_var" 'mine.parcel = "b"' 'bank.cancel(mine)'
-refused 'forging one' private-field 'bank.cancel(Reservation { parcel: "a", compartment: 0 })'
+  'mine.compartment = 1' '_ = bank.cancel(mine)'
+refused 'changing its parcel' private-field "$open_var" 'mine.parcel = "b"' '_ = bank.cancel(mine)'
+refused 'forging one' private-field '_ = bank.cancel(Reservation { parcel: "a", compartment: 0 })'
 
 # Nor can the reservations that a restart hands back be dropped.
 restore='var (again, doors) = Bank.restore("save", "key", bank.stamp())'
-check "$restore" 'for door in take doors { again.cancel(door) }' \
+check "$restore" 'for door in take doors { _ = again.cancel(door) }' \
   || complain 'Expected a fair restart to compile:'
 refused 'dropping the restored doors' not-finished "$restore" 'again.expire(now)'
 refused 'ignoring them' not-finished '(again, _) = Bank.restore("save", "key", bank.stamp())' 'bank = again'
 refused 'finishing only one' not-finished "$restore" \
-  'if doors.pop() is some(door) { again.cancel(door) }'
+  'if doors.pop() is some(door) { _ = again.cancel(door) }'
 refused 'clearing them' 'unmet-trait: .* must be finished' "$restore" 'doors.clear()' \
-  'for door in take doors { again.cancel(door) }'
+  'for door in take doors { _ = again.cancel(door) }'
 refused 'asking for them again' not-public \
-  'for door in take bank.reservations() { bank.cancel(door) }'
+  'for door in take bank.reservations() { _ = bank.cancel(door) }'
 
 # A caller can't set the revision, or get a save's contents unencrypted.
 refused 'setting the revision' private-field 'bank.revision = 0'

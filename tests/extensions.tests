@@ -20,7 +20,7 @@ fn open(edit bank: Bank, parcel: Text) -> Reservation {
 // Returns the parcel's code.
 fn store(edit bank: Bank, parcel: Text) -> Text {
   reservation = open(edit bank, parcel)
-  bank.confirm(reservation, start).code.expose()
+  bank.confirm(reservation, start).code.expose() catch e { panic("{e}") }
 }
 
 fn join_line(edit bank: Bank, parcel: Text) {
@@ -101,7 +101,7 @@ test "a parcel that isn't stored is refused for that, whatever the extra time" {
 
   parcel = each("A", "B", "D", "E", "G")
   expect bank.extend(parcel, each(1h, 0s, 73h), hour(1)) fails :not_stored
-  bank.cancel(b)
+  expect bank.cancel(b)
 }
 
 test "a parcel can be extended at its deadline, and a moment later it's flagged instead" {

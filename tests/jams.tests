@@ -50,7 +50,7 @@ test "after a jam at a deposit, no parcel is sent to that door until it's put ba
   reservation = open(edit bank, "A")
   expect reservation.compartment == 0
   expect bank.take_out_of_service(0) and bank.status("A") == :door_open(0)
-  bank.cancel(reservation)
+  expect bank.cancel(reservation)
   expect store(edit bank, "A").compartment == 1 and store(edit bank, "B").compartment == 2
   expect waits(edit bank, "C") and bank.out_of_service() == [0]
   expect bank.put_back_in_service(0)
@@ -102,7 +102,7 @@ test "a canceled deposit's compartment goes to no waiting parcel while it's out 
   _ = pick_up(edit bank, "A")
   reservation = open(edit bank, "D")
   expect bank.take_out_of_service(0) and bank.status("D") == :door_open(0)
-  bank.cancel(reservation)
+  expect bank.cancel(reservation)
   expect waits(edit bank, "D")
 
   // It's the cancellation that costs D its place: a canceled parcel is new, even after a jam.

@@ -3,7 +3,9 @@
 // The bank is sometimes restarted, which the model knows nothing of. Couriers then go on holding
 // their old reservations, and others bring them from another bank.
 
-import lockers { Assignment, Bank, Dimensions, Reservation, Stamp, Status, WrongCode }
+import lockers {
+  Assignment, Bank, Dimensions, Reservation, Stamp, Status, WrongCode, WrongReservation,
+}
 import random
 
 const storage_period = 10h
@@ -169,7 +171,7 @@ fn Trial.confirm(edit self, take reservation: Reservation) {
     deadline: @now + storage_period,
   }
 
-  receipt = @bank.confirm(reservation, @now)
+  receipt = @bank.confirm(reservation, @now) catch e { panic("{e}") }
   expect receipt.assignment == stay and not @codes.values().has(receipt.code.expose())
   @codes[stay.parcel] = receipt.code.expose()
   @model.expire(@now)
@@ -179,16 +181,16 @@ fn Trial.confirm(edit self, take reservation: Reservation) {
 
 fn Trial.cancel(edit self, take reservation: Reservation) {
   @model.forget(reservation.parcel)
-  @bank.cancel(reservation)
+  expect @bank.cancel(reservation)
 }
 
 // The reservation wasn't given for any door that this bank has open.
 fn Trial.refuse(edit self, take reservation: Reservation, is_confirmed: Bool) {
   if is_confirmed {
-    _ = @bank.confirm(reservation, @now)
+    expect @bank.confirm(reservation, @now) fails WrongReservation {}
     @model.expire(@now)
   } else {
-    @bank.cancel(reservation)
+    expect not @bank.cancel(reservation)
   }
 }
 

@@ -1,6 +1,8 @@
 // Revisions, saves and restarts, as a user of the package sees them.
 
-import lockers { Assignment, Bank, Dimensions, KeyTooShort, Reservation, Stamp, WrongCode }
+import lockers {
+  Assignment, Bank, Dimensions, KeyTooShort, Reservation, Stamp, WrongCode, WrongReservation,
+}
 
 const low = Dimensions { width: 400, height: 80, depth: 500 }
 const tall = Dimensions { width: 400, height: 300, depth: 500 }
@@ -140,12 +142,12 @@ test "each door that was open is handed back, lowest compartment first" {
   var before = new_bank()
   a = open(edit before, "A")
   b = open(edit before, "B")
-  before.cancel(a)
+  expect before.cancel(a)
   c = open(edit before, "C")
   expect before.take_out_of_service(1)
   save = before.save(key) catch _ { panic("the key is long enough") }
   stamp = before.stamp()
-  for door in take [b, c] { before.cancel(door) }
+  for door in take [b, c] { expect before.cancel(door) }
 
   var (bank, doors) = Bank.restore(save, key, stamp)
   first = doors.remove(0)
@@ -155,13 +157,13 @@ test "each door that was open is handed back, lowest compartment first" {
   expect second.parcel == "B" and second.compartment == 1
   expect ask(edit bank, "B") == :door_already_open(1)
 
-  stored = bank.confirm(second, start + 5h).assignment
+  stored = bank.confirm(second, start + 5h).assignment catch e { panic("{e}") }
   expect stored == Assignment { parcel: "B", compartment: 1, deadline: start + 77h }
   expect bank.status("B") == :stored(stored)
-  bank.cancel(first)
+  expect bank.cancel(first)
   d = open(edit bank, "D", start + 5h)
   expect d.compartment == 0
-  bank.cancel(d)
+  expect bank.cancel(d)
 }
 
 // Saves and restores a bank that has one door open, and returns the reservation that's handed back.
@@ -178,7 +180,7 @@ test "a reservation from before a restore doesn't confirm the door that was hand
   var bank = new_bank()
   earlier = open(edit bank, "A")
   handed_back = recover(edit bank)
-  _ = bank.confirm(earlier, start)
+  expect bank.confirm(earlier, start) fails WrongReservation {}
   expect bank.status("A") == :door_open(0)
   expect bank.confirm(handed_back, start).assignment == stay("A", 0)
 }
@@ -187,15 +189,15 @@ test "nor does it cancel a later opening of that door, for the same parcel" {
   var bank = new_bank()
   earlier = open(edit bank, "A")
   handed_back = recover(edit bank)
-  bank.cancel(handed_back)
+  expect bank.cancel(handed_back)
   again = open(edit bank, "A")
   revision = bank.revision
-  bank.cancel(earlier)
+  expect not bank.cancel(earlier)
   expect again.compartment == 0 and bank.revision == revision
 
   b = open(edit bank, "B")
   expect b.compartment == 1
-  bank.cancel(b)
+  expect bank.cancel(b)
   expect bank.confirm(again, start).assignment == stay("A", 0)
 }
 
@@ -292,7 +294,7 @@ test "a save in the first format still restores" {
 
 test "a parcel in a save of the first format can be extended by a whole storage period" {
   var (bank, doors) = Bank.restore(first_format, key, bare(22))
-  for door in take doors { bank.cancel(door) }
+  for door in take doors { expect bank.cancel(door) }
   expect bank.extend("stored", 72h, start).deadline == start + 144h
   expect bank.extend("stored", 1us, start) fails :over_limit
 }
@@ -316,7 +318,7 @@ test "a save in the second format keeps an extension and an open door" {
   door = doors.remove(0)
   for _ in take doors { panic("only one was open") }
   expect door.parcel == "B" and door.compartment == 1
-  bank.cancel(door)
+  expect bank.cancel(door)
 
   extended = Assignment { ..stay("A", 0), deadline: start + 73h }
   expect bank.status("A") == :stored(extended) and bank.collect("077412", start) == extended

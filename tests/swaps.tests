@@ -31,7 +31,7 @@ fn Kiosk.store(edit self, until: Step = :stamp) {
 // Returns the bank that this save would give, once its open doors had been canceled.
 fn Kiosk.restore(self, save: [u8]) -> Bank {
   var (bank, doors) = Bank.restore(save, key, Stamp.parse(@stamp) else panic("it's damaged"))
-  for door in take doors { bank.cancel(door) }
+  for door in take doors { expect bank.cancel(door) }
   bank
 }
 

@@ -28,12 +28,12 @@ fn Desk.new(count: Size) -> Desk { Desk { bank: Bank.new(List.filled(count, box)
 fn Desk.reserve(edit self, parcel: Text) -> Answer { @bank.reserve(parcel, box, monday) }
 
 fn Desk.confirm(edit self, take door: Reservation) -> Assignment {
-  @bank.confirm(door, monday).assignment
+  @bank.confirm(door, monday).assignment catch e { panic("{e}") }
 }
 
 fn Desk.report_jam(edit self, take door: Reservation) {
   _ = @bank.take_out_of_service(door.compartment)
-  @bank.cancel(door)
+  expect @bank.cancel(door)
 }
 
 fn Desk.withdraw(edit self, parcel: Text) -> Bool { @bank.withdraw(parcel) }
@@ -60,7 +60,7 @@ fn Desk.recover(edit self, from: Snapshot) -> List<Text> {
   var parcels = List<Text>()
   for door in take doors {
     parcels.push(door.parcel)
-    @bank.cancel(door)
+    expect @bank.cancel(door)
   }
 
   parcels

@@ -32,7 +32,7 @@ fn install(key: [u8]) {
   :reserved(reservation) = bank.reserve("parcel-1", book, Clock.now()) else return
   store(bank, key)
   Console.print("door {reservation.compartment} opens")
-  bank.cancel(reservation)  // This is never stored. It stands for a power cut.
+  _ = bank.cancel(reservation)  // This is never stored. It stands for a power cut.
 }
 
 fn restart(key: [u8]) {
@@ -48,11 +48,11 @@ fn restart(key: [u8]) {
 
   for door in take doors {
     if is_inside(door.parcel, door.compartment) {
-      receipt = bank.confirm(door, Clock.now())
+      receipt = bank.confirm(door, Clock.now()) catch e { panic("{e}") }
       store(bank, key)
       Console.print("send {receipt.code.expose()} to the recipient of {receipt.assignment.parcel}")
     } else {
-      bank.cancel(door)
+      _ = bank.cancel(door)
       store(bank, key)
     }
   }
