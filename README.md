@@ -304,7 +304,7 @@ fn main() {
 - Unlike `reserve`, `extend` isn't safe to repeat, since each call adds more time. If you lose its answer, look at `status` before you ask again.
 
 ## What's proved
-Here, a compartment is *free* if it's in service and no parcel has it. A parcel *has* a compartment that's held for it, open for its courier or storing it. A *restart* saves the bank and restores that same save.
+Here, a compartment is *free* if it's in service and no parcel has it. A parcel *has* a compartment that's held for it, open for its courier or storing it. A *restart* saves the bank and restores that same save. A *run* lasts from `new` or `restore` until the next restart.
 
 **Compartments and the overflow list**
 - A parcel gets the free compartment of least volume that it fits, and the lowest number among equals. That goes for a new parcel, for one that leaves the overflow list and for one that loses its hold. When several parcels are flagged at once, older waiting parcels choose first.
@@ -313,6 +313,11 @@ Here, a compartment is *free* if it's in service and no parcel has it. A parcel 
 - A compartment that comes free goes to the oldest waiting parcel that fits. A parcel is only left waiting while a later one has a compartment that fits it if it lost its own hold to `take_out_of_service`.
 - Repeating a deposit takes no second compartment. Once it's confirmed, a repeat gets the original assignment, even after the parcel has been extended or has left.
 - `waiting()` and `assigned()` list exactly the parcels that have that status, oldest first. `flagged()` has every flagged parcel once and no other, earliest deadline first.
+
+**Reservations**
+- A reservation has the id of the run that gave it out or handed it back. Each run draws its own id at random, and keeps it.
+- `confirm` and `cancel` accept a reservation exactly when it has this run's id and its door is open for its parcel. They end no other door.
+- A refused cancellation changes nothing, and a refused confirmation only changes what `expire` would.
 
 **Codes and deadlines**
 - A stored parcel keeps its compartment and its code until it's collected, or until a call is given a time past its deadline. That call flags it, and it can't be collected afterward, even if the clock is set back.
@@ -337,18 +342,21 @@ Here, a compartment is *free* if it's in service and no parcel has it. A parcel 
 - A restart keeps the compartments, in service and out, the storage period and the revision. Each parcel keeps its status, compartment, code, deadline, extensions, size and place in line.
 - Restoring hands back one reservation for each door that was open and for no other, lowest compartment first.
 - Restoring accepts no revision below the stamp's, and only calls a save too old if it's below that.
+- Unless the stamp is a bare revision, restoring only accepts a save that lists the stamp's run as having reached that revision.
+- A stamp never locks its bank out: whatever calls and restarts follow it, the bank's save isn't refused as `too_old` or `other_history`.
 - Any bank that `restore` returns keeps all of these rules from then on, since `restore` checks each save's contents first.
 - Saving is refused exactly when the key has under 16 bytes.
 
 **Where the proofs stop**
 - They're about the bank's records, and not about what's behind the doors. A flagged or collected parcel no longer has its compartment, so another can be sent there while it's still inside.
-- They don't cover going back to an earlier save, which would bring back the codes that were used since and forget the extensions. It's only tested that the stamp refuses every such save, and another bank's.
+- They don't cover going back to an earlier save, which would bring back the codes that were used since and forget the extensions. It's only tested that the stamp refuses every such save, and another bank's, and that it's read back from its text.
+- They don't cover your steps for storing, or the examples above, which are only tested.
 - It isn't proved that a save is secret or can't be forged, or even that a wrong key is refused. The encryption is only tested, and rests on HMAC-SHA-256.
 - It's only tested that `restore` accepts every save that a bank makes, and that flagged parcels with the same deadline and compartment keep their order.
 - After those 500,000 parcels, an old code may be issued again, and it then opens the new parcel's door.
 - `collect` hands on any overdue compartments before it frees the one that it opens. So a waiting parcel may get one of those, although the one that's opened is smaller.
 - They're about calls that return. It's proved that no index is out of range, but not that no call panics, or that `confirm` always finds a code that it may use. The checks that can panic are at the end of this page.
-- They assume that the system's random numbers can't be predicted, that idmap and the rest of std work as documented, and that the time you pass in is right. If the clock is set back before any call has seen a deadline pass, the code still works.
+- They assume that the system's random numbers can't be predicted, that no two runs draw the same 122-bit id, that idmap and the rest of std work as documented, and that the time you pass in is right. If the clock is set back before any call has seen a deadline pass, the code still works.
 
 ## What the compiler enforces
 test/misuse.sh checks that each of these mistakes is refused.

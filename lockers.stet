@@ -127,6 +127,11 @@ pub unique type Bank {
   // While the revision stays the same, so does everything else, and the last save is still right.
   claim every pub method { @has_counted_changes_since(old self) }
 
+  // A run keeps its id and its past, so it disowns no reservation and no stamp.
+  claim @history.began_by(@revision)
+  claim every pub method { identical(@history, old @history) }
+  claim every pub method { @keeps_stamps_of(old self) }
+
   // It only rises if the caller could see why.
   claim every pub method {
     if @revision != old @revision { @looks_different_from(old self) }
@@ -228,6 +233,10 @@ pub fn Bank.new(compartments: [Dimensions], storage_period: Duration) -> Bank fa
     uses Random {
   claim succeeds == (storage_period > 0s and compartments.size <= 500_000)
   claim if succeeds { result.revision == 0 }
+  claim if succeeds {
+    last History.new returned begun and identical(result.history, begun)
+  }
+
   claim if succeeds {
     every parcel: Text { result.status(parcel) is none }
   }
@@ -787,6 +796,17 @@ internal spec fn Bank.revives_no_code_of(self, before: Bank) -> Bool {
       and now.assignment == deposit.assignment
       and now.extension >= deposit.extension
       and (now == deposit or deposit.fate is :stored)
+  }
+}
+
+// The bank has been in the state that the stamp names, so its saves are accepted with that stamp.
+internal spec fn Bank.has_passed(self, stamp: Stamp) -> Bool {
+  stamp.revision <= @revision and @history.has_passed(stamp, @revision)
+}
+
+internal spec fn Bank.keeps_stamps_of(self, before: Bank) -> Bool {
+  every stamp: Stamp {
+    if before.has_passed(stamp) { @has_passed(stamp) }
   }
 }
 

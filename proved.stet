@@ -105,6 +105,7 @@ pub fn restart(edit bank: Bank, edit doors: List<Reservation>, key: [u8]) {
 
   claim bank.revision == old bank.revision and bank.has_same_setup_and_line(old bank)
   claim bank.revives_no_code_of(old bank) and (old bank).revives_no_code_of(bank)
+  claim bank.keeps_stamps_of(old bank)
 
   save = bank.save(key)
   (restored, handed_back) = Bank.restore(save, key, bank.stamp())
@@ -251,6 +252,27 @@ pub fn old_code_opens(
   true
 }
 
+// The stamp is stored, any calls are made, and the power fails once their save is stored but not
+// its stamp. Returns true if that save is refused on account of the stamp.
+pub fn is_locked_out(
+  edit bank: Bank,
+  edit doors: List<Reservation>,
+  calls: [Call],
+  key: [u8],
+) -> Bool {
+  claim not result
+
+  stamp = bank.stamp()
+  make_all(edit bank, edit doors, calls)
+  save = bank.save(key) catch _ { return false }
+  (_, handed_back) = Bank.restore(save, key, stamp) catch e {
+    return e is :too_old | :other_history
+  }
+
+  for door in take handed_back { doors.push(door) }
+  false
+}
+
 // The stays that have ended are the owner's, 500,000 others, and the one that was just collected.
 spec fn has_rested(before: Bank, after: Bank) -> Bool {
   after.ended_stays() - before.ended_stays() >= 1 + 500_000 + 1
@@ -306,13 +328,13 @@ fn is_code_of(bank: Bank, parcel: Text, digits: Text) -> Bool {
 fn make_all(edit bank: Bank, edit doors: List<Reservation>, calls: [Call]) {
   claim bank.revives_no_code_of(old bank) and bank.period() == (old bank).period()
   claim has_heeded_all(calls, old bank, bank) and moves_only_as_asked(calls, old bank, bank)
-  claim ends_no_stay_early(calls, old bank, bank)
+  claim ends_no_stay_early(calls, old bank, bank) and bank.keeps_stamps_of(old bank)
 
   for at, call in calls {
     invariant bank.revives_no_code_of(old bank) and bank.period() == (old bank).period()
     invariant has_heeded_all(calls[..at], old bank, bank)
     invariant moves_only_as_asked(calls[..at], old bank, bank)
-    invariant ends_no_stay_early(calls[..at], old bank, bank)
+    invariant ends_no_stay_early(calls[..at], old bank, bank) and bank.keeps_stamps_of(old bank)
 
     make(edit bank, edit doors, call)
   }
@@ -321,7 +343,7 @@ fn make_all(edit bank: Bank, edit doors: List<Reservation>, calls: [Call]) {
 fn make(edit bank: Bank, edit doors: List<Reservation>, call: Call) {
   claim bank.revives_no_code_of(old bank) and has_heeded(call, old bank, bank)
   claim bank.period() == (old bank).period() and moves_only_as_asked([call], old bank, bank)
-  claim ends_no_stay_early([call], old bank, bank)
+  claim ends_no_stay_early([call], old bank, bank) and bank.keeps_stamps_of(old bank)
 
   match call {
     :reserve(parcel, size, now) => match bank.reserve(parcel, size, now) {

@@ -90,3 +90,12 @@ test "asking for time for a stranger leaves the owner's deadline alone" {
   expect bank.status("stranger") is some(:stored(stay)) and stay.deadline == monday + 96h
   expect bank.status("owner") is some(:stored(stay)) and stay.deadline == monday + 72h
 }
+
+test "a stamp from before two restarts still accepts the bank's save" {
+  var bank = Bank.new([small], 72h), doors = List<Reservation>()
+  digits = deposit_for_owner(edit bank)
+  key = copy "a key of thirty-two bytes, or so".bytes
+  calls: List<Call> = [:restart(key), :collect(digits, monday), :restart(key)]
+  expect not is_locked_out(edit bank, edit doors, calls, key)
+  for door in take doors { _ = bank.cancel(door) }
+}

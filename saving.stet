@@ -51,7 +51,9 @@ data SavedBank is Bytes {
 pub fn Bank.save(self, key: [u8]) -> List<u8> fails KeyTooShort {
   claim succeeds == (key.size >= 16)
   claim if succeeds {
-    contents_of(result, key) is some(contents) and @is_saved_as(contents)
+    contents_of(result, key) is some(contents)
+      and @is_saved_as(contents)
+      and not contents.marks.is_empty()
   }
 
   saved = @saved()
@@ -62,7 +64,11 @@ pub fn Bank.save(self, key: [u8]) -> List<u8> fails KeyTooShort {
 
 // Names the bank as it is now, so that `restore` can accept only this state and those that come
 // from it. It's no secret, but keep it where someone who could swap the save can't change it.
-pub fn Bank.stamp(self) -> Stamp { @history.stamp(@revision) }
+pub fn Bank.stamp(self) -> Stamp {
+  claim result.revision == @revision and @has_passed(result)
+
+  @history.stamp(@revision)
+}
 
 // Returns the bank as it was saved, and a reservation for each door that was open, lowest
 // compartment first. Pass the stamp that you stored last. A save is refused unless it has every
@@ -78,6 +84,19 @@ pub fn Bank.restore(save: [u8], key: [u8], stamp: Stamp) -> (Bank, List<Reservat
     contents_of(save, key) is some(saved) and saved.revision < stamp.revision
   }
 
+  claim if succeeds {
+    contents_of(save, key) is some(saved) and stamp.is_on_way(saved.marks)
+  }
+
+  claim if fails :other_history {
+    contents_of(save, key) is some(saved) and not stamp.is_on_way(saved.marks)
+  }
+
+  // It's a new run, so no earlier reservation or stamp has its id.
+  claim if succeeds {
+    last History.new returned begun and identical(result.0.history, begun)
+  }
+
   claim if succeeds { result.0.has_open_doors(result.1) }
 
   plain = decrypt(save, key) else fail :unreadable
@@ -91,7 +110,7 @@ pub fn Bank.restore(save: [u8], key: [u8], stamp: Stamp) -> (Bank, List<Reservat
 }
 
 fn Bank.saved(self) -> SavedBank {
-  claim @is_saved_as(result)
+  claim @is_saved_as(result) and not result.marks.is_empty()
 
   SavedBank {
     rack: @rack.saved(),
@@ -230,11 +249,15 @@ spec fn Bank.is_saved_as(self, saved: SavedBank) -> Bool {
     and @open_doors == saved.open_doors
     and @deposits == saved.deposits
     and @to_return == saved.to_return
+    and (saved.marks.is_empty() or every stamp: Stamp {
+      stamp.is_on_way(saved.marks) == @history.has_passed(stamp, @revision)
+    })
 }
 
 // These are exactly the doors that are open, lowest compartment first.
 spec fn Bank.has_open_doors(self, doors: [Reservation]) -> Bool {
   (every i in 0..doors.size { @status(doors[i].parcel) == :door_open(doors[i].compartment) })
+    and (every i in 0..doors.size { doors[i].run == @history.run })
     and (every i in 1..doors.size { doors[i - 1].compartment < doors[i].compartment })
     and every parcel: Text {
       if @status(parcel) is some(:door_open(_)) {
