@@ -160,7 +160,7 @@ fn main() {
 - **The stamp** is a line of under 70 bytes, and isn't secret. `restore` only accepts the save that it was taken with, or a later one that has all the same changes. That rules out a save in which a used code would work again, and another bank's, even with the same key. So keep the stamp where someone who could swap the save can't change it.
 - **If an earlier version stored your bank,** it stored a bare revision where the stamp now goes. `Stamp.parse` reads that too, so the same steps restart it. **Until the bank is next stored, it's less well guarded:** a bare revision accepts any save with that revision or above, even another bank's with the same key, or one in which a used code works again. Storing it at the restart ends that. Never go on storing a bare revision.
 - **Time that's spent switched off counts.** The next call that's given the time flags what's overdue.
-- **A save's size** is about 14 bytes for each compartment, 25 for each restart that was followed by a change, and for each deposit that the bank has ever had, about 38 bytes and twice the length of its id. A bank of 200 that has had 100,000 deposits with 12-byte ids takes 6.0 MB, and under 100 ms to save or to restore.
+- **A save's size** is about 14 bytes for each compartment, 21 for each restart that was followed by a change, and for each deposit that the bank has ever had, about 38 bytes and twice the length of its id. A bank of 200 that has had 100,000 deposits with 12-byte ids takes 6.0 MB, and under 100 ms to save or to restore.
 - **If the power fails before a recipient's door opens,** the save already has the code as used and the compartment as free, while the parcel is still inside. So write down what `collect` returned before you store the save, and cross it out once the door has opened. If a restart finds it still written down and the parcel is `collected`, treat it as a jam at a pickup: take the compartment out of service before any courier is served, and have staff hand the parcel over. If it's still `stored`, nothing was lost.
 - **If the power fails before a code is sent,** get it again with `code_of`.
 
@@ -370,7 +370,7 @@ test/misuse.sh checks that each of these mistakes is refused.
 - A save with a wrong key, a changed bit or a missing end is refused, and no id or code shows in it (encryption.tests, tests/restarts.tests). Every code takes the same number of bytes, so a save's size doesn't hint at its digits (codes.tests).
 - Whichever of its own or a neighbor's saves is swapped in, and whenever the power fails, a restart is refused or has all that anyone was told (tests/swaps.tests).
 - A save with the right key is refused if it breaks a rule, and no changed bit in its contents causes a panic (saving.tests, rack.tests, codes.tests).
-- Saves of the first and second formats still restore (tests/*.save), with a bare revision too, and a parcel from the first can be extended. saved/ records the saved types, and `stet check` compares each later version with them.
+- Saves of all three formats still restore (tests/*.save), with a bare revision too, and a parcel from the first can be extended. saved/ records the saved types, and `stet check` compares each later version with them.
 - Couriers in several tasks, who repeat each other's deposits, take one compartment for each parcel, and only one of them is sent to a jammed door. Requests for more time that come at once share one limit (tests/tasks.tests).
 - When tasks store as shown above, a restart succeeds and has all that anyone was told, however they overlap, and whenever the power, the disk or a task fails (examples/shared_bank.tests).
 - The restart example only installs where nothing is stored, changes nothing when it refuses a command, and starts again whenever the power fails (examples/kiosk/main.tests).

@@ -270,6 +270,7 @@ test "a bank with no compartments, or a storage period that never runs out, is r
 const first_format: [u8] = embed "first_format.save"
 const second_format: [u8] = embed "second_format.save"  // This one has extensions.
 const open_door: [u8] = embed "open_door.save"  // It's in the second format too, at revision 6.
+const third_format: [u8] = embed "third_format.save"  // This one has had two runs.
 
 test "a save in the first format still restores" {
   var (bank, doors) = Bank.restore(first_format, key, bare(22))
@@ -322,4 +323,16 @@ test "a save in the second format keeps an extension and an open door" {
 
   extended = Assignment { ..stay("A", 0), deadline: start + 73h }
   expect bank.status("A") == :stored(extended) and bank.collect("077412", start) == extended
+}
+
+test "a save in the third format still restores, with its own stamp or the one before" {
+  stored = each(
+    "revision 3 of 76225241-e24f-4b9c-82f9-f4fa226dac15",
+    "revision 6 of 819aeddc-1dc2-40d6-83da-7407172b3655",
+  )
+
+  var bank = restore(third_format, Stamp.parse(stored) else panic("it's a stamp"))
+  expect "{bank.stamp()}" == "revision 6 of 819aeddc-1dc2-40d6-83da-7407172b3655"
+  expect bank.collect("030907", start) == stay("A", 0)
+  expect bank.collect("213333", start) == stay("B", 1)
 }
