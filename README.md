@@ -180,7 +180,7 @@ Tasks have to **take turns to store**, or an older save can land on top of a new
 3. Store the save, and then its stamp.
 4. Give up the turn, and only then open a door or tell anyone anything.
 
-Do that even after a call that changed nothing, since its answer may rest on another task's change that isn't stored yet.
+Do that even after a call that changed nothing, since its answer may rest on another task's change that isn't stored yet. If you write pickups down, as advised above, call `collect` and write its answer down during your turn, or another task could store the pickup first.
 
 ```stet
 import io
@@ -370,7 +370,7 @@ test/misuse.sh checks that each of these mistakes is refused.
 - A save with a wrong key, a changed bit or a missing end is refused, and no id or code shows in it (encryption.tests, tests/restarts.tests). Every code takes the same number of bytes, so a save's size doesn't hint at its digits (codes.tests).
 - Whichever of its own or a neighbor's saves is swapped in, and whenever the power fails, a restart is refused or has all that anyone was told (tests/swaps.tests).
 - A save with the right key is refused if it breaks a rule, and no changed bit in its contents causes a panic (saving.tests, rack.tests, codes.tests).
-- Saves of all three formats still restore (tests/*.save), with a bare revision too, and a parcel from the first can be extended. saved/ records the saved types, and `stet check` compares each later version with them.
+- Saves of all three formats still restore (tests/*.save), the first two with a bare revision, and a parcel from the first can be extended. saved/ records the saved types, and `stet check` compares each later version with them.
 - Couriers in several tasks, who repeat each other's deposits, take one compartment for each parcel, and only one of them is sent to a jammed door. Requests for more time that come at once share one limit (tests/tasks.tests).
 - When tasks store as shown above, a restart succeeds and has all that anyone was told, however they overlap, and whenever the power, the disk or a task fails (examples/shared_bank.tests).
 - The restart example only installs where nothing is stored, changes nothing when it refuses a command, and starts again whenever the power fails (examples/kiosk/main.tests).

@@ -1,4 +1,5 @@
 # Reviews
+Both bugs below have since been fixed, as have items 1 and 12, and the old reservations of item 13.
 
 ## 2027-01-07, second review, at e31859b
 One new bug, where README.md's advice on tasks meets its advice on saving. The code hasn't changed since the first review, so that review's bug, further down, is still open too.
