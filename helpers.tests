@@ -1,5 +1,71 @@
-import ./dimensions { Dimensions }
+// What the tests share. It only uses what a user of the package can.
 
+import ./lockers { Assignment, Bank, Dimensions, Receipt, Reservation }
+
+// Cubes, which serve both as parcels and as compartments.
 pub const small = Dimensions { width: 100, height: 100, depth: 100 }
 pub const medium = Dimensions { width: 200, height: 200, depth: 200 }
 pub const large = Dimensions { width: 400, height: 400, depth: 400 }
+
+// The usual bank's compartments, and the usual parcel, which fits either.
+pub const low = Dimensions { width: 400, height: 80, depth: 500 }
+pub const tall = Dimensions { width: 400, height: 300, depth: 500 }
+pub const book = Dimensions { width: 150, height: 40, depth: 220 }
+
+pub const start = Moment.from_seconds(1_800_000_000)
+pub const longest = Duration.from_ms(Int.max_value())
+
+// The saves in tests/ were made with this key.
+pub const key = "a key of thirty-two bytes, or so"
+
+pub fn hour(count: Int) -> Moment { start + count * 1h }
+
+pub fn new_bank(compartments: [Dimensions] = [low, low, tall]) -> Bank {
+  Bank.new(compartments, 72h) catch e { panic("{e}") }
+}
+
+// Enters a parcel that should get a door.
+pub fn open(
+  edit bank: Bank,
+  parcel: Text,
+  size: Dimensions = book,
+  now: Moment = start,
+) -> Reservation {
+  :reserved(door) = bank.reserve(parcel, size, now) else panic("{parcel} got no door")
+  door
+}
+
+// Opens a door for the parcel, and confirms it.
+pub fn deposit(
+  edit bank: Bank,
+  parcel: Text,
+  size: Dimensions = book,
+  now: Moment = start,
+) -> Receipt {
+  door = open(edit bank, parcel, size, now)
+  bank.confirm(door, now) catch e { panic("{e}") }
+}
+
+// An Answer that can be compared, because it doesn't hold a reservation.
+pub type Reply =
+  | waiting
+  | door_already_open(Size)
+  | already_deposited(Assignment)
+  | too_large
+  | size_changed
+
+// Enters a parcel that shouldn't get a door.
+pub fn ask(edit bank: Bank, parcel: Text, size: Dimensions = book, now: Moment = start) -> Reply {
+  match bank.reserve(parcel, size, now) {
+    :reserved(_) => panic("{parcel} got a door")
+    :waiting => :waiting
+    :door_already_open(compartment) => :door_already_open(compartment)
+    :already_deposited(original) => :already_deposited(original)
+    :too_large => :too_large
+    :size_changed => :size_changed
+  }
+}
+
+pub fn digits_of(bank: Bank, parcel: Text) -> Text {
+  (bank.code_of(parcel) else panic("{parcel} has no code")).expose()
+}

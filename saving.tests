@@ -1,22 +1,14 @@
 // Saves that have the right key and the wrong contents, which only the package itself can make.
 
-import ./helpers { small }
-
-const key = "a key of thirty-two bytes, or so"
-const monday = Moment.from_seconds(1_800_000_000)
-
-fn Bank.store(edit self, parcel: Text, now: Moment) -> Text {
-  :reserved(door) = @reserve(parcel, small, now) else panic("{parcel} got no door")
-  @confirm(door, now).code.expose()
-}
+import ./helpers { deposit, key, new_bank, small, start }
 
 // "stored" has 0, "open" has 1 and "held" has 2, and there's a parcel with each other status.
 fn busy_bank() -> SavedBank {
-  var bank = Bank.new([small, small, small], 72h)
-  _ = bank.store("stored", monday)
-  _ = bank.store("flagged", monday - 73h)
-  _ = bank.store("returned", monday - 73h)
-  _ = bank.collect(bank.store("collected", monday), monday)
+  var bank = new_bank([small, small, small])
+  _ = deposit(edit bank, "stored", small)
+  _ = deposit(edit bank, "flagged", small, start - 73h)
+  _ = deposit(edit bank, "returned", small, start - 73h)
+  _ = bank.collect(deposit(edit bank, "collected", small).code.expose(), start)
   expect bank.mark_returned("returned")
 
   for parcel in ["open", "held", "waiting"] { bank.rack.admit(parcel, small) }
@@ -37,7 +29,7 @@ fn restore_plain(plain: [u8]) -> List<Text> {
   }
 
   // Whatever was accepted has to work as a bank.
-  bank.expire(monday + 73h)
+  bank.expire(start + 73h)
   for parcel in bank.assigned() { _ = bank.withdraw(parcel) }
   parcels
 }
@@ -77,7 +69,7 @@ fn SavedBank.spoil(edit self, fault: Fault) {
     :no_storage_period => @storage_period = 0s
     :shared_compartment => @rack.parcels["held"].compartment = 0
     :shared_code => {
-      assignment = Assignment { parcel: "held", compartment: 2, deadline: monday }
+      assignment = Assignment { parcel: "held", compartment: 2, deadline: start }
       @deposits["held"] = Deposit { assignment, fate: :stored }
       @codes.live["held"] = @codes.live["stored"]
     }
@@ -118,7 +110,7 @@ test "a save whose contents break a rule is refused, though its key is right" {
 
 test "a save with more compartments than a bank can have is refused" {
   set_time_limit(120s)
-  var saved = Bank.new([small], 72h).saved()
+  var saved = new_bank([small]).saved()
   saved.rack.compartments = List.filled(500_001, saved.rack.compartments[0])
   expect restore_plain(bytes.encode(saved)) fails :invalid
 }
