@@ -69,3 +69,19 @@ pub fn ask(edit bank: Bank, parcel: Text, size: Dimensions = book, now: Moment =
 pub fn digits_of(bank: Bank, parcel: Text) -> Text {
   (bank.code_of(parcel) else panic("{parcel} has no code")).expose()
 }
+
+// The usual bank, with A, B and C stored in 0, 1 and 2, and these parcels waiting.
+pub fn full_bank(waiting: [Text]) -> Bank {
+  var bank = new_bank()
+  for number, parcel in ["A", "B", "C"] {
+    expect deposit(edit bank, parcel).assignment.compartment == number
+  }
+
+  for parcel in waiting { expect ask(edit bank, parcel) == :waiting }
+  bank
+}
+
+// `until` is the hour of the deadline, which is 72 for a parcel that was confirmed at the start.
+pub fn stay(parcel: Text, compartment: Size, until: Int = 72) -> Assignment {
+  Assignment { parcel, compartment, deadline: hour(until) }
+}

@@ -4,22 +4,14 @@ import lockers { WrongCode }
 import sim { FaultKind }
 import system { FakeDisk }
 import tasks
-
-const low = Dimensions { width: 400, height: 80, depth: 500 }
-const tall = Dimensions { width: 400, height: 300, depth: 500 }
-const book = Dimensions { width: 150, height: 40, depth: 220 }
-const key = "a key of thirty-two bytes, or so"
+import ../helpers { book, key, new_bank }
 
 with Fs, Disk, FileInfo, FileControl = FakeDisk.new(), Turn = Semaphore.new(1)
 
-fn desk_of(take bank: Bank) -> Desk { Desk { bank, key: copy key.bytes } }
-
-fn new_desk() -> Desk {
-  desk_of(Bank.new([low, low, tall], 72h) catch e { panic("{e}") })
-}
+fn new_desk() -> Desk { Desk { bank: new_bank(), key: copy key.bytes } }
 
 // Returns the parcel's code.
-fn deposit(parcel: Text) -> Text {
+fn deliver_book(parcel: Text) -> Text {
   deliver(parcel, book, _ => {}) else panic("{parcel} got no door")
 }
 
@@ -36,7 +28,7 @@ fn restored() -> Bank {
 }
 
 test "two pickups at once both outlast a restart" with Lockers = new_desk() {
-  codes = ["A", "B"].map(parcel => deposit(parcel))
+  codes = ["A", "B"].map(parcel => deliver_book(parcel))
   opened = simulate(only: [], () => tasks.map(codes, digits => pick_up(digits)?.compartment))
   expect opened == [0, 1]
 
@@ -47,7 +39,7 @@ test "two pickups at once both outlast a restart" with Lockers = new_desk() {
 
 test "two deposits at once both outlast a restart" with Lockers = new_desk() {
   store()
-  codes = simulate(only: [], () => tasks.map(["A", "B"], parcel => deposit(parcel)))
+  codes = simulate(only: [], () => tasks.map(["A", "B"], parcel => deliver_book(parcel)))
 
   var bank = restored()
   opened = codes.map(digits => bank.collect(digits, Clock.now()))
@@ -97,7 +89,7 @@ test "a restart has all that anyone was told, however visits overlap and wheneve
   visits: Visits,
 ) with Lockers = new_desk(), Street = Gossip {} {
   set_time_limit(120s)
-  codes = ["A", "B"].map(parcel => deposit(parcel))
+  codes = ["A", "B"].map(parcel => deliver_book(parcel))
   faults = each<List<FaultKind>>([], [:error, :slow, :cancel, :task_panic])
   simulate(only: faults, () => {
     Disk.power_loss_after = Sim.below(30 * visits.size)

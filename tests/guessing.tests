@@ -1,22 +1,16 @@
 // Looks at the codes as a guesser would. The tests' random numbers are simulated, and real ones
 // would miss one of these bounds less than once in 100,000 runs.
 
-import lockers { Bank, Dimensions }
+import ../helpers { deposit, new_bank, small, start }
 
-const box = Dimensions { width: 100, height: 100, depth: 100 }
-const monday = Moment.from_seconds(1_800_000_000)
-
-// Deposits a parcel and collects it, and returns its code.
-fn next_code(edit bank: Bank, parcel: Text) -> Text {
-  :reserved(reservation) = bank.reserve(parcel, box, monday) else panic("{parcel} got no door")
-  digits = bank.confirm(reservation, monday).code.expose()
-  _ = bank.collect(digits, monday)
-  digits
-}
-
+// Each parcel is collected before the next one comes.
 fn codes_of_one_bank(count: Size) -> List<Text> {
-  var bank = Bank.new([box], 72h)
-  List.filled_by(count, n => next_code(edit bank, "parcel {n}"))
+  var bank = new_bank([small])
+  List.filled_by(count, n => {
+    digits = deposit(edit bank, "parcel {n}", small).code.expose()
+    _ = bank.collect(digits, start)
+    digits
+  })
 }
 
 // Of 2,000 even draws from a million, about 2 repeat an earlier one. From 100,000, about 20 do.

@@ -7,9 +7,9 @@ import lockers {
   Assignment, Bank, Dimensions, Reservation, Stamp, Status, WrongCode, WrongReservation,
 }
 import random
+import ../helpers { key }
 
 const storage_period = 10h
-const key = "a key of thirty-two bytes, or so"
 
 // Some of these have equal volumes, and some have less volume than one that they don't fit in.
 const shapes: List<Dimensions> = [

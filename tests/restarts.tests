@@ -3,49 +3,8 @@
 import lockers {
   Assignment, Bank, Dimensions, KeyTooShort, Reservation, Stamp, WrongCode, WrongReservation,
 }
-
-const low = Dimensions { width: 400, height: 80, depth: 500 }
-const tall = Dimensions { width: 400, height: 300, depth: 500 }
-const book = Dimensions { width: 150, height: 40, depth: 220 }
-const start = Moment.from_seconds(1_800_000_000)
-const key = "a key of thirty-two bytes, or so"
-
-fn new_bank() -> Bank { Bank.new([low, low, tall], 72h) }
-
-fn open(edit bank: Bank, parcel: Text, now: Moment = start) -> Reservation {
-  :reserved(reservation) = bank.reserve(parcel, book, now) else panic("{parcel} got no door")
-  reservation
-}
-
-// Returns the parcel's code.
-fn store(edit bank: Bank, parcel: Text, now: Moment = start) -> Text {
-  reservation = open(edit bank, parcel, now)
-  bank.confirm(reservation, now).code.expose()
-}
-
-// An Answer that can be compared, because it doesn't hold a reservation.
-type Reply =
-  | waiting
-  | door_already_open(Size)
-  | already_deposited(Assignment)
-  | too_large
-  | size_changed
-
-// Enters a parcel that shouldn't get a door.
-fn ask(edit bank: Bank, parcel: Text, size: Dimensions = book, now: Moment = start) -> Reply {
-  match bank.reserve(parcel, size, now) {
-    :reserved(_) => panic("{parcel} got a door")
-    :waiting => :waiting
-    :door_already_open(compartment) => :door_already_open(compartment)
-    :already_deposited(assignment) => :already_deposited(assignment)
-    :too_large => :too_large
-    :size_changed => :size_changed
-  }
-}
-
-// The assignment of a parcel that was confirmed at the start.
-fn stay(parcel: Text, compartment: Size) -> Assignment {
-  Assignment { parcel, compartment, deadline: start + 72h }
+import ../helpers {
+  ask, book, deposit, digits_of, full_bank, key, longest, low, new_bank, open, start, stay, tall,
 }
 
 // What callers stored before there were stamps. It accepts any save with that revision or above.
@@ -60,17 +19,10 @@ fn restore(save: [u8], stamp: Stamp, with_key: [u8] = key) -> Bank {
 
 fn restart(edit bank: Bank) { bank = restore(bank.save(key), bank.stamp()) }
 
-// Stores A, B and C in 0, 1 and 2, and returns their codes. The other parcels wait.
-fn fill(edit bank: Bank, waiting: [Text]) -> List<Text> {
-  codes = ["A", "B", "C"].map(parcel => store(edit bank, parcel))
-  for parcel in waiting { expect ask(edit bank, parcel) == :waiting }
-  codes
-}
-
 test "after a restart, a used code is dead, a live one works once, and a retry is recognized" {
   var bank = new_bank()
-  a = store(edit bank, "A")
-  b = store(edit bank, "B")
+  a = deposit(edit bank, "A").code.expose()
+  b = deposit(edit bank, "B").code.expose()
   expect bank.collect(a, start + 1h).compartment == 0
 
   restart(edit bank)
@@ -81,8 +33,8 @@ test "after a restart, a used code is dead, a live one works once, and a retry i
 }
 
 test "a restart keeps the line, its holds and what's out of service" {
-  var bank = new_bank()
-  codes = fill(edit bank, ["D", "E", "F"])
+  var bank = full_bank(["D", "E", "F"])
+  codes = ["A", "B", "C"].map(parcel => digits_of(bank, parcel))
   for digits in codes[..2] { _ = bank.collect(digits, start + 1h) }
   expect bank.take_out_of_service(0)
 
@@ -95,8 +47,8 @@ test "a restart keeps the line, its holds and what's out of service" {
 }
 
 test "a restart flags nothing, time that's spent off counts, and flags are kept" {
-  var bank = new_bank()
-  codes = fill(edit bank, ["D"])
+  var bank = full_bank(["D"])
+  codes = ["A", "B", "C"].map(parcel => digits_of(bank, parcel))
   restart(edit bank)
   expect bank.flagged() == []
   expect bank.collect(codes[0], start + 80h) fails WrongCode {}
@@ -112,7 +64,7 @@ test "a restart flags nothing, time that's spent off counts, and flags are kept"
 test "flagged parcels with the same deadline and compartment keep their order" {
   var bank = new_bank()
   for parcel in ["A", "B", "C", "D"] {
-    _ = store(edit bank, parcel)
+    _ = deposit(edit bank, parcel)
     bank.expire(start + 73h)  // The clock is set back for the next one.
   }
 
@@ -124,7 +76,7 @@ test "flagged parcels with the same deadline and compartment keep their order" {
 
 test "a restart keeps a new deadline, and how much more time can be granted" {
   var bank = new_bank()
-  digits = store(edit bank, "A")
+  digits = deposit(edit bank, "A").code.expose()
   extended = bank.extend("A", 48h, start + 1h)
 
   restart(edit bank)
@@ -158,10 +110,10 @@ test "each door that was open is handed back, lowest compartment first" {
   expect ask(edit bank, "B") == :door_already_open(1)
 
   stored = bank.confirm(second, start + 5h).assignment catch e { panic("{e}") }
-  expect stored == Assignment { parcel: "B", compartment: 1, deadline: start + 77h }
+  expect stored == stay("B", 1, 77)
   expect bank.status("B") == :stored(stored)
   expect bank.cancel(first)
-  d = open(edit bank, "D", start + 5h)
+  d = open(edit bank, "D", now: start + 5h)
   expect d.compartment == 0
   expect bank.cancel(d)
 }
@@ -204,7 +156,7 @@ test "nor does it cancel a later opening of that door, for the same parcel" {
 test "the revision only rises when something changes" {
   var bank = new_bank()
   expect bank.revision == 0
-  digits = store(edit bank, "A")
+  digits = deposit(edit bank, "A").code.expose()
   revision = bank.revision
   expect revision > 0
 
@@ -223,10 +175,10 @@ test "the revision only rises when something changes" {
 
 test "a save below the lowest revision to accept is too old" {
   var bank = new_bank()
-  a = store(edit bank, "A")
+  a = deposit(edit bank, "A").code.expose()
   first = bank.save(key)
   _ = bank.collect(a, start + 1h)
-  b = store(edit bank, "B", start + 1h)
+  b = deposit(edit bank, "B", now: start + 1h).code.expose()
   second = bank.save(key)
   revision = bank.revision
 
@@ -241,7 +193,7 @@ test "a save below the lowest revision to accept is too old" {
 
 test "a save shows no id and no code, and only restores whole and with its key" {
   var bank = new_bank()
-  digits = store(edit bank, "parcel-for-flat-12")
+  digits = deposit(edit bank, "parcel-for-flat-12").code.expose()
   save = bank.save(key)
   expect not save.contains("parcel-for-flat-12") and not save.contains(digits)
 
@@ -261,7 +213,7 @@ test "a save shows no id and no code, and only restores whole and with its key" 
 
 test "a bank with no compartments, or a storage period that never runs out, is restored" {
   compartments = each<List<Dimensions>>([], [low])
-  bank = Bank.new(compartments, each(1us, Duration.from_ms(Int.max_value())))
+  bank = Bank.new(compartments, each(1us, longest))
   save = bank.save(key)
   expect restore(save, bank.stamp()).save(key) == save
 }
@@ -303,15 +255,13 @@ test "a parcel in a save of the first format can be extended by a whole storage 
 test "a save in the second format still restores" {
   var bank = restore(second_format, bare(14))
   expect bank.revision == 14
-  expect bank.flagged() == [Assignment { ..stay("flagged", 2), deadline: start + 73h }]
-  expect bank.status("collected")
-    == :collected(Assignment { ..stay("collected", 1), deadline: start + 144h })
+  expect bank.flagged() == [stay("flagged", 2, 73)]
+  expect bank.status("collected") == :collected(stay("collected", 1, 144))
   expect ask(edit bank, "stored") == :already_deposited(stay("stored", 0))
 
   expect bank.extend("stored", 24h + 1us, start) fails :over_limit
   for dead in ["398436", "222630"] { expect bank.collect(dead, start) fails WrongCode {} }
-  expect bank.collect("714234", start + 120h)
-    == Assignment { ..stay("stored", 0), deadline: start + 120h }
+  expect bank.collect("714234", start + 120h) == stay("stored", 0, 120)
 }
 
 test "a save in the second format keeps an extension and an open door" {
@@ -321,7 +271,7 @@ test "a save in the second format keeps an extension and an open door" {
   expect door.parcel == "B" and door.compartment == 1
   expect bank.cancel(door)
 
-  extended = Assignment { ..stay("A", 0), deadline: start + 73h }
+  extended = stay("A", 0, 73)
   expect bank.status("A") == :stored(extended) and bank.collect("077412", start) == extended
 }
 

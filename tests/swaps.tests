@@ -1,14 +1,9 @@
 // A caller keeps README.md's steps, while the power fails and someone without the key copies and
 // replaces the save.
 
-import lockers { Bank, Dimensions, RestoreError, Stamp }
+import lockers { Bank, RestoreError, Stamp }
 import random
-
-const low = Dimensions { width: 400, height: 80, depth: 500 }
-const tall = Dimensions { width: 400, height: 300, depth: 500 }
-const book = Dimensions { width: 150, height: 40, depth: 220 }
-const start = Moment.from_seconds(1_800_000_000)
-const key = "a key of thirty-two bytes, or so"
+import ../helpers { key, new_bank, open, start }
 
 // `save` and `stamp` are what's stored. Only the save can be swapped.
 unique type Kiosk { bank: Bank, save: List<u8> = [], stamp: Text = "" }
@@ -17,7 +12,7 @@ unique type Kiosk { bank: Bank, save: List<u8> = [], stamp: Text = "" }
 type Step = nothing | save | stamp
 
 fn Kiosk.new() -> Kiosk {
-  var kiosk = Kiosk { bank: Bank.new([low, low, tall], 72h) catch e { panic("{e}") } }
+  var kiosk = Kiosk { bank: new_bank() }
   kiosk.store()
   kiosk
 }
@@ -41,9 +36,9 @@ fn Kiosk.restart(edit self, save: [u8], until: Step = :stamp) {
   @store(until)
 }
 
-// Returns the parcel's code.
-fn Kiosk.deposit(edit self, parcel: Text, until: Step = :stamp) -> Text {
-  :reserved(door) = @bank.reserve(parcel, book, start) else panic("{parcel} got no door")
+// A courier's visit, with a store before the door opens and after it shuts. Returns the code.
+fn Kiosk.deliver(edit self, parcel: Text, until: Step = :stamp) -> Text {
+  door = open(edit @bank, parcel)
   @store()
   digits = @bank.confirm(door, start).code.expose()
   @store(until)
@@ -59,7 +54,7 @@ fn Kiosk.pick_up(edit self, digits: Text, until: Step = :stamp) -> Size? {
 
 // Stores A, and extends it as the power fails. Returns its code, and the saves before and after.
 fn Kiosk.lose_an_extension(edit self) -> (Text, List<u8>, List<u8>) {
-  digits = @deposit("A")
+  digits = @deliver("A")
   x = @save
   _ = @bank.extend("A", 1h, start)
   @store(:save)
@@ -94,8 +89,8 @@ test "so is a save that was written by a restart which the power cut short" {
 
 test "a bank restarts after the power fails in a pickup, and again in the restart" {
   var kiosk = Kiosk.new()
-  a = kiosk.deposit("A")
-  b = kiosk.deposit("B")
+  a = kiosk.deliver("A")
+  b = kiosk.deliver("B")
   _ = kiosk.pick_up(a, each(Step.all))
   kiosk.restart(kiosk.save, each(Step.all))
 
@@ -106,8 +101,8 @@ test "a bank restarts after the power fails in a pickup, and again in the restar
 
 test "another bank's save is refused, though it has the same key and a higher revision" {
   var first = Kiosk.new(), second = Kiosk.new()
-  digits = first.deposit("A")
-  for parcel in ["B", "C"] { _ = second.deposit(parcel) }
+  digits = first.deliver("A")
+  for parcel in ["B", "C"] { _ = second.deliver(parcel) }
   own = first.save
 
   expect first.restart(second.save) fails :other_history
@@ -161,7 +156,7 @@ test "whichever save is swapped in, it's refused or has all that anyone was told
     })
 
     if rng.below(3) >= inside.size {
-      digits = kiosk.deposit("parcel {step}", until)
+      digits = kiosk.deliver("parcel {step}", until)
       if until is :stamp { promises.push(Promise { parcel: "parcel {step}", digits }) }
     } else {
       chosen = inside[rng.below(inside.size)]
@@ -175,7 +170,7 @@ test "whichever save is swapped in, it's refused or has all that anyone was told
 
     // The neighbor has the same key, and is either idle or busier.
     if has_neighbor {
-      _ = neighbor.pick_up(neighbor.deposit("the neighbor's {step}"))
+      _ = neighbor.pick_up(neighbor.deliver("the neighbor's {step}"))
     }
 
     for save in [kiosk.save, neighbor.save] { copies.push_unique(save) }

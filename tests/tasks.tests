@@ -1,12 +1,9 @@
 // Couriers who share a bank through a port, as they would in a server.
 
-import lockers { Answer, Assignment, Bank, Dimensions, Reservation, Stamp, Status }
+import lockers { Answer, Assignment, Bank, Reservation, Stamp, Status }
 import sim
 import tasks
-
-const box = Dimensions { width: 100, height: 100, depth: 100 }
-const monday = Moment.from_seconds(1_800_000_000)
-const key = "a key of thirty-two bytes, or so"
+import ../helpers { key, new_bank, small, start }
 
 // A port can't return a PickupCode, so a server would call `expose` inside its `confirm`.
 shared port Lockers = Desk {
@@ -23,12 +20,12 @@ shared port Lockers = Desk {
 
 type Desk { bank: Bank }
 
-fn Desk.new(count: Size) -> Desk { Desk { bank: Bank.new(List.filled(count, box), 72h) } }
+fn Desk.new(count: Size) -> Desk { Desk { bank: new_bank(List.filled(count, small)) } }
 
-fn Desk.reserve(edit self, parcel: Text) -> Answer { @bank.reserve(parcel, box, monday) }
+fn Desk.reserve(edit self, parcel: Text) -> Answer { @bank.reserve(parcel, small, start) }
 
 fn Desk.confirm(edit self, take door: Reservation) -> Assignment {
-  @bank.confirm(door, monday).assignment catch e { panic("{e}") }
+  @bank.confirm(door, start).assignment catch e { panic("{e}") }
 }
 
 fn Desk.report_jam(edit self, take door: Reservation) {
@@ -40,7 +37,7 @@ fn Desk.withdraw(edit self, parcel: Text) -> Bool { @bank.withdraw(parcel) }
 
 // Returns the new deadline, if the time was granted.
 fn Desk.extend(edit self, parcel: Text, extra: Duration) -> Moment? {
-  some(@bank.extend(parcel, extra, monday).deadline) catch _ { none }
+  some(@bank.extend(parcel, extra, start).deadline) catch _ { none }
 }
 
 fn Desk.expire(edit self, now: Moment) { @bank.expire(now) }
@@ -113,11 +110,11 @@ test "requests for more time that come at once share one limit" with Lockers = D
   expect deliver("a") == 0 and deliver("b") == 1
   simulate(only: [], () => {
     deadlines = tasks.map(["a", "a", "a"], parcel => Lockers.extend(parcel, 30h))
-    expect deadlines.filter_map(each => each).sorted() == [monday + 102h, monday + 132h]
+    expect deadlines.filter_map(each => each).sorted() == [start + 102h, start + 132h]
   })
 
-  expect Lockers.status("a") is some(:stored(stay)) and stay.deadline == monday + 132h
-  expect Lockers.status("b") is some(:stored(stay)) and stay.deadline == monday + 72h
+  expect Lockers.status("a") is some(:stored(stay)) and stay.deadline == start + 132h
+  expect Lockers.status("b") is some(:stored(stay)) and stay.deadline == start + 72h
 }
 
 // There's no time limit, and only a restart releases it, since the parcel may be inside.
@@ -129,7 +126,7 @@ test "a door whose reservation was lost in a panic stays reserved" with Lockers 
     _ = Lockers.confirm(door)
   }) fails tasks.StopReport { .. }
 
-  Lockers.expire(monday + 24h * 365)
+  Lockers.expire(start + 24h * 365)
   expect not Lockers.withdraw("a") and deliver("a") is none and deliver("b") is none
   expect Lockers.status("a") == :door_open(0) and Lockers.status("b") == :waiting
 

@@ -4,14 +4,13 @@ import lockers { Reservation }
 import server/scenarios {
   CommandResult, read_file, read_file_bytes, remove_file, run_command, write_file,
 }
+import ../../helpers { key }
 
 with scenarios
 
 fn with_kiosk(scene: fn()) {
   scenarios.run(main, autostart: false, settings: ["LOCKER_KEY={key}"], scene)
 }
-
-const key = "3f9a1c0e7b5d42688e01aa97c4f2d65b"
 
 fn stored() -> List<List<u8>?> {
   ["bank.save", "bank.revision"].map(name => read_file_bytes(name))
