@@ -1,6 +1,6 @@
 // What the tests share. It only uses what a user of the package can.
 
-import ./lockers { Assignment, Bank, Dimensions, Receipt, Reservation }
+import ./lockers { Assignment, Bank, Dimensions, Receipt, Reservation, Stamp }
 
 // Cubes, which serve both as parcels and as compartments.
 pub const small = Dimensions { width: 100, height: 100, depth: 100 }
@@ -15,8 +15,14 @@ pub const book = Dimensions { width: 150, height: 40, depth: 220 }
 pub const start = Moment.from_seconds(1_800_000_000)
 pub const longest = Duration.from_ms(Int.max_value())
 
-// The saves in tests/ were made with this key.
 pub const key = "a key of thirty-two bytes, or so"
+
+// These were saved with that key, and every later version has to restore them. So never make them
+// again, and only add to them.
+pub const first_format: [u8] = embed "tests/first_format.save"          // It's at revision 22.
+pub const second_format: [u8] = embed "tests/second_format.save"        // At 14, with extensions.
+pub const second_format_with_door: [u8] = embed "tests/open_door.save"  // At 6.
+pub const third_format: [u8] = embed "tests/third_format.save"          // At 6, after two runs.
 
 pub fn hour(count: Int) -> Moment { start + count * 1h }
 
@@ -84,4 +90,36 @@ pub fn full_bank(waiting: [Text]) -> Bank {
 // `until` is the hour of the deadline, which is 72 for a parcel that was confirmed at the start.
 pub fn stay(parcel: Text, compartment: Size, until: Int = 72) -> Assignment {
   Assignment { parcel, compartment, deadline: hour(until) }
+}
+
+pub fn stamp_from(text: Str) -> Stamp { Stamp.parse(text) else panic("the stamp is damaged") }
+
+// What callers stored before there were stamps. It accepts any save with that revision or above.
+pub fn bare_revision(revision: Int) -> Stamp { stamp_from("{revision}") }
+
+// Restores a save in which no door was open.
+pub fn restore(save: [u8], stamp: Stamp, with_key: [u8] = key) -> Bank {
+  (bank, doors) = Bank.restore(save, with_key, stamp)
+  for _ in take doors { panic("a reservation was handed back") }
+  bank
+}
+
+// Restores a save in which just one door was open.
+pub fn restore_with_one_door(save: [u8], stamp: Stamp) -> (Bank, Reservation) {
+  var (bank, doors) = Bank.restore(save, key, stamp) catch e { panic("{e}") }
+  door = doors.remove(0)
+  for _ in take doors { panic("a second reservation was handed back") }
+  (bank, door)
+}
+
+// Restores a save, cancels each deposit whose door was open, and returns those parcels too.
+pub fn restore_and_cancel(save: [u8], stamp: Stamp) -> (Bank, List<Text>) {
+  var (bank, doors) = Bank.restore(save, key, stamp)
+  var parcels = List<Text>()
+  for door in take doors {
+    parcels.push(door.parcel)
+    expect bank.cancel(door)
+  }
+
+  (bank, parcels)
 }

@@ -1,6 +1,8 @@
 // Saves that have the right key and the wrong contents, which only the package itself can make.
 
-import ./helpers { deposit, key, new_bank, small, start }
+import ./helpers {
+  bare_revision, deposit, first_format, key, new_bank, restore_and_cancel, small, start,
+}
 
 // "stored" has 0, "open" has 1 and "held" has 2, and there's a parcel with each other status.
 fn busy_bank() -> SavedBank {
@@ -16,17 +18,10 @@ fn busy_bank() -> SavedBank {
   bank.saved()
 }
 
-fn any_revision() -> Stamp { Stamp.parse("0") else panic("it's a number") }
-
 // Returns the parcels whose doors were open.
 fn restore_plain(plain: [u8]) -> List<Text> {
   save = encrypt(plain, key) else panic("the key is long enough")
-  var (bank, doors) = Bank.restore(save, key, any_revision())
-  var parcels = List<Text>()
-  for door in take doors {
-    parcels.push(door.parcel)
-    expect bank.cancel(door)
-  }
+  var (bank, parcels) = restore_and_cancel(save, bare_revision(0))
 
   // Whatever was accepted has to work as a bank.
   bank.expire(start + 73h)
@@ -133,12 +128,9 @@ test "no change to a bit of the contents causes a panic" {
   }
 }
 
-const first_format: [u8] = embed "tests/first_format.save"
-
 // tests/restarts.tests checks the rest of this save, which a user can see.
 test "the old codes in a save of the first format are still resting" {
-  var (bank, doors) = Bank.restore(first_format, key, any_revision())
-  for door in take doors { expect bank.cancel(door) }
+  (bank, _) = restore_and_cancel(first_format, bare_revision(0))
   saved = bank.saved().codes
   expect saved.retired_count == 3
   expect saved.retired == Map.of_pairs([(1_978_629, 1), (1_797_771, 2), (1_628_607, 3)])

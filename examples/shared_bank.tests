@@ -4,7 +4,7 @@ import lockers { WrongCode }
 import sim { FaultKind }
 import system { FakeDisk }
 import tasks
-import ../helpers { book, key, new_bank }
+import ../helpers { book, key, new_bank, restore, stamp_from }
 
 with Fs, Disk, FileInfo, FileControl = FakeDisk.new(), Turn = Semaphore.new(1)
 
@@ -15,24 +15,14 @@ fn deliver_book(parcel: Text) -> Text {
   deliver(parcel, book, _ => {}) else panic("{parcel} got no door")
 }
 
-fn restore_from_disk() -> (Bank, List<Reservation>) {
-  stamp = Stamp.parse(io.read_text("bank.revision")) else panic("the stamp is damaged")
-  Bank.restore(io.read("bank.save"), key, stamp)
-}
-
-// Restores what's on the disk, where no door is open.
-fn restored() -> Bank {
-  (bank, doors) = restore_from_disk()
-  for _ in take doors { panic("a reservation was handed back") }
-  bank
-}
+fn stored_stamp() -> Stamp { stamp_from(io.read_text("bank.revision")) }
 
 test "two pickups at once both outlast a restart" with Lockers = new_desk() {
   codes = ["A", "B"].map(parcel => deliver_book(parcel))
   opened = simulate(only: [], () => tasks.map(codes, digits => pick_up(digits)?.compartment))
   expect opened == [0, 1]
 
-  var bank = restored()
+  var bank = restore(io.read("bank.save"), stored_stamp())
   for parcel in ["A", "B"] { expect bank.status(parcel) is some(:collected(_)) }
   for digits in codes { expect bank.collect(digits, Clock.now()) fails WrongCode {} }
 }
@@ -41,7 +31,7 @@ test "two deposits at once both outlast a restart" with Lockers = new_desk() {
   store()
   codes = simulate(only: [], () => tasks.map(["A", "B"], parcel => deliver_book(parcel)))
 
-  var bank = restored()
+  var bank = restore(io.read("bank.save"), stored_stamp())
   opened = codes.map(digits => bank.collect(digits, Clock.now()))
   expect opened.map(stay => stay.parcel) == ["A", "B"]
   expect opened.map(stay => stay.compartment).sorted() == [0, 1]
@@ -97,7 +87,7 @@ test "a restart has all that anyone was told, however visits overlap and wheneve
   })
 
   Disk.restart(Sim.below(9))
-  var (bank, doors) = restore_from_disk()
+  var (bank, doors) = Bank.restore(io.read("bank.save"), key, stored_stamp())
   for news in Street.all() {
     expect match news {
       :door(parcel, number) => bank.status(parcel) == :door_open(number)

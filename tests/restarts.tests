@@ -1,20 +1,12 @@
 // Revisions, saves and restarts, as a user of the package sees them.
 
 import lockers {
-  Assignment, Bank, Dimensions, KeyTooShort, Reservation, Stamp, WrongCode, WrongReservation,
+  Assignment, Bank, Dimensions, KeyTooShort, Reservation, WrongCode, WrongReservation,
 }
 import ../helpers {
-  ask, book, deposit, digits_of, full_bank, key, longest, low, new_bank, open, start, stay, tall,
-}
-
-// What callers stored before there were stamps. It accepts any save with that revision or above.
-fn bare(revision: Int) -> Stamp { Stamp.parse("{revision}") else panic("it's a number") }
-
-// Restores a save in which no door was open.
-fn restore(save: [u8], stamp: Stamp, with_key: [u8] = key) -> Bank {
-  (bank, doors) = Bank.restore(save, with_key, stamp)
-  for _ in take doors { panic("a reservation was handed back") }
-  bank
+  ask, bare_revision, book, deposit, digits_of, first_format, full_bank, key, longest, low,
+  new_bank, open, restore, restore_and_cancel, restore_with_one_door, second_format,
+  second_format_with_door, stamp_from, start, stay, tall, third_format,
 }
 
 fn restart(edit bank: Bank) { bank = restore(bank.save(key), bank.stamp()) }
@@ -121,10 +113,8 @@ test "each door that was open is handed back, lowest compartment first" {
 // Saves and restores a bank that has one door open, and returns the reservation that's handed back.
 fn recover(edit bank: Bank) -> Reservation {
   save = bank.save(key) catch e { panic("{e}") }
-  var (restored, doors) = Bank.restore(save, key, bank.stamp()) catch e { panic("{e}") }
+  (restored, door) = restore_with_one_door(save, bank.stamp())
   bank = restored
-  door = doors.remove(0)
-  for _ in take doors { panic("only one was open") }
   door
 }
 
@@ -173,7 +163,7 @@ test "the revision only rises when something changes" {
   expect bank.revision > revision and bank.flagged() == [stay("A", 0)]
 }
 
-test "a save below the lowest revision to accept is too old" {
+test "a save whose revision is below the stamp's is too old" {
   var bank = new_bank()
   a = deposit(edit bank, "A").code.expose()
   first = bank.save(key)
@@ -182,13 +172,13 @@ test "a save below the lowest revision to accept is too old" {
   second = bank.save(key)
   revision = bank.revision
 
-  stamp = each(bank.stamp(), bare(revision))
+  stamp = each(bank.stamp(), bare_revision(revision))
   expect restore(first, stamp) fails :too_old
   bank = restore(second, stamp)
   expect bank.revision == revision
   expect bank.collect(a, start + 1h) fails WrongCode {}
   expect bank.collect(b, start + 1h).compartment == 0
-  expect restore(second, bare(revision + 1)) fails :too_old
+  expect restore(second, bare_revision(revision + 1)) fails :too_old
 }
 
 test "a save shows no id and no code, and only restores whole and with its key" {
@@ -199,12 +189,12 @@ test "a save shows no id and no code, and only restores whole and with its key" 
 
   var altered = copy save
   altered[save.size / 2] ^= 1
-  lowest = each(bare(0), bank.stamp(), bare(bank.revision + 1))
-  expect restore(save, lowest, "another key of thirty-two bytes.") fails :unreadable
-  expect restore(save, lowest, "four") fails :unreadable
-  expect restore(altered, lowest) fails :unreadable
-  expect restore(save[..save.size / 2], lowest) fails :unreadable
-  expect restore([], lowest) fails :unreadable
+  stamp = each(bare_revision(0), bank.stamp(), bare_revision(bank.revision + 1))
+  expect restore(save, stamp, "another key of thirty-two bytes.") fails :unreadable
+  expect restore(save, stamp, "four") fails :unreadable
+  expect restore(altered, stamp) fails :unreadable
+  expect restore(save[..save.size / 2], stamp) fails :unreadable
+  expect restore([], stamp) fails :unreadable
 
   bank = restore(save, bank.stamp())
   expect bank.collect(digits, start + 1h).compartment == 0
@@ -218,16 +208,8 @@ test "a bank with no compartments, or a storage period that never runs out, is r
   expect restore(save, bank.stamp()).save(key) == save
 }
 
-// Every later version has to restore these files, so never make them again. Only add to them.
-const first_format: [u8] = embed "first_format.save"
-const second_format: [u8] = embed "second_format.save"  // This one has extensions.
-const open_door: [u8] = embed "open_door.save"  // It's in the second format too, at revision 6.
-const third_format: [u8] = embed "third_format.save"  // This one has had two runs.
-
 test "a save in the first format still restores" {
-  var (bank, doors) = Bank.restore(first_format, key, bare(22))
-  door = doors.remove(0)
-  for _ in take doors { panic("only one was open") }
+  var (bank, door) = restore_with_one_door(first_format, bare_revision(22))
   expect bank.revision == 22 and door.parcel == "open"
   expect bank.confirm(door, start).assignment == stay("open", 2)
 
@@ -246,14 +228,13 @@ test "a save in the first format still restores" {
 }
 
 test "a parcel in a save of the first format can be extended by a whole storage period" {
-  var (bank, doors) = Bank.restore(first_format, key, bare(22))
-  for door in take doors { expect bank.cancel(door) }
+  var (bank, _) = restore_and_cancel(first_format, bare_revision(22))
   expect bank.extend("stored", 72h, start).deadline == start + 144h
   expect bank.extend("stored", 1us, start) fails :over_limit
 }
 
 test "a save in the second format still restores" {
-  var bank = restore(second_format, bare(14))
+  var bank = restore(second_format, bare_revision(14))
   expect bank.revision == 14
   expect bank.flagged() == [stay("flagged", 2, 73)]
   expect bank.status("collected") == :collected(stay("collected", 1, 144))
@@ -265,9 +246,7 @@ test "a save in the second format still restores" {
 }
 
 test "a save in the second format keeps an extension and an open door" {
-  var (bank, doors) = Bank.restore(open_door, key, bare(6))
-  door = doors.remove(0)
-  for _ in take doors { panic("only one was open") }
+  var (bank, door) = restore_with_one_door(second_format_with_door, bare_revision(6))
   expect door.parcel == "B" and door.compartment == 1
   expect bank.cancel(door)
 
@@ -281,7 +260,7 @@ test "a save in the third format still restores, with its own stamp or the one b
     "revision 6 of 819aeddc-1dc2-40d6-83da-7407172b3655",
   )
 
-  var bank = restore(third_format, Stamp.parse(stored) else panic("it's a stamp"))
+  var bank = restore(third_format, stamp_from(stored))
   expect "{bank.stamp()}" == "revision 6 of 819aeddc-1dc2-40d6-83da-7407172b3655"
   expect bank.collect("030907", start) == stay("A", 0)
   expect bank.collect("213333", start) == stay("B", 1)

@@ -1,9 +1,12 @@
 // A caller keeps README.md's steps, while the power fails and someone without the key copies and
 // replaces the save.
 
-import lockers { Bank, RestoreError, Stamp }
+import lockers { Bank, RestoreError }
 import random
-import ../helpers { key, new_bank, open, start }
+import ../helpers {
+  bare_revision, first_format, key, new_bank, open, restore, restore_and_cancel, second_format,
+  second_format_with_door, stamp_from, start,
+}
 
 // `save` and `stamp` are what's stored. Only the save can be swapped.
 unique type Kiosk { bank: Bank, save: List<u8> = [], stamp: Text = "" }
@@ -23,16 +26,10 @@ fn Kiosk.store(edit self, until: Step = :stamp) {
   if until is :stamp { @stamp = "{@bank.stamp()}" }
 }
 
-// Returns the bank that this save would give, once its open doors had been canceled.
-fn Kiosk.restore(self, save: [u8]) -> Bank {
-  var (bank, doors) = Bank.restore(save, key, Stamp.parse(@stamp) else panic("it's damaged"))
-  for door in take doors { expect bank.cancel(door) }
-  bank
-}
-
 fn Kiosk.restart(edit self, save: [u8], until: Step = :stamp) {
   @save = copy save
-  @bank = @restore(save)
+  (bank, _) = restore_and_cancel(save, stamp_from(@stamp))
+  @bank = bank
   @store(until)
 }
 
@@ -110,23 +107,17 @@ test "another bank's save is refused, though it has the same key and a higher re
   expect first.pick_up(digits) == 0
 }
 
-const first_format: [u8] = embed "first_format.save"  // This one is at revision 22.
-const second_format: [u8] = embed "second_format.save"
-const old_save: [u8] = embed "open_door.save"
-
 test "a save and a bare revision from before stamps restore, and are guarded once they're stored" {
   var kiosk = Kiosk.new()
-  kiosk.stamp = "6"
-  kiosk.restart(old_save, each(Step.all))
+  kiosk.stamp = "{bare_revision(6)}"
+  kiosk.restart(second_format_with_door, each(Step.all))
   kiosk.restart(kiosk.save)
   expect kiosk.pick_up("077412") == 0
-  expect kiosk.restart(old_save) fails :too_old
+  expect kiosk.restart(second_format_with_door) fails :too_old
 }
 
 test "once it's been stored, an old bank refuses saves from before stamps, even if nothing changed" {
-  (bank, doors) = Bank.restore(second_format, key, Stamp.parse("14") else panic("it's a number"))
-  for _ in take doors { panic("no door was open") }
-  var kiosk = Kiosk { bank }
+  var kiosk = Kiosk { bank: restore(second_format, bare_revision(14)) }
   kiosk.store()
   expect kiosk.restart(each(first_format, second_format)) fails :other_history
 }
@@ -177,7 +168,10 @@ test "whichever save is swapped in, it's refused or has all that anyone was told
 
     var accepted = List<List<u8>>()
     for save in copies {
-      bank = kiosk.restore(save) catch RestoreError(_) { continue }
+      (bank, _) = restore_and_cancel(save, stamp_from(kiosk.stamp)) catch RestoreError(_) {
+        continue
+      }
+
       expect promises.all(promise => promise.is_kept_by(bank))
       expect bank.status("the neighbor's 0") is none
       accepted.push(save)

@@ -3,7 +3,7 @@
 import lockers { Answer, Assignment, Bank, Reservation, Stamp, Status }
 import sim
 import tasks
-import ../helpers { key, new_bank, small, start }
+import ../helpers { key, new_bank, restore_and_cancel, small, start }
 
 // A port can't return a PickupCode, so a server would call `expose` inside its `confirm`.
 shared port Lockers = Desk {
@@ -52,14 +52,8 @@ fn Desk.save(self) -> Snapshot {
 
 // Restarts from a save, cancels each deposit whose door was open, and returns those parcels.
 fn Desk.recover(edit self, from: Snapshot) -> List<Text> {
-  (bank, doors) = Bank.restore(from.save, key, from.stamp) catch e { panic("{e}") }
+  (bank, parcels) = restore_and_cancel(from.save, from.stamp) catch e { panic("{e}") }
   @bank = bank
-  var parcels = List<Text>()
-  for door in take doors {
-    parcels.push(door.parcel)
-    expect @bank.cancel(door)
-  }
-
   parcels
 }
 

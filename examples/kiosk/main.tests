@@ -1,10 +1,9 @@
 // Runs README.md's restart example on a simulated machine.
 
-import lockers { Reservation }
 import server/scenarios {
   CommandResult, read_file, read_file_bytes, remove_file, run_command, write_file,
 }
-import ../../helpers { key }
+import ../../helpers { key, restore, stamp_from }
 
 with scenarios
 
@@ -14,12 +13,6 @@ fn with_kiosk(scene: fn()) {
 
 fn stored() -> List<List<u8>?> {
   ["bank.save", "bank.revision"].map(name => read_file_bytes(name))
-}
-
-fn restore_stored() -> (Bank, List<Reservation>) {
-  save = read_file_bytes("bank.save") else panic("there's no save")
-  stamp = Stamp.parse(read_file("bank.revision") else "") else panic("there's no stamp")
-  Bank.restore(save, key, stamp) catch e { panic("{e}") }
 }
 
 fn expect_refusal(arguments: Str) {
@@ -100,8 +93,8 @@ test "whenever the power fails in an install or a restart, the kiosk starts agai
     expect_refusal("install")
 
     // Once the door has opened its parcel is known, and no second code is sent for it.
-    (bank, doors) = restore_stored()
-    for _ in take doors { panic("a door is still open") }
+    save = read_file_bytes("bank.save") else panic("there's no save")
+    bank = restore(save, stamp_from(read_file("bank.revision") else ""))
     if installed.stdout != "" { expect bank.status("parcel-1") is some(:stored(_)) }
     if restarted.stdout != "" {
       expect bank.code_of("parcel-1") is some(code) and restarted.stdout.contains(code.expose())
