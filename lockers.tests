@@ -1,4 +1,7 @@
-import ./helpers { ask, deposit, digits_of, large, longest, medium, new_bank, open, small, start }
+import ./helpers {
+  ask, deposit, digits_of, full_bank, hour, large, longest, medium, new_bank, open, small, start,
+  stay,
+}
 
 test "a confirmed parcel is stored in the smallest compartment that fits" {
   var bank = new_bank([large, small, medium])
@@ -40,6 +43,16 @@ test "a retry while the door is open gets no second door" {
   expect ask(edit bank, "a", small) == :door_already_open(0)
   expect deposit(edit bank, "b", small).assignment.compartment == 1
   expect bank.cancel(reservation)
+}
+
+test "ids are compared exactly, and a blank one is an id like any other" {
+  var bank = new_bank()
+  for number, parcel in ["1Z9a", "1Z9A", ""] {
+    expect deposit(edit bank, parcel).assignment == stay(parcel, number)
+  }
+
+  expect ask(edit bank, "") == :already_deposited(stay("", 2))
+  expect ask(edit bank, "1Z9A\n") == :waiting
 }
 
 test "a parcel that could never fit is refused" {
@@ -128,6 +141,17 @@ test "a canceled or withdrawn parcel's compartment goes to the next in line" {
   expect bank.status("older") is none and bank.status("newer") == :assigned(0)
 }
 
+test "a hold has no time limit, and isn't traded for a smaller compartment" {
+  var bank = full_bank(["D"])
+  for parcel in ["C", "A"] { _ = bank.collect(digits_of(bank, parcel), start) }
+  expect bank.status("D") == :assigned(2)
+
+  bank.expire(hour(1_000))
+  expect bank.flagged() == [stay("B", 1)] and bank.status("D") == :assigned(2)
+  expect deposit(edit bank, "E", now: hour(1_000)).assignment.compartment == 0
+  expect deposit(edit bank, "D", now: hour(1_000)).assignment.compartment == 2
+}
+
 test "a parcel can't change its size without losing its place" {
   var bank = bank_with_mixed_line()
   _ = bank.collect(digits_of(bank, "a"), start)
@@ -156,6 +180,17 @@ test "a code works at its deadline, and not a moment later" {
   expect bank.collect(digits_of(bank, "a"), first.deadline) == first
   expect bank.collect(digits_of(bank, "b"), too_late) fails WrongCode {}
   expect bank.status("a") == :collected(first) and bank.status("b") == :flagged(second)
+}
+
+test "an open door has no time limit, and the storage period starts when it's confirmed" {
+  var bank = new_bank()
+  door = open(edit bank, "A")
+  bank.expire(hour(100))
+  expect bank.status("A") == :door_open(0)
+
+  receipt = bank.confirm(door, hour(100))
+  expect receipt.assignment == stay("A", 0, 172)
+  expect bank.collect(receipt.code.expose(), hour(172)) == stay("A", 0, 172)
 }
 
 test "an expired code stays dead if the clock is set back" {

@@ -1,10 +1,10 @@
 // Revisions, saves and restarts, as a user of the package sees them.
 
 import lockers {
-  Assignment, Bank, Dimensions, KeyTooShort, Reservation, WrongCode, WrongReservation,
+  Assignment, Bank, Dimensions, KeyTooShort, Reservation, Stamp, WrongCode, WrongReservation,
 }
 import ../helpers {
-  ask, bare_revision, book, deposit, digits_of, first_format, full_bank, key, longest, low,
+  ask, bare_revision, book, deposit, digits_of, first_format, full_bank, hour, key, longest, low,
   new_bank, open, restore, restore_and_cancel, restore_with_one_door, second_format,
   second_format_with_door, stamp_from, start, stay, tall, third_format,
 }
@@ -141,6 +141,48 @@ test "nor does it cancel a later opening of that door, for the same parcel" {
   expect b.compartment == 1
   expect bank.cancel(b)
   expect bank.confirm(again, start).assignment == stay("A", 0)
+}
+
+test "nor does it touch a parcel that was stored since, except to flag it when it's overdue" {
+  var before = new_bank()
+  a = open(edit before, "A")
+  b = open(edit before, "B")
+  save = before.save(key) catch e { panic("{e}") }
+  var (bank, doors) = Bank.restore(save, key, before.stamp()) catch e { panic("{e}") }
+  for door in take doors {
+    _ = bank.confirm(door, start) catch e { panic("{e}") }
+  }
+
+  revision = bank.revision
+  expect not bank.cancel(a)
+  expect bank.revision == revision
+  pickup = bank.collect(digits_of(bank, "A"), start) catch e { panic("{e}") }
+  expect pickup == stay("A", 0)
+  expect bank.confirm(b, hour(73)) fails WrongReservation {}
+  expect bank.status("B") == :flagged(stay("B", 1))
+}
+
+test "a restart alone changes neither the save nor the stamp, and the next change names a new run" {
+  var bank = new_bank()
+  _ = deposit(edit bank, "A")
+  var door = open(edit bank, "B")
+  save = bank.save(key) catch e { panic("{e}") }
+  stamp = bank.stamp()
+
+  for _ in 0..2 {
+    handed_back = recover(edit bank)
+    expect not bank.cancel(replace(edit door, handed_back))
+    new_save = bank.save(key) catch e { panic("{e}") }
+    expect new_save == save and "{bank.stamp()}" == "{stamp}"
+    expect door.parcel == "B" and door.compartment == 1
+  }
+
+  _ = bank.confirm(door, start)
+  expect bank.stamp().revision > stamp.revision and run_in(bank.stamp()) != run_in(stamp)
+}
+
+fn run_in(stamp: Stamp) -> Text {
+  "{stamp}".cut_text(" of ").1 else panic("it's a bare revision")
 }
 
 test "the revision only rises when something changes" {

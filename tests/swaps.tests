@@ -107,6 +107,28 @@ test "another bank's save is refused, though it has the same key and a higher re
   expect first.pick_up(digits) == 0
 }
 
+test "another bank's save with a lower revision is refused as too old" {
+  var first = Kiosk.new(), second = Kiosk.new()
+  for parcel in ["A", "B"] { _ = first.deliver(parcel) }
+  _ = second.deliver("C")
+  expect first.restart(second.save) fails :too_old
+}
+
+test "two banks from one save both accept its code, and then refuse each other's saves" {
+  var original = Kiosk.new()
+  digits = original.deliver("A")
+  before = stamp_from(original.stamp)
+  var first = restore(original.save, before), second = restore(original.save, before)
+  expect first.collect(digits, start).compartment == 0
+  expect second.collect(digits, start).compartment == 0
+  expect first.revision == second.revision
+
+  for (save, others) in [(first.save(key), second.stamp()), (second.save(key), first.stamp())] {
+    expect restore(save, others) fails :other_history
+    expect restore(save, before).revision == first.revision
+  }
+}
+
 test "a save and a bare revision from before stamps restore, and are guarded once they're stored" {
   var kiosk = Kiosk.new()
   kiosk.stamp = "{bare_revision(6)}"

@@ -36,6 +36,16 @@ test "only `install` installs, and only where nothing of a bank is stored" {
   })
 }
 
+test "a newline after the stamp stops a restart, which leaves both files as they were" {
+  with_kiosk(() => {
+    for arguments in ["install", ""] { expect run_command(arguments).exit_code == 0 }
+    stamp = read_file("bank.revision") else panic("there's no stamp")
+    write_file("bank.revision", stamp + "\n")
+    expect_refusal("")
+    expect run_command("").stderr.contains("damaged stamp")
+  })
+}
+
 type Condition = intact | missing | empty
 
 fn Condition.apply_to(self, name: Str) {
