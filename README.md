@@ -91,6 +91,7 @@ import parcels/lockers { Bank, Dimensions, Stamp }
 import settings
 
 // If this can't be done, no door may open. `io.save` returns once the file is safely on disk.
+// The stamp goes in bank.revision, since that's where banks from before stamps have their revision.
 fn store(bank: Bank, key: [u8]) {
   save = bank.save(key) catch e { panic("{e}") }
   io.save("bank.save", save) catch e { panic("{e}") }
@@ -226,6 +227,7 @@ fn Desk.unstored(self) -> (List<u8>, Stamp)? {
 fn Desk.mark_stored(edit self, stamp: Stamp) { @stored = stamp }
 
 // If this fails, no door may open.
+// The stamp goes in bank.revision, since that's where banks from before stamps have their revision.
 pub fn store() {
   semaphore.with_permit(Turn, () => {
     // The save is taken during the turn, or it could be older than the one that it replaces.

@@ -128,7 +128,7 @@ pub unique type Bank {
   claim every pub method { @has_counted_changes_since(old self) }
 
   // A run keeps its id and its past, so it disowns no reservation and no stamp.
-  claim @history.began_by(@revision)
+  claim @history.starts_at_or_below(@revision)
   claim every pub method { identical(@history, old @history) }
   claim every pub method { @keeps_stamps_of(old self) }
 
@@ -800,13 +800,14 @@ internal spec fn Bank.revives_no_code_of(self, before: Bank) -> Bool {
 }
 
 // The bank has been in the state that the stamp names, so its saves are accepted with that stamp.
-internal spec fn Bank.has_passed(self, stamp: Stamp) -> Bool {
-  stamp.revision <= @revision and @history.has_passed(stamp, @revision)
+internal spec fn Bank.has_reached(self, stamp: Stamp) -> Bool {
+  stamp.revision <= @revision and @history.has_reached(stamp, @revision)
 }
 
+// It has still reached every stamp that `before` had, so none of them can lock it out.
 internal spec fn Bank.keeps_stamps_of(self, before: Bank) -> Bool {
   every stamp: Stamp {
-    if before.has_passed(stamp) { @has_passed(stamp) }
+    if before.has_reached(stamp) { @has_reached(stamp) }
   }
 }
 

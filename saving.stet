@@ -5,7 +5,7 @@ part of lockers
 import bytes { Bytes }
 import ./codes { SavedCodes }
 import ./encryption { decrypt, encrypt, min_key_size }
-import ./history { Mark }
+import ./history { Mark, marks_have_reached }
 import ./rack { SavedRack }
 
 pub data KeyTooShort {}
@@ -65,7 +65,7 @@ pub fn Bank.save(self, key: [u8]) -> List<u8> fails KeyTooShort {
 // Names the bank as it is now, so that `restore` can accept only this state and those that come
 // from it. It's no secret, but keep it where someone who could swap the save can't change it.
 pub fn Bank.stamp(self) -> Stamp {
-  claim result.revision == @revision and @has_passed(result)
+  claim result.revision == @revision and @has_reached(result)
 
   @history.stamp(@revision)
 }
@@ -85,11 +85,11 @@ pub fn Bank.restore(save: [u8], key: [u8], stamp: Stamp) -> (Bank, List<Reservat
   }
 
   claim if succeeds {
-    contents_of(save, key) is some(saved) and stamp.is_on_way(saved.marks)
+    contents_of(save, key) is some(saved) and marks_have_reached(saved.marks, stamp)
   }
 
   claim if fails :other_history {
-    contents_of(save, key) is some(saved) and not stamp.is_on_way(saved.marks)
+    contents_of(save, key) is some(saved) and not marks_have_reached(saved.marks, stamp)
   }
 
   // It's a new run, so no earlier reservation or stamp has its id.
@@ -104,7 +104,7 @@ pub fn Bank.restore(save: [u8], key: [u8], stamp: Stamp) -> (Bank, List<Reservat
   marks = saved.marks
   bank = Bank.from_saved(saved) else fail :invalid
   if bank.revision < stamp.revision { fail :too_old }
-  if not stamp.is_among(marks) { fail :other_history }
+  if not stamp.is_reached_by(marks) { fail :other_history }
   reservations = bank.reservations()
   (bank, reservations)
 }
@@ -129,7 +129,12 @@ fn Bank.from_saved(take saved: SavedBank) -> Bank? {
   claim if result is some(bank) { bank.is_saved_as(old saved) }
 
   if saved.storage_period <= 0s or saved.rack.compartments.size > max_live_codes { return none }
+
+  // A save's last mark names the very state that was saved, and the new run goes on from there.
+  // With a lower one, the restart would pass for a change. With a higher one, the run would seem to
+  // have changed nothing when it came to that revision, and would give out another run's stamp.
   if saved.marks.last() is some(mark) and mark.revision != saved.revision { return none }
+
   restored_rack = try Rack.restore(saved.rack)
   restored_codes = try CodeBook.restore(saved.codes)
   if not saved.agrees_with_rack(restored_rack) { return none }
@@ -241,6 +246,9 @@ fn contents_of(save: [u8], key: [u8]) -> SavedBank? {
   bytes.try_decode<SavedBank>(try decrypt(save, key))
 }
 
+// The save holds all of this bank, and has reached the same stamps. Empty marks are excused because
+// a save from before stamps has none, while the bank that's restored from it has its new run's at
+// once. `save` claims that it never writes empty marks, so no newer save is excused.
 spec fn Bank.is_saved_as(self, saved: SavedBank) -> Bool {
   @rack.is_saved_as(saved.rack)
     and @codes.is_saved_as(saved.codes)
@@ -250,7 +258,7 @@ spec fn Bank.is_saved_as(self, saved: SavedBank) -> Bool {
     and @deposits == saved.deposits
     and @to_return == saved.to_return
     and (saved.marks.is_empty() or every stamp: Stamp {
-      stamp.is_on_way(saved.marks) == @history.has_passed(stamp, @revision)
+      marks_have_reached(saved.marks, stamp) == @history.has_reached(stamp, @revision)
     })
 }
 

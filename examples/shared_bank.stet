@@ -41,6 +41,7 @@ fn Desk.unstored(self) -> (List<u8>, Stamp)? {
 fn Desk.mark_stored(edit self, stamp: Stamp) { @stored = stamp }
 
 // If this fails, no door may open.
+// The stamp goes in bank.revision, since that's where banks from before stamps have their revision.
 pub fn store() {
   semaphore.with_permit(Turn, () => {
     // The save is taken during the turn, or it could be older than the one that it replaces.

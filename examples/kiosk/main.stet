@@ -4,6 +4,7 @@ import lockers { Bank, Dimensions, Stamp }
 import settings
 
 // If this can't be done, no door may open. `io.save` returns once the file is safely on disk.
+// The stamp goes in bank.revision, since that's where banks from before stamps have their revision.
 fn store(bank: Bank, key: [u8]) {
   save = bank.save(key) catch e { panic("{e}") }
   io.save("bank.save", save) catch e { panic("{e}") }
