@@ -18,7 +18,8 @@ pub type Dimensions = dimensions.Dimensions
 pub type PickupCode = codes.PickupCode
 pub type Stamp = history.Stamp
 
-// Where a confirmed parcel was put, and the last moment at which it can be collected.
+// Where a confirmed parcel was put, and the last moment at which it can be collected. That
+// deadline is the current one, with any extensions, everywhere but in `already_deposited`.
 pub data Assignment { parcel: Text, compartment: Size, deadline: Moment }
 
 // The assignment is for the courier, and the code is for the recipient.
@@ -50,7 +51,7 @@ pub unique type Answer =
   | too_large  // It fits no compartment of this bank, even one that's occupied or out of service.
   | size_changed  // It was put on the overflow list with another size. Withdraw it first.
 
-// A Size is the number of a compartment.
+// A Size is the number of a compartment, and an Assignment has the current deadline.
 pub type Status =
   | waiting
   | assigned(Size)  // It has left the overflow list, and the compartment is held for it.
@@ -94,18 +95,20 @@ ExtendError is Shown {
 // What has become of a confirmed deposit.
 type Fate = stored | collected | expired
 
+// A deposit has two assignments, which only differ in their deadlines. A courier who retries gets
+// the original one, and everyone else is told the current one.
 data Deposit {
-  // It's kept as it was confirmed, for a courier who retries.
-  assignment: Assignment,
+  // The assignment as it was confirmed. It never changes.
+  original: Assignment,
   fate: Fate,
   // All the extra time that has been granted since.
   extension: Duration = 0s,
 }
 
-fn Deposit.deadline(self) -> Moment { @assignment.deadline + @extension }
+fn Deposit.current_deadline(self) -> Moment { @original.deadline + @extension }
 
-// The assignment as it stands now, which is what everyone but that courier is told.
-fn Deposit.current(self) -> Assignment { Assignment { ..@assignment, deadline: @deadline() } }
+// The assignment with every extension that has been granted.
+fn Deposit.current(self) -> Assignment { Assignment { ..@original, deadline: @current_deadline() } }
 
 // It's unique because a copy would give out the same compartments a second time.
 pub unique type Bank {
@@ -114,7 +117,8 @@ pub unique type Bank {
   open_doors: Set<Text> = Set(),
   // An entry is never removed, so that a retry is recognized however late it comes.
   deposits: Map<Text, Deposit> = Map(),
-  // The expired parcels that haven't been taken away yet.
+  // The expired parcels that haven't been taken away yet, each with a copy of its deposit's current
+  // assignment. The copy can't go stale, since an expired parcel can't be extended.
   to_return: Map<Text, Assignment> = Map(),
   codes: CodeBook,
   history: History,
@@ -155,9 +159,9 @@ pub unique type Bank {
 
   // A confirmed parcel has its compartment and a code while it's stored, and neither afterward.
   claim every parcel, deposit in @deposits {
-    deposit.assignment.parcel == parcel
+    deposit.original.parcel == parcel
       and if deposit.fate is :stored {
-        @rack.compartment_of(parcel) == deposit.assignment.compartment
+        @rack.compartment_of(parcel) == deposit.original.compartment
       } else {
         not @rack.has(parcel)
       }
@@ -173,10 +177,10 @@ pub unique type Bank {
   // proved.stet shows from this that an old code stays dead, whatever calls are made.
   claim every pub method { @revives_no_code_of(old self) }
 
-  claim every parcel, assignment in @to_return {
+  claim every parcel, current in @to_return {
     @deposits.get(parcel) is some(deposit)
       and deposit.fate is :expired
-      and deposit.current() == assignment
+      and deposit.current() == current
   }
 
   // A parcel's extensions add up to one storage period at most.
@@ -190,7 +194,7 @@ pub unique type Bank {
   // A confirmed deposit is never forgotten, and its original assignment and live code never change.
   claim every pub method {
     every parcel, deposit in old @deposits {
-      @deposits.get(parcel)?.assignment == deposit.assignment
+      @deposits.get(parcel)?.original == deposit.original
         and (@code_of(parcel) is none or identical(@code_of(parcel), (old self).code_of(parcel)))
     }
   }
@@ -266,8 +270,8 @@ pub fn Bank.reserve(edit self, parcel: Text, size: Dimensions, now: Moment) -> A
 
   // A retry gets the original assignment, and no compartment that the parcel didn't have.
   claim if (old @deposits).get(parcel) is some(deposit) {
-    result is :already_deposited(assignment)
-      and assignment == deposit.assignment
+    result is :already_deposited(original)
+      and original == deposit.original
       and @status(parcel) == before
   }
 
@@ -327,7 +331,7 @@ pub fn Bank.reserve(edit self, parcel: Text, size: Dimensions, now: Moment) -> A
   }
 
   @expire(now)
-  if @deposits.get(parcel) is some(deposit) { return :already_deposited(deposit.assignment) }
+  if @deposits.get(parcel) is some(deposit) { return :already_deposited(deposit.original) }
   if @status(parcel) is some(:door_open(compartment)) { return :door_already_open(compartment) }
 
   if @rack.details_of(parcel) is some(known) {
@@ -382,7 +386,7 @@ pub fn Bank.confirm(edit self, take reservation: Reservation, now: Moment) -> Re
   if not @is_reserved(parcel, compartment, run) { fail WrongReservation {} }
   assignment = Assignment { parcel, compartment, deadline: now + @storage_period }
   _ = @open_doors.swap_remove(parcel)
-  @deposits[parcel] = Deposit { assignment, fate: :stored }
+  @deposits[parcel] = Deposit { original: assignment, fate: :stored }
   @revision += 1
   Receipt { assignment, code: @codes.issue(parcel) }
 }
@@ -454,7 +458,7 @@ pub fn Bank.collect(edit self, typed: Str, now: Moment) -> Assignment fails Wron
   @expire(now)
   parcel = @codes.holder_of(typed) else fail WrongCode {}
   @end_stay(parcel, :collected)
-  @assignment_of(parcel)
+  @current_assignment_of(parcel)
 }
 
 // Adds `extra` to a stored parcel's deadline, and returns the new one with its compartment. A
@@ -503,7 +507,7 @@ pub fn Bank.extend(edit self, parcel: Text, extra: Duration, now: Moment) -> Ass
   if extra > @storage_period - @deposits[parcel].extension { fail :over_limit }
   @deposits[parcel].extension += extra
   @revision += 1
-  @assignment_of(parcel)
+  @current_assignment_of(parcel)
 }
 
 // Flags each parcel whose deadline is before `now`, ends its code and frees its compartment.
@@ -539,7 +543,7 @@ pub fn Bank.expire(edit self, now: Moment) {
     invariant every other: Text {
       if (old @rack).compartment_of(other) is none and @rack.compartment_of(other) is some(own) {
         every later in at..overdue.size {
-          @rack.is_chosen_before(own, (old self).assignment_of(overdue[later]).compartment)
+          @rack.is_chosen_before(own, (old self).current_assignment_of(overdue[later]).compartment)
         }
       }
     }
@@ -710,20 +714,20 @@ fn Bank.overdue(self, now: Moment) -> List<Text> {
   claim every i in 0..result.size {
     every j in i..result.size {
       @rack.is_chosen_before(
-        @assignment_of(result[i]).compartment,
-        @assignment_of(result[j]).compartment,
+        @current_assignment_of(result[i]).compartment,
+        @current_assignment_of(result[j]).compartment,
       )
     }
   }
 
-  late = @codes.holders().filter(parcel => @deposits[parcel].deadline() < now)
-  late.sorted_by(parcel => @rack.rank_of(@assignment_of(parcel).compartment))
+  late = @codes.holders().filter(parcel => @deposits[parcel].current_deadline() < now)
+  late.sorted_by(parcel => @rack.rank_of(@current_assignment_of(parcel).compartment))
 }
 
 fn Bank.end_stay(edit self, parcel: Text, fate: Fate) {
   proved require @status(parcel) is some(:stored(_)) and fate is not :stored
 
-  spec stay = (old self).assignment_of(parcel)
+  spec stay = (old self).current_assignment_of(parcel)
 
   claim @status(parcel) == if fate is :expired { :flagged(stay) } else { :collected(stay) }
   claim every other: Text {
@@ -752,15 +756,15 @@ fn Bank.end_stay(edit self, parcel: Text, fate: Fate) {
 
   claim @rack.passes_nobody_over_since(old @rack)
 
-  assignment = @assignment_of(parcel)
+  current = @current_assignment_of(parcel)
   @deposits[parcel].fate = fate
-  if fate is :expired { @to_return[parcel] = assignment }
+  if fate is :expired { @to_return[parcel] = current }
   @codes.retire(parcel)
   @rack.remove(parcel)
   @revision += 1
 }
 
-fn Bank.assignment_of(self, parcel: Text) -> Assignment {
+fn Bank.current_assignment_of(self, parcel: Text) -> Assignment {
   require @deposits.has(parcel)
 
   @deposits[parcel].current()
@@ -793,7 +797,7 @@ internal spec fn Bank.barred_until(self, parcel: Text, typed: Str) -> Int {
 internal spec fn Bank.revives_no_code_of(self, before: Bank) -> Bool {
   @codes.keeps_bars_of(before.codes) and every parcel, deposit in before.deposits {
     @deposits.get(parcel) is some(now)
-      and now.assignment == deposit.assignment
+      and now.original == deposit.original
       and now.extension >= deposit.extension
       and (now == deposit or deposit.fate is :stored)
   }

@@ -38,13 +38,16 @@ data SavedBank is Bytes {
   storage_period: Duration,
   open_doors: Set<Text>,
   deposits: Map<Text, Deposit>,
-  // Its order is kept, since that settles ties in `flagged`.
+  // These are current assignments. Their order is kept, since that settles ties in `flagged`.
   to_return: Map<Text, Assignment>,
   codes: SavedCodes,
   revision: Size,
   // It's empty in a save from before there were stamps.
   marks: List<Mark> = [],
 }
+
+// Saves have always had the field under this name.
+Deposit is Bytes { original as "assignment" }
 
 // Returns the whole bank, even with doors open, encrypted with a key of at least 16 random bytes.
 // Store the save, then its stamp, and only then open a door, send a code or promise a deadline.
@@ -143,9 +146,9 @@ fn Bank.from_saved(take saved: SavedBank) -> Bank? {
     if not 0s <= deposit.extension <= saved.storage_period { return none }
   }
 
-  for parcel, assignment in saved.to_return {
+  for parcel, current in saved.to_return {
     deposit = try saved.deposits.get(parcel)
-    if deposit.fate is not :expired or deposit.current() != assignment { return none }
+    if deposit.fate is not :expired or deposit.current() != current { return none }
   }
 
   SavedBank { storage_period, open_doors, deposits, to_return, revision, marks, .. } = take saved
@@ -172,9 +175,9 @@ fn SavedBank.agrees_with_rack(self, restored: Rack) -> Bool {
 
   claim if result {
     every parcel, deposit in @deposits {
-      deposit.assignment.parcel == parcel
+      deposit.original.parcel == parcel
         and if deposit.fate is :stored {
-          restored.compartment_of(parcel) == deposit.assignment.compartment
+          restored.compartment_of(parcel) == deposit.original.compartment
         } else {
           not restored.has(parcel)
         }
@@ -194,10 +197,10 @@ fn SavedBank.agrees_with_rack(self, restored: Rack) -> Bool {
   }
 
   for parcel, deposit in @deposits {
-    stay = deposit.assignment
-    if stay.parcel != parcel or stay.compartment >= restored.count() { return false }
+    original = deposit.original
+    if original.parcel != parcel or original.compartment >= restored.count() { return false }
     if deposit.fate is :stored {
-      if restored.compartment_of(parcel) != stay.compartment { return false }
+      if restored.compartment_of(parcel) != original.compartment { return false }
     } else if restored.has(parcel) {
       return false
     }

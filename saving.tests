@@ -64,18 +64,18 @@ fn SavedBank.spoil(edit self, fault: Fault) {
     :no_storage_period => @storage_period = 0s
     :shared_compartment => @rack.parcels["held"].compartment = 0
     :shared_code => {
-      assignment = Assignment { parcel: "held", compartment: 2, deadline: start }
-      @deposits["held"] = Deposit { assignment, fate: :stored }
+      original = Assignment { parcel: "held", compartment: 2, deadline: start }
+      @deposits["held"] = Deposit { original, fate: :stored }
       @codes.live["held"] = @codes.live["stored"]
     }
     :open_door_of_a_stranger => @open_doors.add("stranger")
     :open_door_while_waiting => @open_doors.add("waiting")
     :open_door_while_stored => @open_doors.add("stored")
     :held_out_of_service => @rack.compartments[2].is_in_service = false
-    :deposit_under_another_id => @deposits["collected"].assignment.parcel = "stranger"
-    :stored_in_another_compartment => @deposits["stored"].assignment.compartment = 2
+    :deposit_under_another_id => @deposits["collected"].original.parcel = "stranger"
+    :stored_in_another_compartment => @deposits["stored"].original.compartment = 2
     :stored_in_no_compartment => @rack.parcels["stored"].compartment = none
-    :left_no_such_compartment => @deposits["collected"].assignment.compartment = 3
+    :left_no_such_compartment => @deposits["collected"].original.compartment = 3
     :collected_but_in_line => {
       entry = @rack.parcels.swap_remove("waiting") else panic("it's there")
       @rack.parcels["collected"] = entry
@@ -87,7 +87,7 @@ fn SavedBank.spoil(edit self, fault: Fault) {
       @codes.retired.retain((_, count) => count != 3)
       @codes.retired_count = 2
     }
-    :flagged_but_collected => @to_return["collected"] = @deposits["collected"].assignment
+    :flagged_but_collected => @to_return["collected"] = @deposits["collected"].original
     :flagged_with_another_deadline => @to_return["flagged"].deadline += 1h
     :flagged_without_its_extension => @deposits["flagged"].extension = 1h
     :negative_extension => @deposits["stored"].extension = -1us

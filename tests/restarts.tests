@@ -307,3 +307,7 @@ test "a save in the third format still restores, with its own stamp or the one b
   expect bank.collect("030907", start) == stay("A", 0)
   expect bank.collect("213333", start) == stay("B", 1)
 }
+
+test "a bank that's restored from a save in the third format writes the very same bytes" {
+  expect restore(third_format, bare_revision(6)).save(key) == third_format
+}
