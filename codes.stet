@@ -1,5 +1,8 @@
 // Issues and checks pickup codes. No other module can read one, except by calling `expose`, or
 // `saved`, whose result has to be encrypted before it leaves the package.
+//
+// The claims and spec functions spell out 500,000 and a million on purpose. Those are what users
+// are promised, so a slip in one of the constants below has to fail a proof.
 
 import clock { random_id }
 

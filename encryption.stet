@@ -16,6 +16,7 @@ const header_size = 1 + tag_size
 
 // Returns none if the key is too short.
 pub fn encrypt(plain: [u8], key: [u8]) -> List<u8>? {
+  // The 16 is spelled out, so that a slip in `min_key_size` would fail the proof.
   claim (result is not none) == (key.size >= 16)
   claim if result is some(encrypted) { decrypt(encrypted, key) == plain }
 

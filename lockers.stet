@@ -3,7 +3,7 @@
 // This file has the bank and lists its rules. Its calls are in the parts: depositing.stet gives a
 // parcel a compartment, stays.stet keeps it there until it's collected or flagged, service.stet
 // takes compartments out of service, and saving.stet carries a bank across a restart. rules.stet
-// defines the terms that the claims use.
+// says what each rule means, under the same headings as here.
 
 pub module
 
@@ -62,116 +62,54 @@ pub unique type Bank {
   // It rises with every call that changes anything, so it tells the caller when to save.
   pub readonly revision: Size = 0,
 }
-  claim @rack.is_sound()
-  claim @storage_period > 0s and @rack.count() <= 500_000
-
-  // While the revision stays the same, so does everything else, and the last save is still right.
-  claim every pub method { @has_counted_changes_since(old self) }
-
-  // A run keeps its id and its past, so it disowns no reservation and no stamp.
-  claim @history.starts_at_or_below(@revision)
-  claim every pub method { identical(@history, old @history) }
-  claim every pub method { @keeps_stamps_of(old self) }
-
-  // It only rises if the caller could see why.
-  claim every pub method {
-    if @revision != old @revision { @looks_different_from(old self) }
-  }
-
-  // Whichever call frees a compartment, it can only go to the oldest waiting parcel that fits. A
-  // new bank has no parcels, so one only waits behind a later one if `take_out_of_service` took its
-  // hold.
-  claim every pub method except [take_out_of_service] { @rack.passes_nobody_over_since(old @rack) }
-
-  claim every parcel in @open_doors {
-    @rack.compartment_of(parcel) is not none and not @deposits.has(parcel)
-  }
-
-  // A compartment that's out of service is never just held for a parcel.
-  claim every parcel: Text {
-    if @rack.compartment_of(parcel) is some(number) and not @rack.is_in_service(number) {
-      @open_doors.has(parcel) or @deposits.has(parcel)
-    }
-  }
-
-  // A confirmed parcel has its compartment and a code while it's stored, and neither afterward.
-  claim every parcel, deposit in @deposits {
-    deposit.original.parcel == parcel
-      and if deposit.fate is :stored {
-        @rack.compartment_of(parcel) == deposit.original.compartment
-      } else {
-        not @rack.has(parcel)
-      }
-  }
-
-  claim every parcel: Text {
-    (@codes.code_of(parcel) is not none) == (@deposits.get(parcel)?.fate is some(:stored))
-  }
-
-  // A code's rest is measured in parcels that have been collected or have expired.
-  claim @codes.retired_count == @ended_stays()
-
-  // proved.stet shows from this that an old code stays dead, whatever calls are made.
-  claim every pub method { @revives_no_code_of(old self) }
-
-  claim every parcel, current in @to_return {
-    @deposits.get(parcel) is some(deposit)
-      and deposit.fate is :expired
-      and deposit.current() == current
-  }
-
-  // A parcel's extensions add up to one storage period at most.
-  claim every _, deposit in @deposits { 0s <= deposit.extension <= @storage_period }
-
-  // No other call grants any time, or takes any back.
-  claim every pub method except [extend] {
-    every parcel: Text { @extension_of(parcel) == (old self).extension_of(parcel) }
-  }
-
-  // A confirmed deposit is never forgotten, and its original assignment and live code never change.
-  claim every pub method {
-    every parcel, deposit in old @deposits {
-      @deposits.get(parcel)?.original == deposit.original
-        and (@code_of(parcel) is none or identical(@code_of(parcel), (old self).code_of(parcel)))
-    }
-  }
-
-  // A parcel's size and its place in line don't change while it's in the bank.
-  claim every pub method {
-    every parcel: Text {
-      if (old @rack).has(parcel) and @rack.has(parcel) {
-        @rack.details_of(parcel) == (old @rack).details_of(parcel)
-      }
-    }
-  }
-
-  // A parcel is given the smallest compartment that's left once older parcels have had theirs,
-  // whether it's new or comes from the overflow list. `collect` has a claim of its own.
-  claim every pub method except [collect] { @rack.has_chosen_well(old @rack, none) }
-
-  // A new parcel joins the back of the line.
-  claim every pub method {
-    every parcel: Text {
-      every other: Text {
-        if @rack.has(parcel) and not (old @rack).has(parcel) and @rack.has(other) {
-          other == parcel or @rack.came_before(other, parcel)
-        }
-      }
-    }
-  }
-
-  claim every pub method {
-    @rack.has_same_sizes(old @rack) and @storage_period == old @storage_period
-  }
-
+  // The setup. Only the two calls in service.stet change which compartments are in service.
+  claim @has_valid_setup()
+  claim every pub method { @keeps_setup_of(old self) }
   claim every pub method except [take_out_of_service, put_back_in_service] {
     @rack.has_same_compartments(old @rack)
   }
+
+  // Compartments. A parcel is given the smallest that's left once older parcels have had theirs,
+  // whether it's new or comes from the overflow list. `collect` has a claim of its own for that.
+  claim @rack.is_sound()
+  claim @gives_each_open_door_a_compartment()
+  claim @holds_nothing_out_of_service()
+  claim every pub method except [collect] { @rack.has_chosen_well(old @rack, none) }
+
+  // The line. Whichever call frees a compartment, it can only go to the oldest waiting parcel that
+  // fits. So a parcel only waits behind a later one if `take_out_of_service` took its hold.
+  claim every pub method { @keeps_line_of(old self) }
+  claim every pub method { @puts_newcomers_last_since(old self) }
+  claim every pub method except [take_out_of_service] { @rack.passes_nobody_over_since(old @rack) }
+
+  // Confirmed deposits.
+  claim @keeps_deposits_in_place_while_stored()
+  claim @returns_only_expired_parcels()
+  claim every pub method { @remembers_deposits_of(old self) }
+
+  // Codes. proved.stet shows from the last of these that an old code stays dead.
+  claim @has_codes_for_just_the_stored()
+  claim @counts_rest_in_ended_stays()
+  claim every pub method { @revives_no_code_of(old self) }
+
+  // Extensions. No call but `extend` grants any time, or takes any back.
+  claim @has_extensions_within_limit()
+  claim every pub method except [extend] { @has_same_extensions(old self) }
+
+  // The revision.
+  claim every pub method { @has_counted_changes_since(old self) }
+  claim every pub method { @has_counted_only_visible_changes_since(old self) }
+
+  // Stamps. A run keeps its id and its past, so it disowns no reservation and no stamp.
+  claim @history.starts_at_or_below(@revision)
+  claim every pub method { identical(@history, old @history) }
+  claim every pub method { @keeps_stamps_of(old self) }
 
 // A compartment's number is its position in `compartments`, from 0. A parcel's deadline is
 // `storage_period` after its deposit is confirmed, and `extend` can add as much again.
 pub fn Bank.new(compartments: [Dimensions], storage_period: Duration) -> Bank fails SetupError
     uses Random {
+  // The 500,000 is spelled out, so that a slip in `max_live_codes` would fail the proof.
   claim succeeds == (storage_period > 0s and compartments.size <= 500_000)
   claim if succeeds { result.revision == 0 }
   claim if succeeds {

@@ -52,6 +52,7 @@ Deposit is Bytes { original as "assignment" }
 // Returns the whole bank, even with doors open, encrypted with a key of at least 16 random bytes.
 // Store the save, then its stamp, and only then open a door, send a code or promise a deadline.
 pub fn Bank.save(self, key: [u8]) -> List<u8> fails KeyTooShort {
+  // The 16 is spelled out, so that a slip in `min_key_size` would fail the proof.
   claim succeeds == (key.size >= 16)
   claim if succeeds {
     contents_of(result, key) is some(contents)

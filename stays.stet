@@ -150,7 +150,7 @@ pub fn Bank.expire(edit self, now: Moment) {
   overdue = @overdue(now)
   for at, parcel in overdue {
     invariant @has_same_details(old self) and @revives_no_code_of(old self)
-    invariant every other: Text { @extension_of(other) == (old self).extension_of(other) }
+    invariant @has_same_extensions(old self)
     invariant @revision == old @revision + at and (at > 0 or identical(self, old self))
     invariant every other: Text {
       was = (old self).status(other)
@@ -230,7 +230,7 @@ fn Bank.end_stay(edit self, parcel: Text, fate: Fate) {
   }
 
   claim @has_same_details(old self) and @revives_no_code_of(old self)
-  claim every other: Text { @extension_of(other) == (old self).extension_of(other) }
+  claim @has_same_extensions(old self)
   claim @codes.retired_count == old @codes.retired_count + 1 and @revision == old @revision + 1
 
   // Only the compartment that it frees changes hands.
