@@ -97,7 +97,7 @@ pub fn Bank.reserve(edit self, parcel: Text, size: Dimensions, now: Moment) -> A
   }
 
   claim every other: Text {
-    other == parcel or has_kept_its_place(as_of(now, (old self).status(other)), @status(other))
+    other == parcel or @has_done_as_expire_would(other, old self, now)
   }
 
   @expire(now)
@@ -139,17 +139,12 @@ pub fn Bank.confirm(edit self, take reservation: Reservation, now: Moment) -> Re
     last CodeBook.issue returned drawn and identical(result.code, drawn)
   }
 
-  // To every other parcel, and to this one if it's refused, it only does what `expire` would.
   claim every other: Text {
     (succeeds and other == old reservation.parcel)
-      or has_kept_its_place(as_of(now, (old self).status(other)), @status(other))
+      or @has_done_as_expire_would(other, old self, now)
   }
 
-  claim if fails and @revision != old @revision {
-    any other: Text {
-      (old self).status(other) is some(:stored(_)) and @status(other) is some(:flagged(_))
-    }
-  }
+  claim if fails { @has_counted_only_flags_since(old self) }
 
   @expire(now)
   Reservation { parcel, compartment, run } = take reservation

@@ -3,7 +3,7 @@
 // This file has the bank and lists its rules. Its calls are in the parts: depositing.stet gives a
 // parcel a compartment, stays.stet keeps it there until it's collected or flagged, service.stet
 // takes compartments out of service, and saving.stet carries a bank across a restart. rules.stet
-// says what each rule means, under the same headings as here.
+// says what each rule means, by topic.
 
 pub module
 

@@ -112,9 +112,17 @@ internal spec fn Bank.remembers_deposits_of(self, before: Bank) -> Bool {
   }
 }
 
+// Deadlines.
+
 // What a status becomes once the time is `now`.
 spec fn as_of(now: Moment, status: Status?) -> Status? {
   if status is some(:stored(stay)) and now > stay.deadline { :flagged(stay) } else { status }
+}
+
+// Since `before`, the parcel has only had what `expire(now)` would do to it. It's flagged if it was
+// overdue, and its wait may have ended.
+spec fn Bank.has_done_as_expire_would(self, parcel: Text, before: Bank, now: Moment) -> Bool {
+  has_kept_its_place(as_of(now, before.status(parcel)), @status(parcel))
 }
 
 // Codes. The rules for drawing one are in codes.stet.
@@ -176,6 +184,15 @@ internal spec fn Bank.has_counted_changes_since(self, before: Bank) -> Bool {
 // The revision only rises if the caller could see why.
 internal spec fn Bank.has_counted_only_visible_changes_since(self, before: Bank) -> Bool {
   if @revision != before.revision { @looks_different_from(before) }
+}
+
+// If the revision has risen since `before`, it's because a parcel was flagged.
+spec fn Bank.has_counted_only_flags_since(self, before: Bank) -> Bool {
+  if @revision != before.revision {
+    any parcel: Text {
+      before.status(parcel) is some(:stored(_)) and @status(parcel) is some(:flagged(_))
+    }
+  }
 }
 
 // Some parcel has another status, or some compartment has gone in or out of service. Or a parcel

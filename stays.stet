@@ -55,7 +55,7 @@ pub fn Bank.collect(edit self, typed: Str, now: Moment) -> Assignment fails Wron
         and as_of(now, (old self).status(parcel)) is some(:stored(stay)) {
       succeeds and result == stay
     } else {
-      has_kept_its_place(as_of(now, (old self).status(parcel)), @status(parcel))
+      @has_done_as_expire_would(parcel, old self, now)
     }
   }
 
@@ -108,18 +108,13 @@ pub fn Bank.extend(edit self, parcel: Text, extra: Duration, now: Moment) -> Ass
       and @extension_of(parcel) == total
   }
 
-  // To every other parcel, and to this one if it's refused, it only does what `expire` would.
   claim every other: Text {
     (succeeds and other == parcel)
-      or (has_kept_its_place(as_of(now, (old self).status(other)), @status(other))
+      or (@has_done_as_expire_would(other, old self, now)
         and @extension_of(other) == (old self).extension_of(other))
   }
 
-  claim if fails and @revision != old @revision {
-    any other: Text {
-      (old self).status(other) is some(:stored(_)) and @status(other) is some(:flagged(_))
-    }
-  }
+  claim if fails { @has_counted_only_flags_since(old self) }
 
   @expire(now)
   if @status(parcel) is not some(:stored(_)) { fail :not_stored }
@@ -135,16 +130,9 @@ pub fn Bank.extend(edit self, parcel: Text, extra: Duration, now: Moment) -> Ass
 // Flags each parcel whose deadline is before `now`, ends its code and frees its compartment.
 // Every call that's given the time does this first. Call it on a timer too, for when nobody comes.
 pub fn Bank.expire(edit self, now: Moment) {
-  claim every parcel: Text {
-    has_kept_its_place(as_of(now, (old self).status(parcel)), @status(parcel))
-  }
-
+  claim every parcel: Text { @has_done_as_expire_would(parcel, old self, now) }
   claim @has_same_details(old self)
-  claim if @revision != old @revision {
-    any parcel: Text {
-      (old self).status(parcel) is some(:stored(_)) and @status(parcel) is some(:flagged(_))
-    }
-  }
+  claim @has_counted_only_flags_since(old self)
 
   // The smallest is freed first, or a waiting parcel could be given a larger one than it needs.
   overdue = @overdue(now)
