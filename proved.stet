@@ -65,25 +65,15 @@ pub fn set_service(edit bank: Bank, number: Int, is_in_service: Bool) {
   }
 }
 
-// Returns true if a code was accepted twice in a row.
-pub fn opens_twice(edit bank: Bank, typed: Str, first: Moment, second: Moment) -> Bool {
+// Returns true if what's typed opens a door when it's typed again at once, even with the clock set
+// back, and whether it was accepted or refused the first time. `old_code_opens` doesn't cover this,
+// since it's only about a code that was issued, and allows for that code's rest having ended.
+pub fn opens_on_second_try(edit bank: Bank, typed: Str, first: Moment, second: Moment) -> Bool {
   claim not result
 
-  _ = bank.collect(typed, first) catch _ { return false }
+  _ = bank.collect(typed, first) catch _ {}
   _ = bank.collect(typed, second) catch _ { return false }
   true
-}
-
-// Returns true if a code that was once refused is accepted later, even with the clock set back.
-pub fn revives(edit bank: Bank, typed: Str, first: Moment, second: Moment) -> Bool {
-  claim not result
-
-  _ = bank.collect(typed, first) catch _ {
-    _ = bank.collect(typed, second) catch _ { return false }
-    return true
-  }
-
-  false
 }
 
 // Asks for more time for one parcel, which mustn't move anybody else's deadline.

@@ -11,6 +11,16 @@ test "a code still opens its own door after another parcel has come and gone" {
   for door in take doors { _ = bank.cancel(door) }
 }
 
+test "a code that was just used, or refused as overdue, doesn't open on a second try" {
+  var bank = new_bank([small])
+  receipt = deposit(edit bank, "owner", small)
+  is_late = each(false, true)
+  first = if is_late { start + 73h } else { start }
+  expect not opens_on_second_try(edit bank, receipt.code.expose(), first, start)
+  expect bank.status("owner")
+    == if is_late { :flagged(receipt.assignment) } else { :collected(receipt.assignment) }
+}
+
 test "a used or expired code doesn't open the door of the stranger who has its compartment now" {
   var bank = new_bank([small]), doors = List<Reservation>()
   digits = deposit(edit bank, "owner", small).code.expose()
