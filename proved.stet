@@ -152,7 +152,7 @@ pub fn time_granted(
 
     granted = some(bank.extend(owner, request.extra, request.now)) catch _ { none }
     if granted is not none { total += request.extra.micros() }
-    make_all(edit bank, edit doors, request.later)
+    apply_calls(edit bank, edit doors, request.later)
   }
 
   total
@@ -177,7 +177,7 @@ pub fn opened_after_extension(
   }
 
   promised = bank.extend(owner, request.extra, request.now) catch _ { return none }
-  make_all(edit bank, edit doors, request.later)
+  apply_calls(edit bank, edit doors, request.later)
   opened = some(bank.collect(digits, now)) catch _ { none }
   (promised, opened)
 }
@@ -209,7 +209,7 @@ pub fn opened_later(
     every call in calls { not call.is_after(opened.deadline) }
   }
 
-  make_all(edit bank, edit doors, calls)
+  apply_calls(edit bank, edit doors, calls)
   some(bank.collect(digits, now)) catch _ { none }
 }
 
@@ -228,9 +228,9 @@ pub fn old_code_opens(
 
   claim if result { has_rested(old bank, bank) }
 
-  make_all(edit bank, edit doors, earlier)
+  apply_calls(edit bank, edit doors, earlier)
   if bank.status(owner) is some(:stored(_)) { return false }
-  make_all(edit bank, edit doors, later)
+  apply_calls(edit bank, edit doors, later)
 
   // The owner's stay is over for good, and the digits are barred to everyone else.
   prove bank.status(owner) is not some(:stored(_))
@@ -253,7 +253,7 @@ pub fn is_locked_out(
   claim not result
 
   stamp = bank.stamp()
-  make_all(edit bank, edit doors, calls)
+  apply_calls(edit bank, edit doors, calls)
   save = bank.save(key) catch _ { return false }
   (_, handed_back) = Bank.restore(save, key, stamp) catch e {
     return e is :too_old | :other_history
@@ -264,6 +264,7 @@ pub fn is_locked_out(
 }
 
 // The stays that have ended are the owner's, 500,000 others, and the one that was just collected.
+// The 500,000 is spelled out, here and above, so that a shorter rest in codes.stet would fail.
 spec fn has_rested(before: Bank, after: Bank) -> Bool {
   after.ended_stays() - before.ended_stays() >= 1 + 500_000 + 1
 }
@@ -315,25 +316,45 @@ fn is_code_of(bank: Bank, parcel: Text, digits: Text) -> Bool {
   bank.code_of(parcel) is some(code) and code.expose() == digits
 }
 
-fn make_all(edit bank: Bank, edit doors: List<Reservation>, calls: [Call]) {
-  claim bank.revives_no_code_of(old bank) and bank.period() == (old bank).period()
-  claim has_heeded_all(calls, old bank, bank) and moves_only_as_asked(calls, old bank, bank)
-  claim ends_no_stay_early(calls, old bank, bank) and bank.keeps_stamps_of(old bank)
+// Stands for anything that a caller might do between two moments. Its claims are all that the
+// functions above know of that time.
+fn apply_calls(edit bank: Bank, edit doors: List<Reservation>, calls: [Call]) {
+  // For `old_code_opens` and `opened_later`, an ended stay is over for good, and its code rests.
+  claim bank.revives_no_code_of(old bank)
+
+  // For `time_granted` and `opened_later`, the limit on extensions stays the same.
+  claim bank.period() == (old bank).period()
+
+  // For `opened_later`, no stay outlasts a call after its deadline, and none moves unasked.
+  claim has_heeded_all(calls, old bank, bank)
+  claim moves_only_as_asked(calls, old bank, bank)
+
+  // For `opened_after_extension`, a code lasts until it's typed or its deadline passes.
+  claim ends_no_stay_early(calls, old bank, bank)
+
+  // For `is_locked_out`, an earlier stamp still accepts the bank.
+  claim bank.keeps_stamps_of(old bank)
 
   for at, call in calls {
-    invariant bank.revives_no_code_of(old bank) and bank.period() == (old bank).period()
+    invariant bank.revives_no_code_of(old bank)
+    invariant bank.period() == (old bank).period()
     invariant has_heeded_all(calls[..at], old bank, bank)
     invariant moves_only_as_asked(calls[..at], old bank, bank)
-    invariant ends_no_stay_early(calls[..at], old bank, bank) and bank.keeps_stamps_of(old bank)
+    invariant ends_no_stay_early(calls[..at], old bank, bank)
+    invariant bank.keeps_stamps_of(old bank)
 
-    make(edit bank, edit doors, call)
+    apply_call(edit bank, edit doors, call)
   }
 }
 
-fn make(edit bank: Bank, edit doors: List<Reservation>, call: Call) {
-  claim bank.revives_no_code_of(old bank) and has_heeded(call, old bank, bank)
-  claim bank.period() == (old bank).period() and moves_only_as_asked([call], old bank, bank)
-  claim ends_no_stay_early([call], old bank, bank) and bank.keeps_stamps_of(old bank)
+// Makes the real call. Its claims are those of `apply_calls`, in the same order, for a single step.
+fn apply_call(edit bank: Bank, edit doors: List<Reservation>, call: Call) {
+  claim bank.revives_no_code_of(old bank)
+  claim bank.period() == (old bank).period()
+  claim has_heeded(call, old bank, bank)
+  claim moves_only_as_asked([call], old bank, bank)
+  claim ends_no_stay_early([call], old bank, bank)
+  claim bank.keeps_stamps_of(old bank)
 
   match call {
     :reserve(parcel, size, now) => match bank.reserve(parcel, size, now) {
