@@ -1,6 +1,7 @@
-// A few days at a bank of three lockers. A real program would read the clock, work real doors, and
-// store its saves in files, as README.md shows.
+// A few days at a bank of three lockers, which keeps README.md's steps to install, store and
+// restart. A real program would read the clock, work real doors, and store its saves in files.
 
+import error
 import lockers { Bank, Dimensions, Receipt, Reservation, Stamp }
 
 const shoebox = Dimensions { width: 200, height: 120, depth: 330 }
@@ -11,16 +12,37 @@ const key = "a key that's only for this demo"
 
 type Door = works | jams
 
-// `save` and `stamp` stand for what's on disk, which is all that survives a power cut.
-unique type Kiosk { bank: Bank, save: List<u8> = [], stamp: Text = "" }
+// This stands for what's on disk, which is all that survives a power cut.
+type Files { save: List<u8>? = none, stamp: Text? = none }
+
+unique type Kiosk { bank: Bank, files: Files }
+
+// Only here does the stamp come first, so that a restart can tell that the bank was never used.
+fn set_up(edit files: Files) -> Bank {
+  large = Dimensions { width: 400, height: 300, depth: 500 }
+  small = Dimensions { width: 400, height: 80, depth: 500 }
+  bank = Bank.new([large, small, small], 72h)
+  files.stamp = "{bank.stamp()}"
+  files.save = bank.save(key)
+  bank
+}
+
+fn Kiosk.install(take files: Files) -> Kiosk {
+  if files.save is not none or files.stamp is not none {
+    fail error.other("a bank is stored here already")
+  }
+
+  bank = set_up(edit files)
+  Kiosk { bank, files }
+}
 
 // This comes before any door opens or any code is sent. The save is stored before its stamp, or a
 // power cut between the two would leave only a save that's too old.
 fn Kiosk.store(edit self) {
   stamp = "{@bank.stamp()}"
-  if @stamp == stamp { return }
-  @save = @bank.save(key) catch e { panic("{e}") }
-  @stamp = stamp
+  if @files.stamp == stamp { return }
+  @files.save = @bank.save(key) catch e { panic("{e}") }
+  @files.stamp = stamp
 }
 
 // A courier's visit. It returns the digits that were sent to the recipient, if any were.
@@ -73,16 +95,32 @@ fn Kiosk.deliver_in_a_power_cut(edit self, parcel: Text, size: Dimensions, now: 
 
 // Staff look behind each door that was open. Returns the digits for each parcel that they found.
 fn Kiosk.restart(edit self, found: [Text], now: Moment) -> List<Text> {
-  stamp = Stamp.parse(@stamp) else panic("the stamp is damaged")
-  (bank, doors) = Bank.restore(@save, key, stamp) catch e { panic("{e}") }
+  // The restored bank is stored before any door is confirmed or canceled.
+  claim before Kiosk.confirm(_, _, _) { Kiosk.store called }
+  claim before Bank.cancel(_, _) { Kiosk.store called }
+
+  stamp = Stamp.parse(@files.stamp else "") else panic("the stamp is damaged")
+  if stamp.revision == 0 and @files.save is none {
+    @bank = set_up(edit @files)  // The power failed in an install, so this finishes it.
+    return []
+  }
+
+  save = @files.save else panic("the save is missing")
+  (bank, doors) = Bank.restore(save, key, stamp) catch e { panic("{e}") }
   @bank = bank
+  @store()  // The power may have failed between the save and its stamp.
+
   var codes = List<Text>()
   for door in take doors {
     Console.print("restart: door {door.compartment} was open for {door.parcel}")
-    if found.has(door.parcel) { codes.push(@confirm(door, now)) } else { _ = @bank.cancel(door) }
+    if found.has(door.parcel) {
+      codes.push(@confirm(door, now))
+    } else {
+      _ = @bank.cancel(door)
+      @store()
+    }
   }
 
-  @store()
   codes
 }
 
@@ -101,7 +139,7 @@ fn Kiosk.type_at_keypad(edit self, digits: Str, door: Door, now: Moment) {
     return
   }
 
-  @store()
+  @store()  // A real kiosk writes the pickup down before this, as README.md explains.
   if door is :jams {
     // The code is used and the compartment has been freed, but the parcel is still inside.
     _ = @bank.take_out_of_service(pickup.compartment)
@@ -139,9 +177,7 @@ fn Kiosk.call_couriers(self) {
 }
 
 fn main() {
-  large = Dimensions { width: 400, height: 300, depth: 500 }
-  small = Dimensions { width: 400, height: 80, depth: 500 }
-  var kiosk = Kiosk { bank: Bank.new([large, small, small], 72h) }
+  var kiosk = Kiosk.install(Files {})
 
   monday = Moment.from_seconds(1_803_891_600)
   _ = kiosk.deliver("novel", book, :jams, monday)

@@ -1,4 +1,5 @@
 import system { FakeLog, FakeStdout }
+import ../helpers { restore, stamp_from, start }
 
 test "the demo tells the story of five parcels, two jams, a power cut and an extension" {
   var stdout = FakeStdout.new()
@@ -38,4 +39,38 @@ test "the demo tells the story of five parcels, two jams, a power cut and an ext
     "atlas: no more time, since a parcel's extensions may add up to one storage period at most",
     "keypad: door 1 opens for atlas",
   ]
+}
+
+with Console = FakeStdout.new()
+
+fn Files.restored(self) -> Bank { restore(@save else [], stamp_from(@stamp else ""), key) }
+
+test "an install stores the new bank, and is refused if either file is there" {
+  files = Kiosk.install(Files {}).files
+  expect files.restored().revision == 0
+  taken = each(files, Files { ..files, save: none }, Files { ..files, stamp: none })
+  expect Kiosk.install(taken) fails error.Error { .. }
+}
+
+test "a restart finishes an install that the power cut short" {
+  var kiosk = Kiosk.install(Files {})
+  kiosk.files.save = none
+  expect kiosk.restart([], start) == []
+  expect kiosk.files.restored().stamp() == kiosk.bank.stamp()
+}
+
+test "a restart stores a stamp that the power cut off, and what became of an open door" {
+  var kiosk = Kiosk.install(Files {})
+  first_stamp = kiosk.files.stamp
+  has_open_door = each(false, true)
+  if has_open_door {
+    kiosk.deliver_in_a_power_cut("novel", book, start)
+  } else {
+    _ = kiosk.deliver("novel", book, :works, start)
+  }
+
+  kiosk.files.stamp = first_stamp
+  expect kiosk.restart([], start) == []
+  expect kiosk.files.stamp == "{kiosk.bank.stamp()}"
+  expect (kiosk.files.restored().status("novel") is none) == has_open_door
 }
