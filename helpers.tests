@@ -123,3 +123,10 @@ pub fn restore_and_cancel(save: [u8], stamp: Stamp) -> (Bank, List<Text>) {
 
   (bank, parcels)
 }
+
+const readme: [u8] = embed "README.md"
+
+// True if README.md shows this example, with the import that a user would write.
+pub fn is_in_readme(source: [u8]) -> Bool {
+  readme.contains(source.replace("import lockers", "import parcels/lockers"))
+}

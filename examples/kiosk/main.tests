@@ -3,7 +3,7 @@
 import server/scenarios {
   CommandResult, read_file, read_file_bytes, remove_file, run_command, write_file,
 }
-import ../../helpers { key, restore, stamp_from }
+import ../../helpers { is_in_readme, key, restore, stamp_from }
 
 with scenarios
 
@@ -112,9 +112,6 @@ test "whenever the power fails in an install or a restart, the kiosk starts agai
   })
 }
 
-const readme: [u8] = embed "../../README.md"
 const source: [u8] = embed "main.stet"
 
-test "README.md shows this very code" {
-  expect readme.contains(source.replace("import lockers", "import parcels/lockers"))
-}
+test "README.md shows this very code" { expect is_in_readme(source) }
