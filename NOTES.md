@@ -19,16 +19,13 @@ None.
 13. Every later version restores the saves that this one makes.
 
 ## Other rules
-- A code still works at the very moment of its deadline, which is the bank's storage period after the confirmation, plus any extensions.
-- No deadline is later than the last moment that a clock can give, in about 18,000 years. An extension that reaches past it is granted, and counts in full toward the limit.
+- A code still works at the very moment of its deadline, and its parcel can still be extended then.
+- No deadline is later than the last moment that a clock can give, in about 18,000 years. An extension that reaches past it still counts in full toward the limit.
 - A wrong, a used and an expired code get the same refusal.
 - A parcel keeps the compartment that's held for it, even if a smaller one comes free before its courier is back.
 - If a compartment goes out of service while it's only held for a parcel, that parcel gets the smallest free one that fits, or waits again at its original place. It takes nothing from another parcel.
-- A call that finds overdue parcels hands their compartments on first, before it places or stores a new parcel or frees the compartment that a code opens.
-- A withdrawn parcel loses its place in line, and is new if it's entered again.
+- A withdrawn parcel is new if it's entered again, and joins the back of the line.
 - A repeat with other dimensions is refused while the parcel is waiting or assigned. Once its door is open or it's confirmed, the dimensions are ignored.
-- A confirmed parcel's id can never be used again, so a parcel that's sent out a second time needs a new id. Ids are compared exactly.
-- A bank has at most 500,000 compartments, since half of the six-digit codes may be resting. Its storage period is longer than zero, and a side is from 1 to 2^32 - 1 millimeters.
 - One call may raise the revision by more than one.
 - Restoring keeps the stamp, unless the save is from before stamps.
 - A key of under 16 bytes is refused for restoring as well as for saving.

@@ -1,9 +1,8 @@
 # lockers
-A Stet package that runs a bank of parcel lockers. It gives each parcel the smallest free compartment that fits, issues six-digit pickup codes, recognizes a courier's retries, keeps an overflow list, extends deadlines, flags overdue parcels for return, sends no parcel to a compartment that you take out of service, and restores a bank from an encrypted save. Your program works the doors, tells recipients their codes, stores the saves and passes in the time.
+This Stet package runs a bank of parcel lockers. It gives each parcel the smallest free compartment that fits, or a place on an overflow list. It issues a six-digit code that opens that compartment once, and flags the parcel for return if nobody comes in time. Your program works the doors, tells recipients their codes, stores the bank and passes in the time.
 
-Add it to a project with `stet add PATH_TO_THIS_FOLDER parcels/lockers`. It draws its codes and ids from the system's random numbers, so put an indented line `may use Random` below its entry in your package.stet. Saving and restoring need no other permission.
-
-This first example keeps its bank in memory only. To survive a restart, add the steps under [Saving and restarting](#saving-and-restarting).
+## A deposit and a pickup
+Add the package to a project with `stet add PATH_TO_THIS_FOLDER parcels/lockers`. It draws random numbers, so put an indented line `may use Random` below its entry in your package.stet. Then put this in src/main.stet, and `stet run` prints `door 2 is open`. It keeps its bank in memory only.
 
 ```stet
 import parcels/lockers { Bank, Dimensions }
@@ -45,42 +44,47 @@ fn main() {
 }
 ```
 
-demo/main.stet is a longer program, with a jam at a deposit and at a pickup, a retry, the overflow list, a return, a restart with a door open and an extension. Build it with `stet build demo/main.stet -o tmp/demo`, and run `tmp/demo`.
+[demo/main.stet](demo/main.stet) tells a longer story. Build it with `stet build demo/main.stet -o tmp/demo`, and run `tmp/demo`.
 
-| Call | What it does |
-|-|-|
-| `reserve(parcel, size, now)` | Starts a deposit, and is safe to repeat. It answers `reserved`, `waiting`, `door_already_open`, `already_deposited`, `too_large` or `size_changed`. |
-| `confirm(reservation, now)` | Stores the parcel, and returns its assignment and its code. It fails with `WrongReservation` for a reservation from before a restore or from another bank, and then only flags what's overdue. |
-| `cancel(reservation)` | Frees the compartment, and forgets the parcel. It returns false, and changes nothing, for such a reservation. |
-| `collect(typed, now)` | Uses up a code, and says which compartment to open. Otherwise it fails with `WrongCode`. |
-| `extend(parcel, extra, now)` | Adds `extra` to a stored parcel's deadline, and returns the new one with its compartment. It fails with the first that applies of `not_stored`, `extra_time_not_positive` and `over_limit`. |
-| `expire(now)` | Flags overdue parcels, and hands their compartments on. `reserve`, `confirm`, `collect` and `extend` do this first, but call it on a timer too. |
-| `waiting()`, `assigned()` | List the parcels on the overflow list, and those that now have a compartment held for them. A courier deposits one of those by calling `reserve` again. |
-| `withdraw(parcel)` | Forgets a waiting or assigned parcel. |
-| `flagged()`, `mark_returned(parcel)` | List the parcels to send back, and record that one has been taken away. |
-| `take_out_of_service(number)`, `put_back_in_service(number)` | Stop a compartment from being given to any parcel, and let it be used again. They're safe to repeat, and flag nothing. They return false, and change nothing, if the bank has no such number. |
-| `out_of_service()` | Lists the compartments that are out of service, lowest first. |
-| `status(parcel)`, `code_of(parcel)` | Say where a parcel is, and get a stored parcel's code again. |
-| `save(key)` | Returns the whole bank as encrypted bytes, even with doors open, and changes nothing. It fails with `KeyTooShort` for a key of under 16 bytes. |
-| `stamp()` | Returns a `Stamp`, which names this bank as it is now. Store its text, and read that back with `Stamp.parse`. |
-| `Bank.restore(save, key, stamp)` | Returns the bank, and a reservation for each door that was open, lowest compartment first. It flags nothing. It fails with the first that applies of `unreadable` for a wrong key or a damaged save, `invalid` for contents that break the bank's rules, `too_old` for a revision below the stamp's, and `other_history` for another bank's save or one that a restart left behind. |
-| `revision` | A field that's 0 in a new bank, and rises when a call changes anything, even a call that's refused but flags a parcel. |
+### The calls
+- `Bank.new(compartments, storage_period)` makes an empty bank, and numbers its compartments from 0. A parcel's deadline is one storage period after its deposit is confirmed.
+- `reserve(parcel, size, now)` starts a deposit, and is safe to repeat. It answers `reserved`, `waiting`, `door_already_open`, `already_deposited`, `too_large` or `size_changed`. Open a door only for `reserved`.
+- `confirm(reservation, now)` stores the parcel, and returns its assignment and its code. `cancel(reservation)` frees the compartment and forgets the parcel, which loses its place in line. Every reservation has to go to one of the two.
+- `collect(typed, now)` uses up a code and says which compartment to open, or fails with `WrongCode`.
+- `extend(parcel, extra, now)` adds time to a stored parcel's deadline and returns its new assignment, as in [examples/more_time](examples/more_time/main.stet). A parcel's extensions may add up to one storage period. The call fails with the first that applies of `not_stored`, `extra_time_not_positive` and `over_limit`. It isn't safe to repeat, so if you lose its answer, look at `status` before you ask again.
+- `expire(now)` flags overdue parcels, and hands their compartments on. Every call that's given the time does this first, but call it on a timer too.
+- `flagged()` lists the parcels to send back, and `mark_returned(parcel)` records that one has been taken away.
+- `waiting()` is the overflow list, and `assigned()` lists the parcels that have left it and have a compartment held for them. A courier deposits one of those by calling `reserve` again. A hold has no time limit, and `withdraw(parcel)` forgets a parcel on either list.
+- `status(parcel)` says where a parcel is, and `code_of(parcel)` returns a stored parcel's code again.
 
-- A parcel isn't turned, so enter it the way it will go in. The smallest compartment is the one with the least volume.
-- A compartment is held for a parcel until its courier comes or you withdraw it, unless the compartment goes out of service.
-- A reservation that's lost in a panic keeps its compartment and its parcel id with no time limit, since the parcel may be inside. To get it back, save the bank and restore it with its own `stamp()`, with no call in between. That hands back a new reservation for *every* open door, and the old ones are refused from then on.
-- A reservation that's refused is used up, and ends no door. Its courier may have put the parcel in, so look at `status`: unless it's `stored` or `door_open` in that compartment, have them take it out and enter it again.
-- An overdue parcel's compartment is freed at once, while the parcel is still inside. When a door opens for a courier, look for its number in `flagged()`, as the example does.
-- A port can't return a `PickupCode`. To share a bank between tasks, wrap it as [shown below](#sharing-a-bank-between-tasks).
-- The package doesn't limit wrong guesses, so have your keypad do that.
-- An old code may be issued again, once 500,000 other parcels have been collected or have expired.
-- A bank remembers every confirmed deposit, in about 160 bytes each. A call's time grows with the compartments and the waiting parcels, and is about 10 microseconds in a full bank of 200, and over a millisecond in one of 20,000. So filling the largest bank would take hours.
+### What your program has to do
+- **Tidy the parcels' ids.** They're compared exactly, a blank one is accepted, and an old one on a new parcel looks like a retry. So trim and normalize them, refuse blank ones, and keep different carriers' ids apart. A parcel that's sent out a second time needs a new id.
+- **Pass the right time.** One call with a time that's far ahead flags every stored parcel, and setting the clock right doesn't undo that.
+- **Look in `flagged()` whenever a door opens for a courier,** as the example does. An overdue parcel's compartment is freed at once, while the parcel is still inside.
+- **Enter a parcel the way it will go in,** since the package doesn't turn it.
+- **Limit wrong guesses at the keypad,** since the package doesn't.
 
-## Saving and restarting
-You store two things: the save, and its stamp.
-- **To store,** whenever the revision has changed: **store the save, then its stamp, and only then open a door, send a code or promise a new deadline.** If tasks share the bank, they have to [take turns](#sharing-a-bank-between-tasks).
-- **To restart,** restore the stored save with the stored stamp, and store the bank before you do anything else.
-- **To install,** check that neither is stored yet. Then store the new bank before any other call, and this once, store its stamp first. If a restart finds a stamp of revision 0 and no save, the power failed between the two, so store a new bank in that way again.
+### When a door jams
+`take_out_of_service(number)` stops a compartment from being given to any parcel, `put_back_in_service(number)` undoes that, and `out_of_service()` lists those that are out. The first two are safe to repeat, and return false and change nothing if the bank has no such number. After either, look at `waiting()` and `assigned()` again, since a parcel may have lost a hold or gained one.
+- **At a deposit,** take the compartment out of service, cancel, and enter the parcel again.
+- **At a pickup,** take the compartment out of service at once, since `collect` has freed it for the next courier. The code stays used and the parcel counts as collected, so have staff hand it over.
+- **Once the door is mended,** and staff have taken out any parcel that was stuck at a pickup, put the compartment back.
+
+A parcel that's already stored in such a compartment, or whose door is open, carries on as usual. But no courier will be sent there, so staff have to fetch it if it's flagged.
+
+### Limits
+- A bank has at most 500,000 compartments. Its storage period is longer than zero, and a side is from 1 to 2^32 - 1 millimeters.
+- A call's time grows with the compartments and the waiting parcels. It's about 10 microseconds in a full bank of 200, and over a millisecond in one of 20,000, so filling the largest bank would take hours.
+- A bank remembers every confirmed deposit, in about 160 bytes each.
+- Once 500,000 other parcels have been collected or have expired, an old code may be issued again, and it then opens the new parcel's door.
+
+## Keeping a bank across restarts
+You store two things. The *save*, from `save(key)`, is the whole bank as encrypted bytes, and making one changes nothing, even with doors open. The *stamp*, from `stamp()`, names the bank as it is now. Store its text exactly, with no newline after it, and read that back with `Stamp.parse`. The bank's `revision` rises whenever anything changes, even in a refused call that flags a parcel, and changes that you haven't stored are lost in a restart.
+
+1. **To install,** check that neither is stored yet. Then store the new bank before any other call, and this once, store its stamp first.
+2. **Whenever the revision has changed, store the save, then its stamp, and only then open a door, send a code or promise a new deadline.**
+3. **To restart,** call `Bank.restore(save, key, stamp)`, and store the bank before you do anything else. If you find a stamp of revision 0 and no save, the power failed in an install, so store a new bank as in step 1.
+4. **Confirm or cancel each open door** that `restore` hands back. Before confirming one, look in `flagged()`, as at any deposit.
 
 Run this program with the argument `install`, and it stops with a door open. Run it again with none, and it carries on. It refuses any other argument, and a second `install`. If your package.stet limits your own program, it needs `may edit bank.save, bank.revision` there.
 
@@ -136,6 +140,7 @@ fn restart(key: [u8]) {
 
   for door in take doors {
     if is_inside(door.parcel, door.compartment) {
+      // A real program looks in `bank.flagged()` here, as at any deposit.
       receipt = bank.confirm(door, Clock.now()) catch e { panic("{e}") }
       store(bank, key)
       Console.print("send {receipt.code.expose()} to the recipient of {receipt.assignment.parcel}")
@@ -157,227 +162,92 @@ fn main() {
 }
 ```
 
-- **The key** has to be at least 16 random bytes, and not a password, since anyone who has a save can try keys against it. Keep it apart from the saves. Without it, a save can't be restored.
-- **The stamp** is a line of under 70 bytes, and isn't secret. `restore` only accepts the save that it was taken with, or a later one that has all the same changes. That rules out a save in which a used code would work again, and another bank's, even with the same key. So keep the stamp where someone who could swap the save can't change it.
-- **If an earlier version stored your bank,** it stored a bare revision where the stamp now goes. `Stamp.parse` reads that too, so the same steps restart it. **Until the bank is next stored, it's less well guarded:** a bare revision accepts any save with that revision or above, even another bank's with the same key, or one in which a used code works again. Storing it at the restart ends that. Never go on storing a bare revision.
-- **Time that's spent switched off counts.** The next call that's given the time flags what's overdue.
-- **A save's size** is about 14 bytes for each compartment, 21 for each restart that was followed by a change, and for each deposit that the bank has ever had, about 38 bytes and twice the length of its id. A bank of 200 that has had 100,000 deposits with 12-byte ids takes 6.0 MB, and under 100 ms to save or to restore.
-- **If the power fails before a recipient's door opens,** the save already has the code as used and the compartment as free, while the parcel is still inside. So write down what `collect` returned before you store the save, and cross it out once the door has opened. If a restart finds it still written down and the parcel is `collected`, treat it as a jam at a pickup: take the compartment out of service before any courier is served, and have staff hand the parcel over. If it's still `stored`, nothing was lost.
+`restore` fails with the first of these that applies:
+- `unreadable` means that the key is wrong or the save is damaged.
+- `invalid` means that its contents break the bank's rules.
+- `too_old` means that its revision is below the stamp's.
+- `other_history` means that it's another bank's, even with the same key, or one that a restart left behind.
+
+Time that's spent switched off counts. `restore` flags nothing, but the next call that's given the time does.
+
+### The key and the stamp
+- **The key** has to be at least 16 random bytes, and not a password, since anyone who has a save can try keys against it. The package only checks its length, and `save` fails with `KeyTooShort`. Keep it apart from the saves, and don't lose it. Whoever has it can read the codes and the ids, and can make a save that's accepted.
+- **The stamp** is under 70 bytes, and isn't secret. `restore` only accepts the save that it was taken with, or a later one that has all the same changes. That rules out a save in which a used code would work again, so keep the stamp where someone who could swap the save can't change it.
+- **An earlier version** stored a bare revision where the stamp now goes, and the same steps restart its bank. But a bare revision accepts any save with that revision or above, even another bank's or one in which a used code works again. Storing the bank at the restart ends that, so never go on storing a bare revision. An earlier version can't read a stamp, and refuses a newer save as `invalid`.
+
+### When something is cut short
+- **If the power fails before a recipient's door opens,** the save has the code as used and the compartment as free, while the parcel is still inside. So write down what `collect` returned before you store the save, and cross it out once the door has opened. If a restart finds it still written down and the parcel is `collected`, treat it as a jam at a pickup before any courier is served. If it's still `stored`, nothing was lost.
 - **If the power fails before a code is sent,** get it again with `code_of`.
+- **If a reservation is lost in a panic,** its door stays reserved for its parcel with no time limit, since the parcel may be inside. Save the bank and restore it with its own `stamp()`, with no call in between, to get a new reservation for *every* open door.
+- **If a reservation is from before a restore, or from another bank,** `confirm` fails with `WrongReservation` and `cancel` returns false. It's used up, and its courier may have put the parcel in. So unless `status` says `stored` or `door_open` in that compartment, have them take it out and enter it again.
 
-Its limits:
-- Changes since the last save are lost.
-- Every earlier version's saves still restore, but an earlier version can't read a stamp, and refuses a newer save as `invalid`.
+### Sharing a bank between tasks
+Put the bank behind a shared port, as [examples/shared_bank.stet](examples/shared_bank.stet) does. A port can't return a `PickupCode`, so return its digits. Tasks have to **take turns to store**, or an older save can land on top of a newer one. After each call, a task does this:
+1. It waits for the turn, which only one task has at a time.
+2. Only then does it get the save and its stamp, in one call of the port.
+3. It stores the save and then its stamp, unless those have been stored already.
+4. It gives up the turn, and only then opens a door or tells anyone anything.
+
+Do that even after a call that changed nothing, since its answer may rest on another task's change that isn't stored yet. If you write pickups down, call `collect` and write its answer down during your turn, or another task could store the pickup first.
+
+### Limits of saving
+- Only one bank may run from a save, so stop using the old bank after restoring. Two would give out the same compartments and accept the same codes, and the package can't tell.
 - Someone who can swap the save can still stop the bank from restarting, or undo a change whose stamp was never stored. Nobody has been told of such a change.
-- Only one bank may run from a save. Two would give out the same compartments and accept the same codes, and the package can't tell. After restoring, stop using the old bank.
-- Whoever has the key can read the codes and the parcel ids, and can make a save that's accepted.
-- Without the key, someone can still see a save's size, which hints at the number of parcels and the length of their ids, and whether two saves are the same.
-- The encryption is the standard SIV construction, written here on std's HMAC-SHA-256 (encryption.stet). No cryptographer has reviewed either.
-
-## Sharing a bank between tasks
-Tasks have to **take turns to store**, or an older save can land on top of a newer one. After each call:
-1. Wait for the turn, which only one task has at a time.
-2. Only then get the save and its stamp, in one call of the port. If those have been stored already, skip step 3.
-3. Store the save, and then its stamp.
-4. Give up the turn, and only then open a door or tell anyone anything.
-
-Do that even after a call that changed nothing, since its answer may rest on another task's change that isn't stored yet. If you write pickups down, as advised above, call `collect` and write its answer down during your turn, or another task could store the pickup first.
-
-```stet
-import io
-import parcels/lockers { Answer, Assignment, Bank, Dimensions, Reservation, Stamp }
-import semaphore { Semaphore }
-
-// Run your tasks inside `with Lockers = Desk { bank, key }, Turn = Semaphore.new(1) { … }`.
-pub shared port Lockers = Desk { reserve, confirm, cancel, collect, recover, unstored, mark_stored }
-pub shared port Turn = Semaphore
-
-pub unique type Desk { pub bank: Bank, pub key: List<u8>, pub stored: Stamp? = none }
-
-fn Desk.reserve(edit self, parcel: Text, size: Dimensions) -> Answer {
-  @bank.reserve(parcel, size, Clock.now())
-}
-
-// A port can't return a PickupCode, so this returns its digits, or none if it's refused.
-fn Desk.confirm(edit self, take door: Reservation) -> Text? {
-  some(@bank.confirm(door, Clock.now()).code.expose()) catch _ { none }
-}
-
-fn Desk.cancel(edit self, take door: Reservation) -> Bool { @bank.cancel(door) }
-
-fn Desk.collect(edit self, typed: Text) -> Assignment? {
-  some(@bank.collect(typed, Clock.now())) catch _ { none }
-}
-
-// Gets a new reservation for every open door. It's one call, so that no change comes in between.
-fn Desk.recover(edit self) -> List<Reservation> {
-  save = @bank.save(@key) catch e { panic("{e}") }
-  (bank, doors) = Bank.restore(save, @key, @bank.stamp()) catch e { panic("{e}") }
-  @bank = bank
-  doors
-}
-
-// Returns the save and its stamp, or none if those have been stored.
-fn Desk.unstored(self) -> (List<u8>, Stamp)? {
-  if @stored == @bank.stamp() { return none }
-  save = @bank.save(@key) catch e { panic("{e}") }
-  (save, @bank.stamp())
-}
-
-fn Desk.mark_stored(edit self, stamp: Stamp) { @stored = stamp }
-
-// If this fails, no door may open.
-// The stamp goes in bank.revision, since that's where banks from before stamps have their revision.
-pub fn store() {
-  semaphore.with_permit(Turn, () => {
-    // The save is taken during the turn, or it could be older than the one that it replaces.
-    (save, stamp) = Lockers.unstored() else return
-    io.save("bank.save", save)
-    io.save("bank.revision", "{stamp}")
-    Lockers.mark_stored(stamp)
-  })
-}
-
-// Returns the code to send, or none if this visit stored no parcel.
-pub fn deliver(parcel: Text, size: Dimensions, open_door: fn(Size)) -> Text? {
-  :reserved(door) = Lockers.reserve(parcel, size) else {
-    store()  // The answer may rest on another task's change.
-    return none
-  }
-
-  store() catch e {
-    _ = Lockers.cancel(door)
-    fail e
-  }
-
-  open_door(door.compartment)
-  digits = Lockers.confirm(door)
-  store()
-  digits
-}
-
-// Returns the door to open, or none if the code is refused.
-pub fn pick_up(typed: Text) -> Assignment? {
-  pickup = Lockers.collect(typed)
-  store()
-  pickup
-}
-```
-
-## When a door jams
-- **At a deposit,** take the compartment out of service, cancel, and enter the parcel again. It gets another compartment or waits. As after any cancellation, it's a new parcel, at the back of the line.
-- **At a pickup,** take the compartment out of service, and have staff hand the parcel over. The code stays used, and pickups aren't confirmed, so the bank already counts the parcel as collected. Do it at once: `collect` has freed the compartment, and until it's out of service a courier can be sent there.
-- **Once the door is mended,** and staff have taken out any parcel that was stuck at a pickup, put the compartment back. If no parcel has it, it goes to the oldest waiting parcel that fits.
-
-After you take a compartment out or put it back, look at `waiting()` and `assigned()` again, since a parcel may have lost a hold or gained one. No courier will open a compartment that's out of service, so staff have to fetch a parcel that's flagged there.
-
-## Giving a recipient more time
-A stored parcel can be extended several times, up to the very moment of its deadline, as long as its extensions add up to one storage period at most. A request that would go over is refused whole. The parcel keeps its compartment and its code, even if that compartment is out of service.
-
-```stet
-import parcels/lockers { Bank, Dimensions }
-
-fn ask_for_time(edit bank: Bank, parcel: Text, extra: Duration) {
-  stay = bank.extend(parcel, extra, Clock.now()) catch e {
-    Console.print(match e {
-      :not_stored => "that parcel isn't waiting for you here"
-      :extra_time_not_positive => "say how much longer you need"
-      :over_limit => "we can't keep it that long"
-    })
-
-    return
-  }
-
-  Console.print("it's in {stay.compartment} until {stay.deadline}")
-}
-
-fn main() {
-  var bank = Bank.new([Dimensions { width: 400, height: 80, depth: 500 }], 72h)
-  book = Dimensions { width: 150, height: 40, depth: 220 }
-  :reserved(reservation) = bank.reserve("parcel-1", book, Clock.now()) else return
-  _ = bank.confirm(reservation, Clock.now())
-
-  ask_for_time(edit bank, "parcel-1", 48h)  // It's granted, so the parcel has five days in all.
-  ask_for_time(edit bank, "parcel-1", 48h)  // we can't keep it that long
-}
-```
-
-- `status`, `collect` and `flagged()` give the new deadline. A courier who repeats the deposit still gets the original assignment, with the original deadline.
-- Unlike `reserve`, `extend` isn't safe to repeat, since each call adds more time. If you lose its answer, look at `status` before you ask again.
+- Without the key, someone can still see whether two saves are the same, and a save's size, which hints at the number of parcels and the length of their ids.
+- A save takes about 14 bytes for each compartment, and 21 for each restart that was followed by a change. Each deposit that the bank has ever had takes about 38 bytes and twice the length of its id. A bank of 200 that has had 100,000 deposits with 12-byte ids takes 6.0 MB, and under 100 ms to save or to restore.
 
 ## What's proved
-Here, a compartment is *free* if it's in service and no parcel has it. A parcel *has* a compartment that's held for it, open for its courier or storing it. A *restart* saves the bank and restores that same save. A *run* lasts from `new` or `restore` until the next restart.
+Here, a parcel *has* a compartment that's held for it, open for its courier or storing it. A compartment is *free* if it's in service and no parcel has it. A *restart* saves the bank and restores that same save. A *run* lasts from `new` or `restore` until the next restart, and draws its own id at random.
 
 **Compartments and the overflow list**
-- A parcel gets the free compartment of least volume that it fits, and the lowest number among equals. That goes for a new parcel, for one that leaves the overflow list and for one that loses its hold. When several parcels are flagged at once, older waiting parcels choose first.
-- No two parcels have the same compartment. Every compartment that's in service is either free or some parcel's.
+- A parcel gets the free compartment of least volume that it fits, and the lowest number among equals, whether it's new, leaves the overflow list or loses its hold. When several compartments come free at once, older parcels choose first. `collect` hands on any overdue compartments before the one that it opens, even if that one is smaller.
+- No two parcels have the same compartment, and every compartment that's in service is either free or some parcel's.
 - No parcel waits while a compartment that fits it is free. A new one is too large only if it fits no compartment at all, in service or out.
 - A compartment that comes free goes to the oldest waiting parcel that fits. A parcel is only left waiting while a later one has a compartment that fits it if it lost its own hold to `take_out_of_service`.
-- Repeating a deposit takes no second compartment. Once it's confirmed, a repeat gets the original assignment, even after the parcel has been extended or has left.
-- `waiting()` and `assigned()` list exactly the parcels that have that status, oldest first. `flagged()` has every flagged parcel once and no other, earliest deadline first.
+- While a compartment is out of service, it's never held for a parcel, and no new deposit starts in it. A new bank has none out, and only the two calls for it change that, for just the number that they're given.
+- Taking a compartment out or putting it back flags nothing. It costs no parcel its place in line or its open door, and no stored parcel its compartment, code or deadline.
+- `waiting()` and `assigned()` list exactly the parcels that have that status, oldest first. `flagged()` has each flagged parcel once, earliest deadline first, and `out_of_service()` has the compartments that are out, lowest first.
 
-**Reservations**
-- A reservation has the id of the run that gave it out or handed it back. Each run draws its own id at random, and keeps it.
-- `confirm` and `cancel` accept a reservation exactly when it has this run's id and its door is open for its parcel. They end no other door.
-- A refused cancellation changes nothing, and a refused confirmation only changes what `expire` would.
+**Deposits**
+- Repeating a deposit takes no second compartment. Once it's confirmed, a repeat gets the original assignment, with the original deadline, even after the parcel has been extended or has left.
+- `confirm` and `cancel` accept a reservation exactly when it has this run's id and its door is open for its parcel, and they end no other door. A refused cancellation changes nothing, and a refused confirmation only changes what `expire` would.
 
 **Codes and deadlines**
-- A stored parcel keeps its compartment and its code until it's collected, or until a call is given a time past its deadline. That call flags it, and it can't be collected afterward, even if the clock is set back.
-- No two stored parcels have the same code. `code_of` has a code for each stored parcel, and for no other.
+- A stored parcel keeps its compartment and its code until it's collected, or until a call is given a time past its deadline. That call flags it, and it can't be collected afterward.
+- Each stored parcel has a code, no other parcel has one, and no two have the same. A code is drawn at random from all of the million, and is only drawn again if it's in use, or is one of the last 500,000 that were used or expired.
 - What's typed is accepted exactly when it's a stored parcel's six digits and that parcel's deadline hasn't passed. It opens that parcel's compartment.
 - A used or expired code opens no door, whatever calls and restarts follow, until 500,000 other parcels have been collected or have expired.
-- A code is drawn at random from all of the million. It's drawn again only if it's in use, or is one of those old codes.
-
-**Extensions**
-- An extension is granted exactly when the parcel is stored and not overdue, and the extra time is above zero and within the limit. A refusal gives the first reason that applies, and only changes what `expire` would.
-- The new deadline is the current one plus the extra time, or the last moment that a clock can give if that's sooner. No other parcel's deadline changes, and no other call changes one.
-- After an extension, whatever calls and restarts follow, the same code opens the same compartment until it's used or a call is given a time past the new deadline.
-- A parcel's extensions never add up to more than one storage period, even across restarts.
-
-**Compartments that are out of service**
-- While a compartment is out of service, it's never held for a parcel, and no new deposit starts in it.
-- Taking a compartment out or putting it back costs no parcel its place in line or its open door, and no stored parcel its compartment, code or deadline. It flags nothing, and is refused exactly when the bank has no such number.
-- A new bank's compartments are all in service. Only those two calls change that, for just the number that they're given. `out_of_service()` lists exactly those that are out, lowest first.
+- An extension is granted exactly when the parcel is stored and not overdue, and the extra time is above zero and within the limit, which holds across restarts. A refusal only changes what `expire` would.
+- An extension adds its time to that parcel's deadline, up to the last moment that a clock can give, and nothing else moves a deadline. Whatever calls and restarts follow, the same code opens the same compartment until it's used or a call is given a time past the new deadline.
 
 **Saves and revisions**
 - A bank's revision starts at 0, and no call lowers it. While it stays the same, nothing in that bank has changed. It only rises when a parcel's status changes, an extension is granted, or a compartment goes in or out of service.
+- Saving is refused exactly when the key has under 16 bytes.
 - A restart keeps the compartments, in service and out, the storage period and the revision. Each parcel keeps its status, compartment, code, deadline, extensions, size and place in line.
 - Restoring hands back one reservation for each door that was open and for no other, lowest compartment first.
-- Restoring accepts no revision below the stamp's, and only calls a save too old if it's below that.
-- Unless the stamp is a bare revision, restoring only accepts a save that lists the stamp's run as having reached that revision.
-- A stamp never locks its bank out: whatever calls and restarts follow it, the bank's save isn't refused as `too_old` or `other_history`.
-- Any bank that `restore` returns keeps all of these rules from then on, since `restore` checks each save's contents first.
-- Saving is refused exactly when the key has under 16 bytes.
+- Restoring accepts no revision below the stamp's, and only calls a save too old if it's below that. Unless the stamp is a bare revision, the save also has to list the stamp's run as having reached that revision.
+- A stamp never locks its bank out. Whatever calls and restarts follow it, the bank's save isn't refused as `too_old` or `other_history`.
+- `restore` checks each save's contents, so any bank that it returns keeps all of these rules from then on.
 
-**Where the proofs stop**
-- They're about the bank's records, and not about what's behind the doors. A flagged or collected parcel no longer has its compartment, so another can be sent there while it's still inside.
-- They don't cover going back to an earlier save, which would bring back the codes that were used since and forget the extensions. It's only tested that the stamp refuses every such save, and another bank's, and that it's read back from its text.
-- They don't cover your steps for storing, or the examples above, which are only tested.
-- It isn't proved that a save is secret or can't be forged, or even that a wrong key is refused. The encryption is only tested, and rests on HMAC-SHA-256.
-- It's only tested that `restore` accepts every save that a bank makes, and that flagged parcels with the same deadline and compartment keep their order.
-- After those 500,000 parcels, an old code may be issued again, and it then opens the new parcel's door.
-- `collect` hands on any overdue compartments before it frees the one that it opens. So a waiting parcel may get one of those, although the one that's opened is smaller.
-- They're about calls that return. It's proved that no index is out of range, but not that no call panics, or that `confirm` always finds a code that it may use. The checks that can panic are at the end of this page.
-- They assume that the system's random numbers can't be predicted, that no two runs draw the same 122-bit id, that idmap and the rest of std work as documented, and that the time you pass in is right. If the clock is set back before any call has seen a deadline pass, the code still works.
-
-## What the compiler enforces
-test/misuse.sh checks that each of these mistakes is refused.
-- A program doesn't compile if it drops a reservation without confirming or canceling it, even one that `restore` handed back. A panic can still lose one, as can giving it to another bank, and its compartment then stays reserved until a restart.
-- A reservation can't be forged, changed or used twice, and a bank can't be copied, except by restoring a save. Its revision can't be set.
+**What the compiler enforces**
+- A program can't drop a reservation, except by a panic or by giving it to another bank. Nor can it forge one, change one or use one twice.
+- A bank can't be copied, except by restoring a save, and its revision can't be set.
 - A code can't be printed, compared or encoded, except through `expose`, or encrypted in a save.
 
-## What's only tested, or checked at run time
-- The codes are evenly spread, and don't follow from the parcel, the time or the code before (tests/guessing.tests).
-- A bank agrees with a plain model of the spec over long random runs, with several doors open at once, extensions, compartments going in and out of service, restarts from a save that's only replaced when the revision changes, and reservations from before a restart or from another bank (tests/model.tests).
-- A save with a wrong key, a changed bit or a missing end is refused, and no id or code shows in it (encryption.tests, tests/restarts.tests). Every code takes the same number of bytes, so a save's size doesn't hint at its digits (codes.tests).
-- Whichever of its own or a neighbor's saves is swapped in, and whenever the power fails, a restart is refused or has all that anyone was told (tests/swaps.tests).
-- A save with the right key is refused if it breaks a rule, and no changed bit in its contents causes a panic (saving.tests, rack.tests, codes.tests).
-- Saves of all three formats still restore (tests/*.save), the first two with a bare revision, and a parcel from the first can be extended. saved/ records the saved types, and `stet check` compares each later version with them.
-- Couriers in several tasks, who repeat each other's deposits, take one compartment for each parcel, and only one of them is sent to a jammed door. Requests for more time that come at once share one limit (tests/tasks.tests).
-- When tasks store as shown above, a restart succeeds and has all that anyone was told, however they overlap, and whenever the power, the disk or a task fails (examples/shared_bank.tests).
-- The restart example only installs where nothing is stored, changes nothing when it refuses a command, and starts again whenever the power fails (examples/kiosk/main.tests).
-- The largest bank can be set up and takes 20 parcels and 10 extensions, and a million deposits in a row at a small one each find a code. A parcel can be extended a million times. All of the largest bank's compartments can be taken out and put back. Both banks are restarted along the way, and one of 200 with 100,000 deposits saves and restores in under a second each (test/load.sh).
-- Enough codes are always out of their rest for every compartment of the largest bank to have one (codes.tests).
-- The examples above work in a project that adds the package (slow/importer.sh, which takes over a minute, so `stet test --scripts` leaves it out).
+test/misuse.sh tries each of those mistakes.
 
-The package checks at run time that its counters don't overflow, that a parcel that it adds isn't in the bank already, and that one that loses its hold is.
+**Where the proofs stop**
+- They're about the bank's records, and not about what's behind the doors.
+- They're about calls that return. It's proved that no index is out of range, but not that no call panics. The package checks at run time that its counters don't overflow, that a parcel that it adds isn't in the bank already, and that one that loses its hold is.
+- They assume that the system's random numbers can't be predicted, that no two runs draw the same 122-bit id, and that idmap and the rest of std work as documented. They take the time on trust, so a code still works if the clock is set back before any call has seen its deadline pass.
+
+## What's only tested
+- **The encryption isn't proved** to keep a save secret, to stop one from being forged, or even to refuse a wrong key. It's the standard SIV construction, written here on std's HMAC-SHA-256, and no cryptographer has reviewed either. The tests show that a wrong key, a changed bit or a missing end is refused, and that neither a save's bytes nor its size shows a code (encryption.tests, codes.tests, tests/restarts.tests).
+- **Going back to an earlier save** would revive codes and forget extensions. Whichever of its own or a neighbor's saves is swapped in, a restart is refused or has all that anyone was told (tests/swaps.tests). A stamp is read back from its text (history.tests).
+- **The steps for storing** give a restart that has all that anyone was told, however tasks overlap, and whenever the power, the disk or a task fails (examples/shared_bank.tests, examples/kiosk/main.tests).
+- **`restore` accepts every save that a bank makes,** and those of all three formats so far. Flagged parcels with the same deadline and compartment keep their order (tests/restarts.tests). No changed bit in a save's contents causes a panic (saving.tests).
+- **Codes are evenly spread,** and don't follow from the parcel, the time or the code before (tests/guessing.tests). `confirm` can always find one, even in the largest bank (codes.tests).
+- **A bank agrees with a plain model** of the spec over long random runs, with open doors, extensions, jams, restarts and stray reservations (tests/model.tests).
+- **Couriers in several tasks** take one compartment for each parcel, and only one is sent to a jammed door. Requests for more time that come at once share one limit (tests/tasks.tests).
+- **Large banks and long lives work.** test/load.sh runs 500,000 compartments, a million deposits and a million extensions, with restarts along the way.
+- **The examples work** in a project that adds the package. slow/importer.sh checks that, and `stet test --scripts` leaves it out because it takes over a minute.

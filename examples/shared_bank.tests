@@ -4,7 +4,7 @@ import lockers { WrongCode }
 import sim { FaultKind }
 import system { FakeDisk }
 import tasks
-import ../helpers { book, is_in_readme, key, new_bank, restore, stamp_from }
+import ../helpers { book, key, new_bank, restore, stamp_from }
 
 with Fs, Disk, FileInfo, FileControl = FakeDisk.new(), Turn = Semaphore.new(1)
 
@@ -101,7 +101,3 @@ test "a restart has all that anyone was told, however visits overlap and wheneve
 
   for door in take doors { expect bank.cancel(door) }
 }
-
-const source: [u8] = embed "shared_bank.stet"
-
-test "README.md shows this very code" { expect is_in_readme(source) }

@@ -17,6 +17,11 @@ example() {
     "$package/README.md" >src/main.stet
 }
 
+# Prints an example that README.md only links to, with the import that a user would write.
+linked() {
+  sed 's|^import lockers|import parcels/lockers|' "$package/examples/$1"
+}
+
 example 1
 test "$(stet run)" = 'door 2 is open'
 
@@ -35,11 +40,10 @@ cp first.save bank.save
 tmp/kiosk 2>&1 | grep -q 'older than the lowest revision'
 
 # The third is a module for tasks to share, which examples/shared_bank.tests runs.
-example 3
-mv src/main.stet src/shared_bank.stet
+linked shared_bank.stet >src/shared_bank.stet
 
 # The fourth is granted one extension, and refused the next.
-example 4
+linked more_time/main.stet >src/main.stet
 stet run >tmp/answers
 head -n 1 tmp/answers | grep -qx "it's in 0 until .*Z"
 test "$(tail -n +2 tmp/answers)" = "we can't keep it that long"

@@ -49,6 +49,7 @@ fn restart(key: [u8]) {
 
   for door in take doors {
     if is_inside(door.parcel, door.compartment) {
+      // A real program looks in `bank.flagged()` here, as at any deposit.
       receipt = bank.confirm(door, Clock.now()) catch e { panic("{e}") }
       store(bank, key)
       Console.print("send {receipt.code.expose()} to the recipient of {receipt.assignment.parcel}")
