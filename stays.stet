@@ -158,7 +158,15 @@ pub fn Bank.expire(edit self, now: Moment) {
       }
     }
 
+    spec freed = @current_assignment_of(parcel).compartment
     @end_stay(parcel, :expired)
+
+    // Nobody who has been given a compartment would rather have had the one that was just freed.
+    prove every other: Text {
+      if (old @rack).compartment_of(other) is none and @rack.compartment_of(other) is some(own) {
+        @rack.is_chosen_before(own, freed)
+      }
+    }
   }
 }
 
